@@ -1,0 +1,88 @@
+// Estimates a rim's diameter and surviving share, and decides whether they can be relied on.
+import math { tau }
+import ./circle
+import ./geometry { Point }
+
+// Any three points fit a circle exactly, so it takes more to notice an irregular rim.
+const min_points = 5
+const min_share = 0.05
+const max_scatter = 0.02
+const max_margin = 0.1
+
+// Points that happen to fit perfectly still weren't measured more finely than this.
+const least_error_mm = 0.2
+
+// `share` is a fraction of the whole rim. `scatter` is how far the points typically are from the
+// circle and `margin` is two standard errors of the radius, both as fractions of the radius.
+data Fit { radius: F64, share: F64, scatter: F64, margin: F64 }
+
+// A reliable estimate. Only this module can make one.
+pub type Rim { fit: Fit }
+  // At least 5% of the rim survives, it's round to within 2%, and its size is known to within 10%.
+  claim @fit.share >= 0.05 and @fit.scatter <= 0.02 and @fit.margin <= 0.1
+
+pub table Doubt     | reason: Str {
+  too_few_points    | "too few rim points"
+  too_short         | "rim too short"
+  irregular         | "rim irregular"
+  uncertain         | "diameter uncertain"
+  wall_crosses_axis | "wall crosses axis"
+}
+
+pub type Verdict = reliable(Rim) | doubtful(Doubt)
+
+pub fn Rim.radius(self) -> F64 { @fit.radius }
+pub fn Rim.diameter(self) -> F64 { 2 * @fit.radius }
+pub fn Rim.diameter_margin(self) -> F64 { @diameter() * @fit.margin }
+pub fn Rim.percent(self) -> F64 { 100 * @fit.share }
+
+// `inward_reach` is how far the fragment's wall reaches from the lip toward the axis.
+pub fn assess(points: [Point], inward_reach: F64) -> Verdict {
+  claim if points.size < 5 { result is :doubtful(:too_few_points) }
+
+  // A point that was entered twice is no more evidence than it was once.
+  var distinct = points.sorted_by(p => (p.x, p.y))
+  distinct.dedup()
+  if distinct.size < min_points { return :doubtful(:too_few_points) }
+
+  fit = measure(distinct, points.first() == points.last()) else return :doubtful(:too_short)
+  judge(fit, inward_reach)
+}
+
+// Each test is negated so that a value that isn't a number fails it.
+fn judge(fit: Fit, inward_reach: F64) -> Verdict {
+  // A sound rim is never turned down.
+  claim (result is :reliable(_))
+    == (fit.share >= 0.05
+      and fit.scatter <= 0.02
+      and fit.margin <= 0.1
+      and inward_reach <= fit.radius * (1 + fit.margin))
+
+  if not (fit.share >= min_share) { return :doubtful(:too_short) }
+  if not (fit.scatter <= max_scatter) { return :doubtful(:irregular) }
+  if not (fit.margin <= max_margin) { return :doubtful(:uncertain) }
+  if not (inward_reach <= fit.radius * (1 + fit.margin)) { return :doubtful(:wall_crosses_axis) }
+  :reliable(Rim { fit })
+}
+
+// Returns none if the points show no curve.
+fn measure(points: [Point], returns_to_start: Bool) -> Fit? {
+  best = try circle.fit(points)
+  scatter_mm = (best.squared_error(points) / F64(points.size - 3)).sqrt()
+  error_mm = max(scatter_mm, least_error_mm) * (try best.radius_sensitivity(points))
+  spanned = spanned_share(points, best.center)
+  Fit {
+    radius: best.radius,
+    share: if returns_to_start and spanned > 0.5 { 1 } else { spanned },
+    scatter: scatter_mm / best.radius,
+    margin: 2 * error_mm / best.radius,
+  }
+}
+
+// The widest gap between the points is taken to be the part that's lost.
+fn spanned_share(points: [Point], center: Point) -> F64 {
+  angles = points.map(p => (p.y - center.y).atan2(p.x - center.x)).sorted_by(angle => angle)
+  var widest = angles[0] + tau - angles[angles.size - 1]
+  for at in 1..angles.size { widest = max(widest, angles[at] - angles[at - 1]) }
+  1 - widest / tau
+}
