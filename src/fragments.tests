@@ -1,12 +1,4 @@
-import ./samples { path }
-
-const header = "catalog,shape,part,x,y\n"
-
-fn wall_rows(catalog: Str, shape: Str = "jar") -> Text {
-  ["outer,0,0", "outer,0,30", "inner,-5,0", "inner,-5,30"]
-    .map(rest => "{catalog},{shape},{rest}\n")
-    .join("")
-}
+import ./samples { header, path, wall_rows }
 
 fn mistakes_in(text: Str) -> List<Text> {
   _ = parse(text) catch e {

@@ -17,3 +17,18 @@ pub fn jittered(points: [Point], mm: F64, seed: Int) -> List<Point> {
 }
 
 pub fn path(pairs: [(F64, F64)]) -> List<Point> { pairs.map(((x, y)) => point(x, y)) }
+
+pub const header = "catalog,shape,part,x,y\n"
+
+// The CSV rows for an upright wall, 5 mm thick and 30 mm deep.
+pub fn wall_rows(catalog: Str, shape: Str = "jar") -> Text {
+  ["outer,0,0", "outer,0,30", "inner,-5,0", "inner,-5,30"]
+    .map(rest => "{catalog},{shape},{rest}\n")
+    .join("")
+}
+
+// The same wall below an exact arc of rim.
+pub fn fragment_rows(catalog: Str, shape: Str, radius: F64, degrees: F64) -> Text {
+  arc(radius, degrees).map(p => "{catalog},{shape},rim,{p.x},{p.y}\n").join("")
+    + wall_rows(catalog, shape)
+}
