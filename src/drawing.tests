@@ -1,0 +1,56 @@
+import ./rim
+import ./samples { arc, path }
+
+fn carinated() -> Wall {
+  Wall(path([(0, 0), (10, 20), (-10, 40)]), path([(-5, 0), (5, 20), (-15, 38)]))
+}
+
+fn rounded(points: [Point]) -> List<Point> { points.map(p => p.map(value => value.round())) }
+
+fn Drawing.lines(self, role: Role) -> List<List<Point>> {
+  @reconstructed.filter(line => line.role == role).map(line => rounded(line.points))
+}
+
+test "the wall is cut open on the left, and mirrored on the right" {
+  drawing = Drawing(carinated(), rim.assess(arc(79.9, 90), 15))
+  expect rounded(drawing.section)
+    == path([(-65, 38), (-85, 20), (-75, 0), (-80, 0), (-90, 20), (-70, 40)])
+  expect drawing.lines(:outline) == [path([(80, 0), (90, 20), (72, 38), (70, 40)])]
+  expect drawing.lines(:axis) == [path([(0, 0), (0, 40)])]
+  expect drawing.lines(:ring).map(ring => ring[0]) == path([(80, 0), (90, 20), (-75, 0), (-85, 20)])
+  expect (drawing.width, drawing.height) == (180, 40)
+}
+
+test "a doubtful rim gives the section alone" {
+  drawing = Drawing(carinated(), :doubtful(each(rim.Doubt.all)))
+  expect drawing.section
+    == path([(12.5, 38), (-7.5, 20), (2.5, 0), (-2.5, 0), (-12.5, 20), (7.5, 40)])
+  expect drawing.reconstructed.is_empty()
+  expect (drawing.width, drawing.height) == (25, 40)
+}
+
+test "a pot whose base survives is closed at the bottom" {
+  dish = Wall(path([(0, 0), (-10, 20), (-50, 20)]), path([(-5, 0), (-13, 15), (-50, 15)]))
+  expect Drawing(dish, rim.assess(arc(50, 90), 50)).lines(:ring).has(path([(40, 20), (0, 20)]))
+}
+
+type Step = Int where -12 <= it <= 12
+
+test "every line stays within the drawing's width and height" (
+  outer: List<(Step, Step)>,
+  inner: List<(Step, Step)>,
+  radius: u8,
+) {
+  wall = Wall(
+    path([(14, -9)]) + outer.map(((x, y)) => point(F64(x + 12), F64(y))) + path([(14, 9)]),
+    path([(-14, -7)]) + inner.map(((x, y)) => point(F64(x - 12), F64(y))) + path([(-14, 7)]),
+  ) catch _ {
+    return
+  }
+
+  drawing = Drawing(wall, rim.assess(arc(F64(radius), 120), wall.inward_reach()))
+  for p in drawing.section + drawing.reconstructed.flat_map(line => line.points) {
+    expect p.x.abs() <= F64(drawing.width) / 2 + 1e-9
+    expect 0 <= p.y <= F64(drawing.height)
+  }
+}

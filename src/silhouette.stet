@@ -1,0 +1,72 @@
+// What can be seen of a wall once it's turned around the pot's axis. x grows outward.
+import ./geometry { Point, Segment, distance, point, segments }
+
+// A corner turns by this much between the points this far before and after it, so that neither a
+// smooth curve nor the noise in closely spaced points counts as one.
+const corner_degrees = 30.0
+const corner_reach_mm = 2.0
+
+// The outer edge of a connected line, from its top down to `bottom`, which is one of its depths.
+// It leaves out whatever is hidden, such as the hollow under a hooked rim.
+pub fn outermost(line: [Point], bottom: F64) -> List<Point> {
+  var depths = line.map(p => p.y).filter(y => y <= bottom).sorted_by(y => y)
+  depths.dedup()
+
+  // The line doesn't cross itself, so one segment is outermost between each depth and the next.
+  var bands: List<Segment?> = List.filled(depths.size - 1, none)
+  for segment in segments(line) {
+    for at in depths.partition_point(y => y < segment.top())..bands.size {
+      if depths[at] >= segment.bottom() { break }
+      piece = Segment {
+        start: at_depth(segment, depths[at]),
+        end: at_depth(segment, depths[at + 1]),
+      }
+
+      if bands[at] is some(best) and middle_x(best) >= middle_x(piece) { continue }
+      bands[at] = piece
+    }
+  }
+
+  var outline = List<Point>()
+  for band in bands {
+    piece = band else panic("a connected line passes through every depth")
+    outline.extend([piece.start, piece.end])
+  }
+
+  outline.dedup()
+  outline
+}
+
+pub fn innermost(line: [Point], bottom: F64) -> List<Point> {
+  mirrored(outermost(mirrored(line), bottom))
+}
+
+pub fn mirrored(line: [Point]) -> List<Point> { line.map(p => point(-p.x, p.y)) }
+
+// Where an outline turns sharply, as at a neck or a carination. The sharpest comes first.
+// A level step counts only at its end nearer the axis, so that a line from there doesn't retrace
+// it.
+pub fn corners(outline: [Point]) -> List<Point> {
+  var found = List<(F64, Point)>()
+  for at, here in outline {
+    neighbors = outline[..at].last_items(1) + outline[at + 1..].first_items(1)
+    if neighbors.any(p => p.y == here.y and p.x < here.x) { continue }
+
+    before = outline[..at].last_where(p => distance(p, here) >= corner_reach_mm) else continue
+    after = outline[at..].first_where(p => distance(p, here) >= corner_reach_mm) else continue
+    turn = degrees_between(here - before, after - here)
+    if turn >= corner_degrees { found.push((turn, here)) }
+  }
+
+  found.sorted_by(((turn, _)) => -turn).map(((_, corner)) => corner)
+}
+
+fn degrees_between(a: Point, b: Point) -> F64 { a.cross(b).atan2(a.dot(b)).abs().to_degrees() }
+
+fn middle_x(segment: Segment) -> F64 { (segment.start.x + segment.end.x) / 2 }
+
+// This form gives each end exactly, so that neighboring pieces share their points.
+fn at_depth(segment: Segment, y: F64) -> Point {
+  along = (y - segment.start.y) / (segment.end.y - segment.start.y)
+  point(segment.start.x * (1 - along) + segment.end.x * along, y)
+}
