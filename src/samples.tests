@@ -1,6 +1,9 @@
 // Made-up measurements that the tests share.
 import random
+import ./finds { Find }
 import ./geometry { Point, point }
+import ./rim
+import ./wall { Wall }
 
 // Evenly spaced points on an arc around the origin.
 pub fn arc(radius: F64, degrees: F64, count: Int = 9, start: F64 = 0) -> List<Point> {
@@ -31,4 +34,10 @@ pub fn wall_rows(catalog: Str, shape: Str = "jar") -> Text {
 pub fn fragment_rows(catalog: Str, shape: Str, radius: F64, degrees: F64) -> Text {
   arc(radius, degrees).map(p => "{catalog},{shape},rim,{p.x},{p.y}\n").join("")
     + wall_rows(catalog, shape)
+}
+
+// A pot with an upright wall. The rim is a hair small, so that its width rounds up to the diameter.
+pub fn cylinder(catalog: Str, shape: Str, diameter: Int, depth: Int, degrees: F64 = 90) -> Find {
+  wall = Wall(path([(0, 0), (0, F64(depth))]), path([(-5, 0), (-5, F64(depth))]))
+  Find { catalog, shape, wall, verdict: rim.assess(arc(F64(diameter) / 2 - 0.001, degrees), 5) }
 }

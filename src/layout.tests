@@ -1,0 +1,64 @@
+import ./samples { cylinder }
+
+fn contents(plates: [Plate]) -> List<Text> {
+  plates.map(plate => {
+    catalogs = plate.cells.map(cell => cell.figure.find.catalog).join(" ")
+    "{plate.shape} 1:{plate.scale} {catalogs}"
+  })
+}
+
+test "each shape gets its own plates, with its lone sections last" {
+  finds = [
+    cylinder("1", "jar", 100, 30, degrees: 5),
+    cylinder("2", "bowl", 200, 30),
+    cylinder("3", "jar", 100, 30),
+  ]
+  expect contents(arrange(finds, 3)) == ["bowl 1:3 2", "jar 1:3 3 1"]
+  expect arrange([], 3).is_empty()
+}
+
+test "a full plate spills onto the next" {
+  finds = List.filled_by(5, at => cylinder("{at}", "jar", 89, 105))
+  expect contents(arrange(finds, 1)) == ["jar 1:1 0 1 2 3", "jar 1:1 4"]
+}
+
+test "a pot that's too large reduces its own shape, to a customary scale" {
+  (diameter, depth, scale) =
+    each((552, 30, 3), (553, 30, 4), (100, 682, 4), (1200, 30, 8), (1900, 30, 15))
+  finds = [
+    cylinder("1", "cup", 80, 30),
+    cylinder("2", "vat", diameter, depth),
+    cylinder("3", "vat", 80, 30),
+  ]
+  expect contents(arrange(finds, 3)) == ["cup 1:3 1", "vat 1:{scale} 2 3"]
+}
+
+type Shape = bowl | jar
+type Length = Int where 1 <= it <= 900
+type SmallScale = Int where 1 <= it <= 5
+data Pot { shape: Shape, diameter: Length, depth: Length }
+
+test "every find is placed once, on the page and clear of the others" (
+  pots: List<Pot>,
+  wanted: SmallScale,
+) {
+  finds = List.filled_by(pots.size, at => {
+    cylinder("{at}", pots[at].shape.name, pots[at].diameter, pots[at].depth)
+  })
+
+  var placed = List<Text>()
+  for plate in arrange(finds, wanted) {
+    expect not plate.cells.is_empty()
+    for at, cell in plate.cells {
+      placed.push(cell.figure.find.catalog)
+      expect cell.figure.find.shape == plate.shape
+      expect cell.figure.drawing.width <= cell.width * plate.scale
+      expect 0 <= cell.left <= 190 - cell.width and 0 <= cell.top <= 243 - cell.height
+      expect plate.cells[..at].all(earlier => {
+        earlier.left + earlier.width <= cell.left or earlier.top + earlier.height <= cell.top
+      })
+    }
+  }
+
+  expect placed.sorted() == finds.map(find => find.catalog).sorted()
+}
