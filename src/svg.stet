@@ -1,0 +1,155 @@
+// Writes a plate as an A4 page of SVG, whose unit is a millimeter on paper.
+import markup
+import unicode
+import ./drawing { Line }
+import ./finds { Find }
+import ./geometry { Point, distance, point, segments }
+import ./layout { Cell, Plate, Scale, area_height, area_width, catalog_column_width, padding }
+
+const page_width = 210
+const page_height = 297
+const area_left = (page_width - area_width) / 2
+const area_top = 27
+const text_left = area_left + padding
+const text_right = page_width - text_left
+const footer_top = area_top + area_height + 2
+
+const max_title_width = 150.0
+const max_scale_bar_width = 50
+
+// The width of a character as a fraction of the font size.
+const monospace_advance = 0.61
+const serif_advance = 0.7
+
+pub fn render(plate: Plate, number: Int) -> Text {
+  figures = plate.cells.map(cell => figure(cell, plate.scale))
+  page: Html = """
+    <svg xmlns="http://www.w3.org/2000/svg" width="{page_width}mm" height="{page_height}mm"
+      viewBox="0 0 {page_width} {page_height}" stroke-linejoin="round"
+      font-family="'Times New Roman', 'Liberation Serif', serif" font-size="2.9">
+    <title>Plate {number}: {plate.shape}</title>
+    <linearGradient id="clay">
+      <stop offset="0" stop-color="#fcf7f0"/>
+      <stop offset="0.55" stop-color="#f4e6d5"/>
+      <stop offset="1" stop-color="#dfc1a0"/>
+    </linearGradient>
+    <rect width="{page_width}" height="{page_height}" fill="white"/>
+    {heading(plate.shape, number)}
+    {figures}{footer(plate.scale)}
+    </svg>
+
+    """
+  page.xml()
+}
+
+fn figure(cell: Cell, scale: Scale) -> Html {
+  drawing = cell.figure.drawing
+  middle = F64(area_left + cell.left) + F64(cell.width) / 2
+  baseline = drawing.height.ceil_div(scale) + 5
+  tints = drawing.reconstructed.filter(line => line.role is :outline).map(line => tint(line, scale))
+  lines = drawing.reconstructed.map(line => dashed(line, scale))
+  """
+    <g class="fragment" transform="translate({middle} {area_top + cell.top + padding})">
+    {tints}{lines}<polygon class="section" points="{coordinates(drawing.section, scale)}"/>
+    {caption(cell.figure.find, baseline, cell.width - 2 * padding)}
+    </g>
+
+    """
+}
+
+// Shades the outside of the pot, between its outline and the axis.
+fn tint(outline: Line, scale: Scale) -> Html {
+  ends = outline.points.last_items(1) + outline.points.first_items(1)
+  area = outline.points + ends.map(end => point(0, end.y))
+  """
+    <polygon class="outside" fill="url(#clay)" points="{coordinates(area, scale)}"/>
+
+    """
+}
+
+// This is the only stroke in a drawing. The dashes of a very short line shrink so that it has gaps.
+fn dashed(line: Line, scale: Scale) -> Html {
+  (weight, full_dash) = match line.role {
+    :outline => (0.35, 1.5)
+    :ring => (0.2, 1.5)
+    :axis => (0.2, 2.5)
+  }
+
+  length = segments(line.points).sum(segment => distance(segment.start, segment.end)) / F64(scale)
+  dash = (length / 3).clamp(0.02, full_dash)
+  """
+    <polyline class="{line.role.name}" fill="none" stroke="black" stroke-width="{weight}"
+      stroke-dasharray="{mm(dash)} {mm(dash / 2)}" points="{coordinates(line.points, scale)}"/>
+
+    """
+}
+
+fn caption(find: Find, baseline: Int, room: Int) -> Html {
+  column = min(F64(catalog_column_width), F64(room) / F64(unicode.display_width(find.catalog)))
+  note: Html = match find.verdict {
+    :reliable(rim) => "Ø {(rim.diameter() / 10).to_fixed(1)} cm · {rim.percent().round()}%"
+    :doubtful(doubt) => "<tspan font-style='italic'>{doubt.reason}</tspan>"
+  }
+
+  """
+    <text class="catalog" y="{baseline}" text-anchor="middle" font-family="monospace"
+      font-weight="bold" font-size="{mm(column / monospace_advance)}"
+      xml:space="preserve">{find.catalog}</text>
+    <text class="note" y="{baseline + 4}" text-anchor="middle">{note}</text>
+    """
+}
+
+fn heading(shape: Str, number: Int) -> Html {
+  size = min(6.5, max_title_width / serif_advance / F64(unicode.display_width(shape)))
+  """
+    <text class="shape" x="{text_left}" y="{area_top - 6}" font-size="{mm(size)}">{shape}</text>
+    <text x="{text_right}" y="{area_top - 6}" font-size="4.2" text-anchor="end">Plate {number}</text>
+    {rule(area_top - 3)}
+    """
+}
+
+fn footer(scale: Scale) -> Html {
+  """
+    {rule(footer_top)}
+    <g transform="translate({text_left} {footer_top + 5})">{scale_bar(scale)}</g>
+    <g transform="translate({text_right} {footer_top + 7})" text-anchor="end">
+    <text>Black: measured section. Dashed: reconstructed.</text>
+    <text y="4">Ø: rim diameter. %: share of the rim that survives.</text>
+    </g>
+    """
+}
+
+fn rule(y: Int) -> Html {
+  "<rect x='{text_left}' y='{y}' width='{text_right - text_left}' height='0.2'/>"
+}
+
+fn scale_bar(scale: Scale) -> Html {
+  cm = scale_bar_cm(scale)
+  width = F64(10 * cm) / F64(scale)
+  blocks = [0.0, 0.4, 0.8].map(start => scale_block(start * width, width / 5))
+  """
+    <rect class="bar" width="{mm(width)}" height="1.6" fill="none" stroke="black" stroke-width="0.15"/>
+    {blocks}
+    <text y="5" text-anchor="middle">0</text>
+    <text class="bar-length" x="{mm(width)}" y="5" text-anchor="middle">{cm} cm</text>
+    <text class="scale" x="{mm(width + 6)}" y="2" font-size="3.6">1:{scale}</text>
+    """
+}
+
+fn scale_block(x: F64, width: F64) -> Html {
+  "<rect x='{mm(x)}' width='{mm(width)}' height='1.6'/>"
+}
+
+// The longest of 5, 10, 25, 50, 100, 250 cm and so on that fits, so that each fifth is round.
+fn scale_bar_cm(scale: Scale) -> Int {
+  limit = max_scale_bar_width * scale / 10
+  var unit = 5
+  while unit * 10 <= limit { unit *= 10 }
+  if unit * 5 <= limit { unit * 5 } else if unit * 2 <= limit { unit * 2 } else { unit }
+}
+
+fn coordinates(points: [Point], scale: Scale) -> Text {
+  points.map(p => "{mm(p.x / F64(scale))},{mm(p.y / F64(scale))}").join(" ")
+}
+
+fn mm(length: F64) -> Text { length.to_fixed(2) }
