@@ -61,6 +61,10 @@ fn read_drafts(text: Str) -> Map<Text, Draft> {
   }
 
   if not mistakes.is_empty() { fail Mistakes { all: mistakes } }
+  if sheet.drafts.is_empty() {
+    fail Mistakes { all: [Mistake { line: 1, message: "there are no measurements" }] }
+  }
+
   sheet.drafts
 }
 

@@ -1,15 +1,23 @@
-// The table that the command prints, with a line for each fragment.
+// The index that the command prints, with a line for each fragment in catalog order.
 import unicode
-import ./finds { Find }
+import ./finds { Find, natural_key }
+import ./layout { Plate }
 
-pub fn summary(finds: [Find]) -> Text {
-  var rows: List<List<Text>> = [["catalog", "shape", "diameter (mm)", "rim", "note"]]
-  for find in finds { rows.push([find.catalog, find.shape] + estimate_cells(find)) }
-  unicode.format_table(rows, [:left, :left, :right, :right, :left])
+const headings: List<Text> = ["catalog", "shape", "plate", "diameter (mm)", "rim", "note"]
+
+pub fn index(plates: [Plate]) -> Text {
+  var rows = List<List<Text>>()
+  for at, plate in plates {
+    for cell in plate.cells { rows.push(row(cell.figure.find, at + 1)) }
+  }
+
+  rows.sort_by(cells => natural_key(cells[0]))
+  rows.insert(0, headings)
+  unicode.format_table(rows, [:left, :left, :right, :right, :right, :left])
 }
 
-fn estimate_cells(find: Find) -> List<Text> {
-  match find.verdict {
+fn row(find: Find, plate_number: Int) -> List<Text> {
+  estimate: List<Text> = match find.verdict {
     :reliable(rim) => [
       "{rim.diameter().round()} ± {rim.diameter_margin().ceil()}",
       "{rim.percent().round()}%",
@@ -17,4 +25,6 @@ fn estimate_cells(find: Find) -> List<Text> {
     ]
     :doubtful(doubt) => ["-", "-", "section only: {doubt.reason}"]
   }
+
+  [find.catalog, find.shape, "{plate_number}"] + estimate
 }

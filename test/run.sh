@@ -14,5 +14,6 @@ catalog,shape,part,x,y
 007,bowl,inner,-6,0
 007,bowl,inner,-18,38
 END
-"$PROGRAM" finds.csv > table
+"$PROGRAM" finds.csv site/plates > table
 grep -q '^007 .* 130 ± 3  25%' table
+grep -q '>007<' site/plates/plate-001.svg
