@@ -7,6 +7,12 @@ import ./wall { Wall }
 pub data Find { catalog: Text, shape: Text, wall: Wall, verdict: Verdict }
 
 pub fn examine(fragments: [Fragment]) -> List<Find> {
+  // No fragment is lost, repeated or renumbered.
+  claim is_permutation(
+    result.map(find => find.catalog),
+    fragments.map(fragment => fragment.catalog),
+  )
+
   fragments.sorted_by(fragment => natural_key(fragment.catalog)).map(fragment => Find {
     catalog: fragment.catalog,
     shape: fragment.shape,

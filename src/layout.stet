@@ -23,7 +23,10 @@ pub const catalog_column_width = 2
 // The N of 1:N.
 pub type Scale = Int where 1 <= it <= 10_000_000
 
-pub data Figure { find: Find, drawing: Drawing }
+pub type Figure { pub readonly find: Find, pub readonly drawing: Drawing }
+  // A section stands alone exactly when its rim is in doubt.
+  claim @drawing.reconstructed.is_empty() == (@find.verdict is :doubtful(_))
+
 pub data Cell { figure: Figure, left: Int, top: Int, width: Int, height: Int }
 
 pub type Plate {
@@ -31,34 +34,91 @@ pub type Plate {
   pub readonly scale: Scale,
   pub readonly cells: List<Cell>,
 }
+  claim every cell in @cells { cell.figure.find.shape == @shape }
+  claim every cell in @cells { is_on_page(cell) and holds_its_drawing(cell, @scale) }
+  claim are_apart(@cells)
+
+spec fn is_on_page(cell: Cell) -> Bool {
+  0 <= cell.left <= area_width - cell.width and 0 <= cell.top <= area_height - cell.height
+}
+
+spec fn holds_its_drawing(cell: Cell, scale: Int) -> Bool {
+  cell.figure.drawing.width <= cell.width * scale
+    and cell.figure.drawing.height <= cell.height * scale
+}
+
+// Each cell is to the left of every later one, or above it.
+spec fn are_apart(cells: [Cell]) -> Bool {
+  every later in 0..cells.size {
+    every at in 0..later {
+      cells[at].left + cells[at].width <= cells[later].left
+        or cells[at].top + cells[at].height <= cells[later].top
+    }
+  }
+}
+
+spec fn figures_on(plates: [Plate]) -> [Figure] {
+  plates.flat_map(plate => plate.cells.map(cell => cell.figure))
+}
 
 pub fn arrange(finds: [Find], wanted: Scale) -> List<Plate> {
+  // Every find is on the plates exactly once, unchanged.
+  claim is_permutation(figures_on(result).map(figure => figure.find), finds)
+
   figures = finds.map(find => Figure { find, drawing: Drawing(find.wall, find.verdict) })
+  spec unsorted = figures
+  prove identical(unsorted.map(figure => figure.find), finds)
 
   // Within a shape, the whole pots come before the lone sections.
   sorted = figures.sorted_by(figure => {
     (natural_key(figure.find.shape), figure.find.shape, figure.find.verdict is :doubtful(_))
   })
 
+  proof permutation_map(sorted, unsorted, figure => figure.find)
+
+  groups = sorted.chunks_by(figure => figure.find.shape)
   var plates = List<Plate>()
-  for group in sorted.chunks_by(figure => figure.find.shape) {
+  for at, group in groups {
+    invariant identical(figures_on(plates), groups[..at].flat_map(done => done))
+
     plates.append(arrange_shape(group[0].find.shape, group, wanted))
+  }
+
+  prove identical(figures_on(plates), sorted)
+  plates
+}
+
+fn arrange_shape(shape: Str, figures: [Figure], wanted: Scale) -> List<Plate> {
+  proved require every figure in figures { figure.find.shape == shape }
+  claim identical(figures_on(result), figures)
+
+  scale = common_scale(figures, wanted)
+  rows = runs(figures, area_width, figure => figure.width(scale))
+  pages = runs(rows, area_height, row => row_height(row, scale))
+  var plates = List<Plate>()
+  for at, page in pages {
+    invariant identical(figures_on(plates), pages[..at].flat_map(done => done).flat_map(row => row))
+
+    plates.push(place(shape, scale, page))
   }
 
   plates
 }
 
-fn arrange_shape(shape: Str, figures: [Figure], wanted: Scale) -> List<Plate> {
-  scale = common_scale(figures, wanted)
-  rows = runs(figures, area_width, figure => figure.width(scale))
-  runs(rows, area_height, row => row_height(row, scale)).map(page => place(shape, scale, page))
-}
-
 // The wanted scale if every figure fits a page at it, and otherwise the next customary one that
 // does.
 fn common_scale(figures: [Figure], wanted: Scale) -> Scale {
+  claim every figure in figures {
+    figure.width(result) <= area_width and figure.height(result) <= area_height
+  }
+
   var needed = 1
-  for figure in figures {
+  for at, figure in figures {
+    invariant every seen in figures[..at] {
+      seen.drawing.width <= needed * max_drawing_width
+        and seen.drawing.height <= needed * max_drawing_height
+    }
+
     needed = max(needed, figure.drawing.width.ceil_div(max_drawing_width))
     needed = max(needed, figure.drawing.height.ceil_div(max_drawing_height))
   }
@@ -68,6 +128,12 @@ fn common_scale(figures: [Figure], wanted: Scale) -> Scale {
 }
 
 fn place(shape: Str, scale: Scale, rows: [List<Figure>]) -> Plate {
+  proved require every row in rows {
+    every figure in row { figure.find.shape == shape }
+  }
+
+  claim identical(result.cells.map(cell => cell.figure), rows.flat_map(row => row))
+
   tops = spread(rows.map(row => row_height(row, scale)), area_height, max_row_gap)
   var cells = List<Cell>()
   for at, row in rows { cells.append(place_row(row, tops[at], scale)) }
@@ -75,6 +141,15 @@ fn place(shape: Str, scale: Scale, rows: [List<Figure>]) -> Plate {
 }
 
 fn place_row(row: [Figure], top: Int, scale: Scale) -> List<Cell> {
+  claim identical(result.map(cell => cell.figure), row)
+  claim are_apart(result)
+  claim every cell in result {
+    0 <= cell.left <= area_width - cell.width
+      and holds_its_drawing(cell, scale)
+      and cell.top == top
+      and cell.height <= row_height(row, scale)
+  }
+
   lefts = spread(row.map(figure => figure.width(scale)), area_width, area_width)
   var cells = List<Cell>()
   for at, figure in row {
@@ -91,6 +166,8 @@ fn place_row(row: [Figure], top: Int, scale: Scale) -> List<Cell> {
 }
 
 fn row_height(row: [Figure], scale: Scale) -> Int {
+  claim every figure in row { figure.height(scale) <= result }
+
   row.map(figure => figure.height(scale)).max() else 0
 }
 
