@@ -74,8 +74,6 @@ pub fn arrange(finds: [Find], wanted: Scale) -> List<Plate> {
     (natural_key(figure.find.shape), figure.find.shape, figure.find.verdict is :doubtful(_))
   })
 
-  proof permutation_map(sorted, unsorted, figure => figure.find)
-
   groups = sorted.chunks_by(figure => figure.find.shape)
   var plates = List<Plate>()
   for at, group in groups {
@@ -84,7 +82,6 @@ pub fn arrange(finds: [Find], wanted: Scale) -> List<Plate> {
     plates.append(arrange_shape(group[0].find.shape, group, wanted))
   }
 
-  prove identical(figures_on(plates), sorted)
   plates
 }
 

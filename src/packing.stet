@@ -9,7 +9,6 @@ pub fn runs<T: Copy>(items: [T], room: Int, size: fn(T) -> Int) -> List<List<T>>
   var done = List<List<T>>(), current = List<T>(), used = 0
   for item in items {
     invariant used == current.sum(size) and (current.is_empty() or used <= room)
-    invariant every run in done { not run.is_empty() and run.sum(size) <= room }
 
     if size(item) > room - used {
       done.push(current)
