@@ -13,3 +13,16 @@
 5. A plate holds pots of one shape.
 6. No drawing overlaps another or runs off its plate.
 7. No file of mine is replaced or removed, apart from the plates of an earlier run.
+
+## Other rules
+- Spaces around a cell aren't part of it. Otherwise catalog numbers are compared exactly, so `7`, `007`, `a1` and `A1` are four fragments.
+- Shapes that differ only in case are one shape, under its first spelling.
+- A catalog number or shape can't be blank or hold control characters. A very long one is set smaller, and never cut.
+- The rows for one part of a fragment have to be together. A second batch is refused as a number that was used twice.
+- A fragment needs two points on each face, but no rim points. A section that crosses itself, is inside out or has no thickness is refused. Such faults are reported once every row can be read.
+- A coordinate has to be within 1,000,000 mm of zero. A comma in a number is always a decimal comma.
+- Columns may come in any order, others are ignored, and semicolons or tabs may separate them. A file with no measurements is refused.
+- Shapes and catalog numbers are sorted as people count, so A9 is before A10. Within a shape, lone sections come last.
+- A shape that has to be reduced gets the first of 1:2, 3, 4, 5, 6, 8, 10, 15, 20 and so on at which it fits.
+- A turn of 30° or more in a wall is carried to the axis as a level line. The bottom is left open unless the base survives.
+- Each plate is saved whole, but a run that's interrupted may leave old and new plates together. Running it again mends that.

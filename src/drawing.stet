@@ -43,17 +43,25 @@ pub fn Drawing.new(wall: Wall, verdict: Verdict) -> Drawing {
 
 // The outside of the pot on the right of the axis, and its inside on the left.
 fn reconstruct(wall: Wall, lip: Point) -> List<Line> {
-  surface = wall.surface().map(p => p + lip)
+  // The break closes the surface here, since on a level wall it's the edge that shows.
+  surface = (wall.surface() + wall.inner.last_items(1)).map(p => p + lip)
   outer = wall.outer.map(p => p + lip)
-  outside = outermost(surface, bounds(outer).high.y)
-  inside = innermost(surface, bounds(wall.inner).high.y + lip.y)
+  outside = outermost(surface, visible_depth(outer, surface))
+  inside = innermost(surface, visible_depth(wall.inner.map(p => p + lip), surface))
   axis = Line { role: :axis, points: [point(0, 0), point(0, bounds(surface).high.y)] }
 
   var lines = rings(outside.first_items(1) + base(outer) + corners(outside))
   lines.append(rings(mirrored(inside.first_items(1) + corners(inside))))
-  if not outside.is_empty() { lines.push(Line { role: :outline, points: outside }) }
+  lines.push(Line { role: :outline, points: outside })
   lines.push(axis)
   lines
+}
+
+// A face is seen as far down as it was measured. One that's just the level top of the wall, as on a
+// flat lid, can't be seen from the side, so the wall's edge is shown.
+fn visible_depth(face: [Point], surface: [Point]) -> F64 {
+  depth = bounds(face).high.y
+  if depth > 0 { depth } else { bounds(surface).high.y }
 }
 
 // Where the pot stood, if the outer face goes on past its lowest point and ends at least halfway

@@ -34,6 +34,11 @@ test "a pot whose base survives is closed at the bottom" {
   expect Drawing(dish, rim.assess(arc(50, 90), 50)).lines(:ring).has(path([(40, 20), (0, 20)]))
 }
 
+test "a flat lid still has a right half" {
+  lid = Wall(path([(0, 0), (10, 0)]), path([(0, 5), (10, 5)]))
+  expect Drawing(lid, rim.assess(arc(50, 90), 0)).lines(:outline) == [path([(60, 0), (60, 5)])]
+}
+
 type Step = Int where -12 <= it <= 12
 
 test "every line stays within the drawing's width and height" (

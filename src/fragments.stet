@@ -114,7 +114,7 @@ fn Draft.points(self, part: Part) -> List<Point> { @parts.get(part) else [] }
 
 // SVG can't hold control characters, U+FFFE or U+FFFF, so they'd change a label when it's drawn.
 fn is_label(text: Str) -> Bool {
-  not unicode.trim(text).is_empty()
+  unicode.display_width(unicode.trim(text)) > 0
     and not text.chars.any(
       c => c is '\0'..='\u{1f}' | '\u{7f}'..='\u{9f}' | '\u{fffe}' | '\u{ffff}'
     )

@@ -56,6 +56,8 @@ test "every bad row is reported" {
   ]
 }
 
+expect not is_label("\u{200b}")
+
 test "a missing column or wall is reported" {
   expect mistakes_in(each("", "catalog,shape,x,y\nA,jar,0,0\n"))
     == ["1: the first row must name the columns catalog, shape, part, x, y"]

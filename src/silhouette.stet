@@ -4,7 +4,7 @@ import ./geometry { Point, Segment, distance, point, segments }
 // A corner turns by this much between the points this far before and after it, so that neither a
 // smooth curve nor the noise in closely spaced points counts as one.
 const corner_degrees = 30.0
-const corner_reach_mm = 2.0
+const corner_reach_mm = 3.0
 
 // The outer edge of a connected line, from its top down to `bottom`, which is one of its depths.
 // It leaves out whatever is hidden, such as the hollow under a hooked rim.

@@ -3,7 +3,7 @@ import markup
 import unicode
 import ./drawing { Line }
 import ./finds { Find }
-import ./geometry { Point, distance, point, segments }
+import ./geometry { Point, distance, point, segments, thinned }
 import ./layout { Cell, Plate, Scale, area_height, area_width, catalog_column_width, padding }
 
 const page_width = 210
@@ -16,6 +16,10 @@ const footer_top = area_top + area_height + 2
 
 const max_title_width = 150.0
 const max_scale_bar_width = 50
+
+// The zigzag of a dense scan would use up a gap's length on the spot, and the line would look
+// solid.
+const min_dashed_step = 0.3
 
 // The width of a character as a fraction of the font size.
 const monospace_advance = 0.61
@@ -75,11 +79,12 @@ fn dashed(line: Line, scale: Scale) -> Html {
     :axis => (0.2, 2.5)
   }
 
-  length = segments(line.points).sum(segment => distance(segment.start, segment.end)) / F64(scale)
+  points = thinned(line.points, min_dashed_step * F64(scale))
+  length = segments(points).sum(segment => distance(segment.start, segment.end)) / F64(scale)
   dash = (length / 3).clamp(0.02, full_dash)
   """
     <polyline class="{line.role.name}" fill="none" stroke="black" stroke-width="{weight}"
-      stroke-dasharray="{mm(dash)} {mm(dash / 2)}" points="{coordinates(line.points, scale)}"/>
+      stroke-dasharray="{mm(dash)} {mm(dash / 2)}" points="{coordinates(points, scale)}"/>
 
     """
 }

@@ -27,4 +27,11 @@ test "a line that's shorter than a dash still has gaps" {
   expect dashed(line, 10).text().contains(`stroke-dasharray="0.20 0.10"`)
 }
 
+test "the zigzag of a dense scan doesn't close the gaps between dashes" {
+  points = List.filled_by(3001, at => point(F64(at % 2) * 0.2, F64(at) / 100))
+  drawn = dashed(Line { role: :outline, points }, 3)
+  expect drawn.text().count(",") < 40
+  expect drawn.text().contains(`"0.00,0.00 `) and drawn.text().contains(` 0.00,10.00"`)
+}
+
 expect [1, 2, 4, 5, 10, 25].map(scale => scale_bar_cm(scale)) == [5, 10, 10, 25, 50, 100]

@@ -1,6 +1,9 @@
 // The measured section through a fragment's wall. x grows outward, and y downward.
 import ./geometry { Point, bounds, crossing_side, signed_area }
 
+// In square millimeters. Rounding can give a wall of no thickness an area just above zero.
+const min_area = 0.001
+
 // Both faces run from the lip down to the break. The origin is the first outer point, which is the
 // edge of the lip that the rim's curve was measured along.
 pub type Wall { pub readonly outer: List<Point>, pub readonly inner: List<Point> }
@@ -11,7 +14,7 @@ pub fn Wall.new(outer: [Point], inner: [Point]) -> Wall {
   if outer.size < 2 or inner.size < 2 { fail Flaw.too_few_points }
   section = outer + inner.reversed()
   if crossing_side(section) is some(side) { fail Flaw.crosses_itself(side.start) }
-  if signed_area(section) <= 0 { fail Flaw.inside_out }
+  if signed_area(section) < min_area { fail Flaw.inside_out }
 
   lip = outer[0]
   Wall { outer: outer.map(p => p - lip), inner: inner.map(p => p - lip) }

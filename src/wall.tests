@@ -24,6 +24,11 @@ test "swapped faces, heights in place of depths and no thickness are refused" {
   expect Wall(outer, outer) fails :inside_out
 }
 
+test "rounding doesn't give a wall a thickness" {
+  face = samples.jittered(path([(0, 0), (3, 10), (5, 20), (4, 30)]), 1, each(0..20))
+  expect Wall(face, face) fails :inside_out
+}
+
 test "faces that cross, or run in opposite directions, are refused" {
   outer = path([(0, 0), (0, 30)])
   expect Wall(outer, path([(-5, 0), (1, 20), (-5, 30)])) fails :crosses_itself(_)
