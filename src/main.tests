@@ -85,6 +85,86 @@ test "two runs at once act as if one ran after the other" with scenarios {
   with_tool(() => check_concurrent("two.csv out", "one.csv out"))
 }
 
+// The rim points of 11% of a 200 mm pot.
+const sherd = "100,0 99.6,8.7 98.5,17.4 96.6,25.9 94,34.2 90.6,42.3 86.6,50 81.9,57.4 76.6,64.3"
+
+fn typed_rows(catalog: Str, rim_points: Str, shape: Str = "bowl") -> Text {
+  wall: List<Text> = ["outer,0,0", "outer,-5,20", "inner,-6,0", "inner,-11,20"]
+  rows = rim_points.words().map(pair => "rim,{pair}") + wall
+  rows.map(rest => "{catalog},{shape},{rest}\n").join("")
+}
+
+// The run also has to succeed with no warning.
+fn expect_index(rows: [Text], stdout: Str) {
+  write_file("finds.csv", header + rows.join(""))
+  expect run_command("finds.csv out") == CommandResult { stdout }
+}
+
+test "a mistyped rim point gives a lone section, and leaves the scale alone" with scenarios {
+  with_tool(() => {
+    index = """
+      catalog  shape  plate  diameter (mm)  rim  note
+      101      bowl       1              -    -  section only: gap in rim points
+      102      bowl       1       200 ± 12  11%
+
+      """
+    mistyped = each(
+      sherd.replace("94,", "940,"),
+      sherd.replace("76.6,", "766,"),
+      sherd.replace("94,", "-94,"),
+      sherd.replace("94,", "-94,").replace("96.6,", "-96.6,"),
+    )
+    expect_index([typed_rows("101", mistyped), typed_rows("102", sherd)], index)
+    pages = saved_plates()
+    expect pages.map(page => page.count(">101<")) == [1]
+    expect pages[0].contains(">gap in rim points<") and pages[0].contains(">1:3<")
+    expect pages[0].count(`class="outline"`) == 1
+  })
+}
+
+test "a gap may take just under half of the arc, but not just over" with scenarios {
+  index = """
+    catalog  shape  plate  diameter (mm)  rim  note
+    106      bowl       1        200 ± 3  25%
+    107      bowl       1              -    -  section only: gap in rim points
+
+    """
+  rows = [
+    typed_rows("106", "100,0 96.6,25.9 86.6,50 68.2,73.1 0,100"),
+    typed_rows("107", "100,0 96.6,25.9 86.6,50 73.1,68.2 0,100"),
+  ]
+  with_tool(() => expect_index(rows, index))
+}
+
+test "neither a complete rim nor points out of order make a gap" with scenarios {
+  index = """
+    catalog  shape  plate  diameter (mm)   rim  note
+    108      jar        1        120 ± 1  100%
+    109      jar        1       200 ± 12   11%
+
+    """
+  complete = "60,0 42.4,42.4 0,60 -42.4,42.4 -60,0 -42.4,-42.4 0,-60 42.4,-42.4 60,0"
+  shuffled = "100,0 76.6,64.3 94,34.2 98.5,17.4 86.6,50 99.6,8.7 96.6,25.9 90.6,42.3 81.9,57.4"
+  rows = [typed_rows("108", complete, "jar"), typed_rows("109", shuffled, "jar")]
+  with_tool(() => expect_index(rows, index))
+}
+
+test "a rim with a gap and another fault is listed under the other" with scenarios {
+  index = """
+    catalog  shape  plate  diameter (mm)  rim  note
+    110      bowl       1              -    -  section only: rim irregular
+    111      bowl       1              -    -  section only: rim too short
+    112      bowl       1              -    -  section only: too few rim points
+
+    """
+  rows = [
+    typed_rows("110", sherd.replace("94,", "9.4,")),
+    typed_rows("111", "400,0 399.8,14 399,27.9 397.8,41.8 384.5,110.3"),
+    typed_rows("112", "100,0 98.5,17.4 94,34.2 0,100"),
+  ]
+  with_tool(() => expect_index(rows, index))
+}
+
 fn expect_drawn_or_refused(input: [u8]) {
   measured = fragments.parse(input.utf8_lossy()) catch _ { return }
   pages = layout.arrange(finds.examine(measured), 3).map(plate => svg.render(plate, 1))
