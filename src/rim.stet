@@ -14,12 +14,19 @@ const least_error_mm = 0.2
 
 // `share` is a fraction of the whole rim. `scatter` is how far the points typically are from the
 // circle and `margin` is two standard errors of the radius, both as fractions of the radius.
-data Fit { radius: F64, share: F64, scatter: F64, margin: F64 }
+// `gap` is the widest gap within the points' arc, as a fraction of that arc.
+data Fit { radius: F64, share: F64, scatter: F64, margin: F64, gap: F64 }
+
+// The part of a circle that points lie along, and the widest gap between neighbors within it. Both
+// are in radians.
+data Arc { angle: F64, widest_gap: F64 }
 
 // A reliable estimate. Only this module can make one.
 pub type Rim { fit: Fit }
   // At least 5% of the rim survives, it's round to within 2%, and its size is known to within 10%.
   claim @fit.share >= 0.05 and @fit.scatter <= 0.02 and @fit.margin <= 0.1
+  // No more than half of its arc is in one gap.
+  claim @fit.gap <= 0.5
 
 pub table Doubt     | reason: Str {
   too_few_points    | "too few rim points"
@@ -70,19 +77,22 @@ fn measure(points: [Point], returns_to_start: Bool) -> Fit? {
   best = try circle.fit(points)
   scatter_mm = (best.squared_error(points) / F64(points.size - 3)).sqrt()
   error_mm = max(scatter_mm, least_error_mm) * (try best.radius_sensitivity(points))
-  spanned = spanned_share(points, best.center)
+  arc = spanned_arc(points, best.center)
+  spanned = arc.angle / tau
   Fit {
     radius: best.radius,
     share: if returns_to_start and spanned > 0.5 { 1 } else { spanned },
     scatter: scatter_mm / best.radius,
     margin: 2 * error_mm / best.radius,
+    gap: arc.widest_gap / arc.angle,
   }
 }
 
 // The widest gap between the points is taken to be the part that's lost.
-fn spanned_share(points: [Point], center: Point) -> F64 {
+fn spanned_arc(points: [Point], center: Point) -> Arc {
   angles = points.map(p => (p.y - center.y).atan2(p.x - center.x)).sorted_by(angle => angle)
-  var widest = angles[0] + tau - angles[angles.size - 1]
-  for at in 1..angles.size { widest = max(widest, angles[at] - angles[at - 1]) }
-  1 - widest / tau
+  var gaps: List<F64> = [angles[0] + tau - angles[angles.size - 1]]
+  for at in 1..angles.size { gaps.push(angles[at] - angles[at - 1]) }
+  gaps.sort_by(gap => -gap)
+  Arc { angle: tau - gaps[0], widest_gap: gaps[1] }
 }

@@ -1,4 +1,4 @@
-import ./geometry { point }
+import ./geometry { distance, point }
 import ./samples { arc, jittered, path }
 
 type Radius = Int where 40 <= it <= 500
@@ -71,4 +71,63 @@ test "a diameter that's given is seldom out by a tenth, and never by a third" {
 
   expect given > 1200
   expect poor * 50 < given
+}
+
+type Bearing = Int where 0 <= it < 360
+type Bearings = List<Bearing> where it.size >= 5
+
+// The rim is so large that its diameter is never uncertain, however its points are bunched.
+fn at_bearings(bearings: [Bearing], turn: Bearing = 0) -> List<Point> {
+  bearings.map(bearing => {
+    angle = F64(bearing + turn).to_radians()
+    point(7000 + 5000 * angle.cos(), -3000 + 5000 * angle.sin())
+  })
+}
+
+// The whole degrees from each different bearing to the next one round, smallest first.
+fn gaps_between(bearings: [Bearing]) -> List<Int> {
+  Set.of(bearings)
+    .keys()
+    .map(bearing => {
+      var gap = 1
+      while not bearings.has((bearing + gap) % 360) { gap += 1 }
+      gap
+    })
+    .sorted()
+}
+
+test "a round rim is reliable just when no gap takes over half of its arc" (
+  bearings: Bearings,
+  turn: Bearing,
+  returns_to_start: Bool,
+) {
+  gaps = gaps_between(bearings)
+  within_arc = gaps[..gaps.size - 1]
+  degrees = within_arc.sum()
+  points = at_bearings(bearings, turn)
+  verdict = assess(if returns_to_start { points + [points[0]] } else { points }, 0)
+
+  // Exactly on a limit, either answer will do.
+  if gaps.size < 5 or degrees < 18 or within_arc.any(gap => 2 * gap > degrees) {
+    expect verdict is :doubtful(_)
+  } else if degrees > 18 and within_arc.all(gap => 2 * gap < degrees) {
+    expect verdict is :reliable(_)
+  }
+}
+
+test "a lost decimal point that throws a point far from the rest never gives a diameter" {
+  var tried = 0
+  for seed in 0..2000 {
+    exact = arc(F64(40 + seed % 7 * 30), F64(30 + seed % 83), 5 + seed % 8, start: F64(seed))
+    var points = jittered(exact, 0.3, seed)
+    at = seed / 8 % points.size
+    if seed % 3 == 0 { points[at].x *= 10 } else { points[at].y *= 10 }
+
+    sherd_width = distance(exact[0], exact[exact.size - 1])
+    if exact.any(p => distance(p, points[at]) < 2 * sherd_width) { continue }
+    expect assess(points, 0) is :doubtful(_)
+    tried += 1
+  }
+
+  expect tried > 1500
 }
