@@ -1,9 +1,7 @@
 # Notes
 
 ## Open questions
-- **When is a rim too short or irregular?** The spec gives no numbers. README.md lists the ones that were chosen, which are constants at the top of src/rim.stet.
-- **Which lines count as reconstructed?** Taken to be all but the measured wall section, so the mirrored outline and the whole rim line are dashed, however much of the rim survives.
-- **Is the scale common to all plates, or only within one?** All plates get the same scale, except that a shape with a pot too large for the page is drawn smaller, with a warning.
+None.
 
 ## Rules that must always hold
 1. Every fragment appears exactly once, under its unchanged catalog number.
@@ -13,6 +11,7 @@
 5. A plate holds pots of one shape.
 6. No drawing overlaps another or runs off its plate.
 7. No file of mine is replaced or removed, apart from the plates of an earlier run.
+8. A rim with more than half of its arc in one gap never gets a diameter, a share or a reconstructed line, and a rejected diameter never changes a plate's scale.
 
 ## Other rules
 - Spaces around a cell aren't part of it. Otherwise catalog numbers are compared exactly, so `7`, `007`, `a1` and `A1` are four fragments.
@@ -20,9 +19,11 @@
 - A catalog number or shape can't be blank or hold control characters. A very long one is set smaller, and never cut.
 - The rows for one part of a fragment have to be together. A second batch is refused as a number that was used twice.
 - A fragment needs two points on each face, but no rim points. A section that crosses itself, is inside out or has no thickness is refused. Such faults are reported once every row can be read.
+- No rim point is ever corrected, or dropped as a suspected slip.
 - A coordinate has to be within 1,000,000 mm of zero. A comma in a number is always a decimal comma.
 - Columns may come in any order, others are ignored, and semicolons or tabs may separate them. A file with no measurements is refused.
 - Shapes and catalog numbers are sorted as people count, so A9 is before A10. Within a shape, lone sections come last.
 - A shape that has to be reduced gets the first of 1:2, 3, 4, 5, 6, 8, 10, 15, 20 and so on at which it fits.
+- Everything but the measured section is dashed, including the whole rim line, however much of it survives.
 - A turn of 30° or more in a wall is carried to the axis as a level line. The bottom is left open unless the base survives.
 - Each plate is saved whole, but a run that's interrupted may leave old and new plates together. Running it again mends that.

@@ -32,7 +32,7 @@ The input is a UTF-8 CSV file with a row for each point, in millimeters.
     007,bowl,inner,-6,0
     007,bowl,inner,-18,38
 
-- **rim** points follow the outer edge of the lip from break to break, as seen from above, from any origin. For a complete rim, go all the way round and repeat the first point.
+- **rim** points follow the outer edge of the lip from break to break, as seen from above, from any origin. Spread them evenly along the rim. For a complete rim, go all the way round and repeat the first point.
 - **outer** and **inner** points run down each face from the lip to the break, with the fragment held as the pot stood. x grows outward and y downward, from any origin that both faces share.
 - The first outer point is on the edge that the rim points follow, which is where the diameter is taken. Give the top of a rounded lip as the first inner points. Points are joined by straight lines.
 
@@ -46,14 +46,20 @@ A file with mistakes is refused whole, with their line numbers, and the exit cod
 | rim irregular | The points typically miss the best circle by over 2% of its radius. |
 | diameter uncertain | The ± is over 10% of the diameter. |
 | wall crosses axis | The wall reaches further in than the radius and its margin allow. |
+| gap in rim points | One gap between neighboring points takes up more than half of their arc, by angle. |
+
+The first reason that applies is given. The points are taken in order round the fitted circle, however they were listed, and their arc is the circle less its widest gap, even for a complete rim.
+
+If you see `gap in rim points`, look for a mistyped point, such as 940 for 94.0 or a wrong sign. One stray point can fit a very different pot, and the command doesn't guess which it is. If they're all right, measure points that are spread along the rim. A slip that lands near the other points can still pass, and along the rim, near can be as far off as the sherd is long.
 
 The ± is two standard errors, taking the points to be no better than 0.2 mm. It assumes a round pot: a short piece of an oval one can't be told from a piece of a circle.
 
 ## What's proved, and what's tested
 These are proved:
 - Each fragment that was read is placed in the layout exactly once, under the catalog number that it was read with.
-- A diameter is never accepted from fewer than five points, or if the fit's figures miss the 5%, 2% or 10% limit above, and a drawing has reconstructed lines exactly when its diameter was accepted.
+- A diameter is never accepted from fewer than five points, or if the fit's figures miss the 5%, 2% or 10% limit above or put more than half of the arc in one gap. A gap is the reason only when the figures give no other.
+- A drawing has reconstructed lines exactly when its diameter was accepted.
 - A plate holds one shape. The spaces set aside for its drawings are on the page, don't overlap, and are large enough for each drawing's stated size at the plate's one scale.
 - A run that stops for an edited plate has saved and removed nothing.
 
-The rest is only tested: reading the CSV, fitting the circle and working out its figures, the drawings' geometry and size, recognizing edited and leftover plates, and writing the SVG, which includes the labels, the dashes and applying the scale. test/season.py measures the real plates of 2,000 fragments.
+The rest is only tested: reading the CSV, fitting the circle and working out its figures and gaps, the drawings' geometry and size, that a rejected diameter leaves the scale alone, recognizing edited and leftover plates, and writing the SVG, which includes the labels, the dashes and applying the scale. test/season.py measures the real plates of 2,000 fragments.

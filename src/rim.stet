@@ -9,6 +9,10 @@ const min_share = 0.05
 const max_scatter = 0.02
 const max_margin = 0.1
 
+// A circle can pass close to both a stray point and the cluster of good ones, and then the other
+// figures all look sound. What gives it away is the empty arc between them.
+const max_gap = 0.5
+
 // Points that happen to fit perfectly still weren't measured more finely than this.
 const least_error_mm = 0.2
 
@@ -34,6 +38,7 @@ pub table Doubt     | reason: Str {
   irregular         | "rim irregular"
   uncertain         | "diameter uncertain"
   wall_crosses_axis | "wall crosses axis"
+  gap_in_points     | "gap in rim points"
 }
 
 pub type Verdict = reliable(Rim) | doubtful(Doubt)
@@ -58,17 +63,20 @@ pub fn assess(points: [Point], inward_reach: F64) -> Verdict {
 
 // Each test is negated so that a value that isn't a number fails it.
 fn judge(fit: Fit, inward_reach: F64) -> Verdict {
-  // A sound rim is never turned down.
-  claim (result is :reliable(_))
-    == (fit.share >= 0.05
-      and fit.scatter <= 0.02
-      and fit.margin <= 0.1
-      and inward_reach <= fit.radius * (1 + fit.margin))
+  spec is_otherwise_sound = fit.share >= 0.05
+    and fit.scatter <= 0.02
+    and fit.margin <= 0.1
+    and inward_reach <= fit.radius * (1 + fit.margin)
+
+  // A sound rim is never turned down, and a gap is the reason only when there's no other.
+  claim (result is :reliable(_)) == (is_otherwise_sound and fit.gap <= 0.5)
+  claim (result is :doubtful(:gap_in_points)) == (is_otherwise_sound and not (fit.gap <= 0.5))
 
   if not (fit.share >= min_share) { return :doubtful(:too_short) }
   if not (fit.scatter <= max_scatter) { return :doubtful(:irregular) }
   if not (fit.margin <= max_margin) { return :doubtful(:uncertain) }
   if not (inward_reach <= fit.radius * (1 + fit.margin)) { return :doubtful(:wall_crosses_axis) }
+  if not (fit.gap <= max_gap) { return :doubtful(:gap_in_points) }
   :reliable(Rim { fit })
 }
 

@@ -115,6 +115,22 @@ test "a round rim is reliable just when no gap takes over half of its arc" (
   }
 }
 
+test "a complete rim's arc still leaves out its widest gap" {
+  expect assess(at_bearings([0, 30, 60, 100, 220, 0]), 0) is :doubtful(:gap_in_points)
+  expect reliable(at_bearings([0, 30, 60, 120, 220, 0])).percent() == 100
+}
+
+test "of two widest gaps, only one is the lost part" {
+  expect assess(at_bearings([0, 15, 30, 180, 195, 210]), 0) is :doubtful(:gap_in_points)
+}
+
+test "a gap is the last reason to be given" {
+  points = at_bearings([0, 2, 4, 6, 30])
+  expect assess(points, 0) is :doubtful(:gap_in_points)
+  expect assess(points, 6000) is :doubtful(:wall_crosses_axis)
+  expect assess(points.map(p => p.scale(0.005)), 0) is :doubtful(:uncertain)
+}
+
 test "a lost decimal point that throws a point far from the rest never gives a diameter" {
   var tried = 0
   for seed in 0..2000 {
