@@ -62,4 +62,4 @@ These are proved:
 - A plate holds one shape. The spaces set aside for its drawings are on the page, don't overlap, and are large enough for each drawing's stated size at the plate's one scale.
 - A run that stops for an edited plate has saved and removed nothing.
 
-The rest is only tested: reading the CSV, fitting the circle and working out its figures and gaps, the drawings' geometry and size, that a rejected diameter leaves the scale alone, recognizing edited and leftover plates, and writing the SVG, which includes the labels, the dashes and applying the scale. test/season.py measures the real plates of 2,000 fragments.
+The rest is only tested: reading the CSV, fitting the circle and working out its figures and gaps, the drawings' geometry and size, that a rejected diameter leaves the scale alone, recognizing edited and leftover plates, and writing the SVG, which includes the labels, the dashes and applying the scale. test/season.py measures the real plates of some 2,000 fragments, including 100 with a mistyped rim point.

@@ -11,7 +11,7 @@ import subprocess
 from xml.etree import ElementTree
 
 SVG = "{http://www.w3.org/2000/svg}"
-Pot = collections.namedtuple("Pot", "shape radius degrees depth wall_points")
+Pot = collections.namedtuple("Pot", "shape radius degrees depth wall_points has_slip", defaults=[False])
 
 random.seed(1)
 pots = {
@@ -25,6 +25,8 @@ pots = {
     for number in range(2000)
 }
 pots["scanned pithos"] = Pot("Pithoi", 450, 70, 900, 20000)
+for radius in range(100, 200):
+    pots[f"mistyped {radius}"] = Pot("Bowls", radius, 40, 50, 20, has_slip=True)
 
 with open("finds.csv", "w", newline="", encoding="utf-8") as file:
     rows = csv.writer(file)
@@ -33,6 +35,8 @@ with open("finds.csv", "w", newline="", encoding="utf-8") as file:
         for step in range(9):
             angle = math.radians(pot.degrees * step / 8)
             x, y = pot.radius * math.cos(angle), pot.radius * math.sin(angle)
+            if pot.has_slip and step == 4:
+                x *= 10
             rows.writerow([catalog, pot.shape, "rim", x, y])
         for part, offset in [("outer", 0), ("inner", -6)]:
             for step in range(pot.wall_points + 1):
@@ -55,8 +59,10 @@ def check_figure(figure, pot, scale):
     [section] = named(figure, "section")
     assert abs(max(y for _, y in points(section)) - pot.depth / scale) < 0.01
     others = [child for child in figure if child is not section and child.tag != SVG + "text"]
-    if pot.degrees == 8:
+    if pot.degrees == 8 or pot.has_slip:
         assert not others and "Ø" not in "".join(figure.itertext())
+        reason = "".join(named(figure, "note")[0].itertext())
+        assert reason == ("gap in rim points" if pot.has_slip else "rim too short")
         return
 
     for line in others:
@@ -78,6 +84,7 @@ drawn = []
 for path in glob.glob("out/*.svg"):
     plate = ElementTree.parse(path).getroot()
     scale = int(named(plate, "scale")[0].text[len("1:"):])
+    assert scale == (6 if named(plate, "shape")[0].text == "Pithoi" else 3), path
     bar_mm = 10 * int(named(plate, "bar-length")[0].text.split()[0])
     assert abs(float(named(plate, "bar")[0].get("width")) - bar_mm / scale) < 0.01
 
