@@ -6,12 +6,24 @@ import ./wall { Wall }
 
 pub data Find { catalog: Text, shape: Text, wall: Wall, verdict: Verdict }
 
+pub spec fn is_find_of(find: Find, fragment: Fragment) -> Bool {
+  find.catalog == fragment.catalog
+    and find.shape == fragment.shape
+    and identical(find.wall, fragment.wall)
+    and identical(find.verdict, rim.assess(fragment.rim, fragment.wall.inward_reach()))
+}
+
 pub fn examine(fragments: [Fragment]) -> List<Find> {
   // No fragment is lost, repeated or renumbered.
   claim is_permutation(
     result.map(find => find.catalog),
     fragments.map(fragment => fragment.catalog),
   )
+
+  // Each keeps its own shape and wall, and is judged by its own rim.
+  claim every find in result {
+    any fragment in fragments { is_find_of(find, fragment) }
+  }
 
   fragments.sorted_by(fragment => natural_key(fragment.catalog)).map(fragment => Find {
     catalog: fragment.catalog,
