@@ -52,13 +52,44 @@ pub fn Rim.percent(self) -> F64 { 100 * @fit.share }
 pub fn assess(points: [Point], inward_reach: F64) -> Verdict {
   claim if points.size < 5 { result is :doubtful(:too_few_points) }
 
+  // A rim has too few points exactly when it lacks five different ones.
+  claim if are_numbers(points) {
+    (result is not :doubtful(:too_few_points))
+      == any chosen: List<Point> { are_five_different(chosen, points) }
+  }
+
   // A point that was entered twice is no more evidence than it was once.
-  var distinct = points.sorted_by(p => (p.x, p.y))
-  distinct.dedup()
+  distinct = without_repeats(points)
+  prove if are_numbers(points) and distinct.size >= 5 { are_five_different(distinct, points) }
+  prove every chosen: List<Point> {
+    if are_five_different(chosen, points) { distinct.size >= 5 }
+  } by {
+    pigeonhole(chosen, p => p, distinct)
+  }
+
   if distinct.size < min_points { return :doubtful(:too_few_points) }
 
   fit = measure(distinct, points.first() == points.last()) else return :doubtful(:too_short)
   judge(fit, inward_reach)
+}
+
+// A point that holds a NaN isn't equal to itself. The CSV reader refuses those.
+spec fn are_numbers(points: [Point]) -> Bool {
+  every p in points { p == p }
+}
+
+spec fn are_five_different(chosen: [Point], points: [Point]) -> Bool {
+  chosen.size >= 5 and chosen.all_distinct(p => p) and every p in chosen { points.has(p) }
+}
+
+fn without_repeats(points: [Point]) -> List<Point> {
+  claim if are_numbers(points) { result.all_distinct(p => p) }
+  claim every p in result { p != p or points.has(p) }
+  claim every p in points { p != p or result.has(p) }
+
+  var sorted = points.sorted_by(p => (p.x, p.y))
+  sorted.dedup()
+  sorted
 }
 
 // Each test is negated so that a value that isn't a number fails it.

@@ -33,6 +33,8 @@ test "it takes five different points" {
   four = arc(80, 120, 4)
   expect assess([], 0) is :doubtful(:too_few_points)
   expect assess(four + four, 0) is :doubtful(:too_few_points)
+  expect assess(path([(0, 80), (-0.0, 80), (0, -80), (-0.0, -80), (80, 0), (-80, 0)]), 0)
+    is :doubtful(:too_few_points)
   expect assess(arc(80, 120, 5), 0) is :reliable(_)
 }
 
