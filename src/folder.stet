@@ -8,26 +8,93 @@ pub data ForeignFile { name: Text }
 
 // Leftovers from a longer run are removed, since they'd show their fragments a second time.
 pub fn replace_plates(folder: Path, pages: [Text]) {
-  claim if fails ForeignFile(_) { io.save never called and io.remove never called }
+  claim if fails ForeignFile(_) {
+    io.save never called and io.save_new never called and io.remove never called
+  }
+
+  // A file is only replaced or removed if this run found that it's an untouched plate.
+  claim before io.save(path, _, _) { was_read_as_plate(path) }
+  claim before io.remove(path, _) { was_read_as_plate(path) }
+  claim never uses files except [
+    files.read,
+    io.make_folders,
+    io.lock,
+    io.save,
+    io.save_new,
+    io.remove,
+  ]
+
+  // Every page is saved under its own number, and no plate beyond them is left.
+  claim if succeeds {
+    every at, page in pages { was_saved(plate_path(folder, at + 1), page) }
+  }
+
+  claim before io.remove(path, _) {
+    any number: Int {
+      number > pages.size and identical(path, plate_path(folder, number))
+    }
+  }
+
+  claim if succeeds {
+    any earlier_plates(listed) returned numbers {
+      identical(listed, folder) and every number in numbers {
+        number <= pages.size or was_removed(plate_path(folder, number))
+      }
+    }
+  }
 
   io.make_folders(folder)
   _lock = io.lock("{folder}/")
   earlier = earlier_plates(folder)
-  for at, page in pages { io.save("{folder}/{plate_name(at + 1)}", page + seal(page)) }
-  for number in earlier {
-    if number > pages.size { io.remove("{folder}/{plate_name(number)}") }
+  for at, page in pages {
+    path = plate_path(folder, at + 1)
+
+    // A name that wasn't listed may still be taken, as on a disk that ignores case.
+    if earlier.has(at + 1) { io.save(path, sealed(page)) } else { io.save_new(path, sealed(page)) }
+  }
+
+  for at, number in earlier {
+    invariant every done in earlier[..at] {
+      done <= pages.size or was_removed(plate_path(folder, done))
+    }
+
+    if number > pages.size { io.remove(plate_path(folder, number)) }
   }
 }
 
+spec fn was_read_as_plate(path: Path) -> Bool {
+  any io.read(from, _) returned file { identical(from, path) and is_sealed(file) }
+}
+
+spec fn was_removed(path: Path) -> Bool {
+  any io.remove(removed, _) returned _ { identical(removed, path) }
+}
+
+spec fn was_saved(path: Path, page: Str) -> Bool {
+  (any io.save(to, file, _) returned _ { identical(to, path) and file == sealed(page).bytes })
+    or any io.save_new(to, file, _) returned _ {
+      identical(to, path) and file == sealed(page).bytes
+    }
+}
+
 fn earlier_plates(folder: Path) -> List<Int> {
+  claim if succeeds {
+    any io.list_names(listed) returned names {
+      identical(listed, folder) and result == names.filter_map(name => plate_number(name))
+    }
+  }
+
   numbers = io.list_names(folder).filter_map(name => plate_number(name))
   for number in numbers {
-    name = plate_name(number)
-    if not is_sealed(io.read("{folder}/{name}")) { fail ForeignFile { name } }
+    if not is_sealed(io.read(plate_path(folder, number))) {
+      fail ForeignFile { name: plate_name(number) }
+    }
   }
 
   numbers
 }
+
+fn plate_path(folder: Path, number: Int) -> Path { "{folder}/{plate_name(number)}" }
 
 fn plate_name(number: Int) -> Text { "plate-{number.zero_pad(3)}.svg" }
 
@@ -38,6 +105,8 @@ fn plate_number(name: Str) -> Int? {
 
 // A plate ends with its own checksum, so that one that was touched up by hand is never lost.
 fn seal(page: [u8]) -> Text { "<!-- plates {codec.hex(sha256.sha256(page))} -->\n" }
+
+fn sealed(page: Str) -> Text { page + seal(page) }
 
 fn is_sealed(file: [u8]) -> Bool {
   page_size = file.size - seal("").size

@@ -1,0 +1,88 @@
+import sim
+import system { FakeDisk }
+
+with Fs, Disk, FileInfo, FileControl = FakeDisk.new()
+
+fn pages(run: Str, count: Int) -> List<Text> { List.filled_by(count, at => "{run} {at + 1}\n") }
+
+fn files_in_folder() -> Map<Text, Text> {
+  Map.of(io.list_names("out"), name => (name, io.read_text("out/{name}")))
+}
+
+table Name    | file: Str           | number: Int? {
+  first       | "plate-001.svg"     | 1
+  second      | "plate-002.svg"     | 2
+  third       | "plate-003.svg"     | 3
+  thousandth  | "plate-1000.svg"    | 1000
+  zeroth      | "plate-000.svg"     | none
+  unpadded    | "plate-2.svg"       | none
+  overpadded  | "plate-0002.svg"    | none
+  signed      | "plate-+02.svg"     | none
+  capitalized | "Plate-002.svg"     | none
+  backup      | "plate-002.svg.bak" | none
+}
+
+type Contents = untouched | edited | added_to | cut_short | seal_alone | empty | unrelated
+type PageCount = Int where 1 <= it <= 3
+
+fn Contents.text(self) -> Text {
+  plate = sealed("earlier jar\n")
+  match self {
+    :untouched => plate
+    :edited => plate.replace("jar", "jug")
+    :added_to => plate + "\n"
+    :cut_short => plate.first_bytes(plate.size - 1)
+    :seal_alone => plate.trim_prefix("earlier jar\n")
+    :empty => ""
+    :unrelated => "<svg/>".repeat(50)
+  }
+}
+
+test "a run changes the untouched plates and no other file, or else nothing" (
+  files: List<(Name, Contents)>,
+  count: PageCount,
+) {
+  io.make_folders("out")
+  present = Map.of_pairs(files)
+  for name, contents in present { io.save("out/{name.file}", contents.text()) }
+  var expected = files_in_folder()
+
+  if present.any((name, contents) => name.number is not none and contents is not :untouched) {
+    expect replace_plates("out", pages("new", count)) fails ForeignFile { .. }
+  } else {
+    replace_plates("out", pages("new", count))
+    expected.retain((file, _) => Name.all.any(name => name.file == file and name.number is none))
+    for number in 1..=count { expected["plate-00{number}.svg"] = sealed("new {number}\n") }
+  }
+
+  expect files_in_folder() == expected
+}
+
+test "an untouched plate is the only kind that's recognized" {
+  contents = each(Contents.all)
+  expect is_sealed(contents.text()) == (contents is :untouched)
+}
+
+test "on a disk that ignores case, a file that differs from a plate only in case is kept" {
+  Fs.ignores_case = true
+  io.make_folders("out")
+  io.save("out/Plate-001.svg", "inked by hand")
+  expect replace_plates("out", pages("new", 1)) fails io.Error { reason: :exists, .. }
+  expect files_in_folder() == Map.of_pairs([("Plate-001.svg", "inked by hand")])
+}
+
+test "a crash or a failing disk leaves whole plates, and the next run mends the folder" {
+  count = each(1, 3)
+  replace_plates("out", pages("old", 2))
+  io.save("out/notes.txt", "mine")
+
+  simulate(() => sim.with_crashes(() => {
+    replace_plates("out", pages("new", count)) catch io.Error(_) {}
+  }))
+
+  Disk.restart(Sim.below(9))
+  replace_plates("out", pages("new", count))
+  var expected: Map<Text, Text> = Map.of_pairs([("notes.txt", "mine")])
+  for number in 1..=count { expected["plate-00{number}.svg"] = sealed("new {number}\n") }
+  expect files_in_folder() == expected
+}
