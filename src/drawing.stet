@@ -1,5 +1,5 @@
 // One fragment's drawing, at life size. The origin is the middle of its top edge.
-import ./geometry { Point, bounds, point }
+import ./geometry { Point, are_below_top, bounds, point }
 import ./rim { Verdict }
 import ./silhouette { corners, innermost, mirrored, outermost }
 import ./wall { Wall }
@@ -21,6 +21,15 @@ pub type Drawing {
   pub readonly width: Extent,
   pub readonly height: Extent,
 }
+  // Nothing is drawn outside the stated width and height.
+  claim every p in @section { is_within(p, @width, @height) }
+  claim every line in @reconstructed {
+    every p in line.points { is_within(p, @width, @height) }
+  }
+
+pub spec fn is_within(p: Point, width: Extent, height: Extent) -> Bool {
+  2 * p.x.abs() <= F64(width) and 0 <= p.y <= F64(height)
+}
 
 pub fn Drawing.new(wall: Wall, verdict: Verdict) -> Drawing {
   // Without a reliable diameter the section stands alone, and with one it never does.
@@ -33,22 +42,55 @@ pub fn Drawing.new(wall: Wall, verdict: Verdict) -> Drawing {
   }
 
   lip = point(lip_x, -box.low.y)
-  Drawing {
-    section: mirrored(wall.surface().map(p => p + lip)),
-    reconstructed: if verdict is :reliable(_) { reconstruct(wall, lip) } else { [] },
-    width: extent(2 * max(lip.x + box.high.x, -(lip.x + box.low.x))),
-    height: extent(box.high.y - box.low.y),
+  framed(
+    mirrored(wall.surface().map(p => p + lip)),
+    if verdict is :reliable(_) { reconstruct(wall, lip) } else { [] },
+  )
+}
+
+// The size is taken from the points that will be drawn, so that no line can be left out of it.
+fn framed(take section: List<Point>, take reconstructed: List<Line>) -> Drawing {
+  proved require are_below_top(section)
+  proved require every line in reconstructed { are_below_top(line.points) }
+
+  var (width, height) = size_of(section)
+  for at, line in reconstructed {
+    invariant every p in section { is_within(p, width, height) }
+    invariant every seen in reconstructed[..at] {
+      every p in seen.points { is_within(p, width, height) }
+    }
+
+    (line_width, line_height) = size_of(line.points)
+    width = max(width, line_width)
+    height = max(height, line_height)
   }
+
+  Drawing { section, reconstructed, width, height }
+}
+
+fn size_of(points: [Point]) -> (Extent, Extent) {
+  claim if are_below_top(points) {
+    every p in points { is_within(p, result.0, result.1) }
+  }
+
+  (extent(points.map(p => 2 * p.x.abs())), extent(points.map(p => p.y)))
 }
 
 // The outside of the pot on the right of the axis, and its inside on the left.
 fn reconstruct(wall: Wall, lip: Point) -> List<Line> {
+  proved require are_below_top(wall.surface().map(p => p + lip))
+  claim not result.is_empty()
+  claim every line in result { are_below_top(line.points) }
+
   // The break closes the surface here, since on a level wall it's the edge that shows.
   surface = (wall.surface() + wall.inner.last_items(1)).map(p => p + lip)
   outer = wall.outer.map(p => p + lip)
   outside = outermost(surface, visible_depth(outer, surface))
   inside = innermost(surface, visible_depth(wall.inner.map(p => p + lip), surface))
+  prove are_below_top(surface) and are_below_top(outer)
+  prove are_below_top(outside) and are_below_top(inside)
   axis = Line { role: :axis, points: [point(0, 0), point(0, bounds(surface).high.y)] }
+  prove are_below_top(axis.points)
 
   var lines = rings(outside.first_items(1) + base(outer) + corners(outside))
   lines.append(rings(mirrored(inside.first_items(1) + corners(inside))))
@@ -67,6 +109,8 @@ fn visible_depth(face: [Point], surface: [Point]) -> F64 {
 // Where the pot stood, if the outer face goes on past its lowest point and ends at least halfway
 // to the axis. Otherwise the wall just broke off, and the drawing stays open.
 fn base(outer: [Point]) -> List<Point> {
+  claim if are_below_top(outer) { are_below_top(result) }
+
   bottom = bounds(outer).high.y
   end = outer[outer.size - 1]
   outer.filter(p => p.y == bottom and end.x < p.x / 2).first_items(1)
@@ -74,6 +118,10 @@ fn base(outer: [Point]) -> List<Point> {
 
 // A line from each point to the axis. Where two would crowd each other, the earlier one is kept.
 fn rings(edges: [Point]) -> List<Line> {
+  claim if are_below_top(edges) {
+    every line in result { are_below_top(line.points) }
+  }
+
   var kept = List<Point>()
   for edge in edges {
     if kept.all(other => (other.y - edge.y).abs() >= ring_spacing_mm) { kept.push(edge) }
@@ -82,6 +130,10 @@ fn rings(edges: [Point]) -> List<Line> {
   kept.map(edge => Line { role: :ring, points: [edge, point(0, edge.y)] })
 }
 
-fn extent(mm: F64) -> Extent {
-  mm.ceil().to_int(0, 1_000_000_000) else panic("a pot is less than 1,000 km across")
+// The whole millimeters that cover each of the lengths.
+fn extent(lengths: [F64]) -> Extent {
+  claim every length in lengths { length <= F64(result) }
+
+  longest = lengths.max() else 0
+  longest.ceil().to_int(0, 1_000_000_000) else panic("a pot is less than 1,000 km across")
 }

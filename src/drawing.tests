@@ -54,8 +54,13 @@ test "every line stays within the drawing's width and height" (
   }
 
   drawing = Drawing(wall, rim.assess(arc(F64(radius), 120), wall.inward_reach()))
-  for p in drawing.section + drawing.reconstructed.flat_map(line => line.points) {
-    expect p.x.abs() <= F64(drawing.width) / 2 + 1e-9
+  points = drawing.section + drawing.reconstructed.flat_map(line => line.points)
+  for p in points {
+    expect p.x.abs() <= F64(drawing.width) / 2
     expect 0 <= p.y <= F64(drawing.height)
   }
+
+  // Neither is a whole millimeter more than it has to be.
+  expect points.any(p => 2 * p.x.abs() > F64(drawing.width - 1))
+  expect points.any(p => p.y > F64(drawing.height - 1))
 }

@@ -18,6 +18,8 @@ pub fn centroid(points: [Point]) -> Point {
 
 pub fn bounds(points: [Point]) -> Bounds {
   require not points.is_empty()
+  claim every p in points { not (p.y < result.low.y) }
+  claim if are_below_top(points) { not (result.high.y < 0) }
 
   var low = points[0], high = points[0]
   for p in points {
@@ -26,6 +28,11 @@ pub fn bounds(points: [Point]) -> Bounds {
   }
 
   Bounds { low, high }
+}
+
+// No point is above y = 0. Worded this way, it doesn't have to rule out a NaN.
+pub spec fn are_below_top(points: [Point]) -> Bool {
+  every p in points { not (p.y < 0) }
 }
 
 // The segments of an open line.

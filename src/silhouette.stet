@@ -1,5 +1,5 @@
 // What can be seen of a wall once it's turned around the pot's axis. x grows outward.
-import ./geometry { Point, Segment, distance, point, segments }
+import ./geometry { Point, Segment, are_below_top, distance, point, segments }
 
 // A corner turns by this much between the points this far before and after it, so that neither a
 // smooth curve nor the noise in closely spaced points counts as one.
@@ -9,13 +9,26 @@ const corner_reach_mm = 3.0
 // The outer edge of a connected line, from its top down to `bottom`, which is one of its depths.
 // It leaves out whatever is hidden, such as the hollow under a hooked rim.
 pub fn outermost(line: [Point], bottom: F64) -> List<Point> {
+  claim if are_below_top(line) { are_below_top(result) }
+
   var depths = line.map(p => p.y).filter(y => y <= bottom).sorted_by(y => y)
   depths.dedup()
+  prove if are_below_top(line) {
+    every y in depths { not (y < 0) }
+  }
 
   // The line doesn't cross itself, so one segment is outermost between each depth and the next.
   var bands: List<Segment?> = List.filled(depths.size - 1, none)
   for segment in segments(line) {
+    invariant if are_below_top(line) {
+      every band in bands { is_below_top(band) }
+    }
+
     for at in depths.partition_point(y => y < segment.top())..bands.size {
+      invariant if are_below_top(line) {
+        every band in bands { is_below_top(band) }
+      }
+
       if depths[at] >= segment.bottom() { break }
       piece = Segment {
         start: at_depth(segment, depths[at]),
@@ -29,12 +42,18 @@ pub fn outermost(line: [Point], bottom: F64) -> List<Point> {
 
   var outline = List<Point>()
   for band in bands {
+    invariant if are_below_top(line) { are_below_top(outline) }
+
     piece = band else panic("a connected line passes through every depth")
     outline.extend([piece.start, piece.end])
   }
 
   outline.dedup()
   outline
+}
+
+spec fn is_below_top(band: Segment?) -> Bool {
+  if band is some(piece) { not (piece.start.y < 0 or piece.end.y < 0) } else { true }
 }
 
 pub fn innermost(line: [Point], bottom: F64) -> List<Point> {
@@ -47,6 +66,8 @@ pub fn mirrored(line: [Point]) -> List<Point> { line.map(p => point(-p.x, p.y)) 
 // A level step counts only at its end nearer the axis, so that a line from there doesn't retrace
 // it.
 pub fn corners(outline: [Point]) -> List<Point> {
+  claim if are_below_top(outline) { are_below_top(result) }
+
   var found = List<(F64, Point)>()
   for at, here in outline {
     neighbors = outline[..at].last_items(1) + outline[at + 1..].first_items(1)
