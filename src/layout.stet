@@ -35,16 +35,22 @@ pub type Plate {
   pub readonly cells: List<Cell>,
 }
   claim every cell in @cells { cell.figure.find.shape == @shape }
-  claim every cell in @cells { is_on_page(cell) and holds_its_drawing(cell, @scale) }
+  claim every cell in @cells { is_on_page(cell) and holds_its_figure(cell, @scale) }
   claim are_apart(@cells)
 
 spec fn is_on_page(cell: Cell) -> Bool {
   0 <= cell.left <= area_width - cell.width and 0 <= cell.top <= area_height - cell.height
 }
 
-spec fn holds_its_drawing(cell: Cell, scale: Int) -> Bool {
-  cell.figure.drawing.width <= cell.width * scale
-    and cell.figure.drawing.height <= cell.height * scale
+// Inside its padding, a cell has room for its drawing, and for the caption below that.
+pub spec fn holds_its_figure(cell: Cell, scale: Int) -> Bool {
+  width = cell.width - 2 * padding
+  height = cell.height - 2 * padding
+  catalog_width = unicode.display_width(cell.figure.find.catalog) * catalog_column_width
+  cell.figure.drawing.width <= width * scale
+    and cell.figure.drawing.height <= (height - caption_height) * scale
+    and width >= min_caption_width
+    and width >= min(catalog_width, max_drawing_width)
 }
 
 // Each cell is to the left of every later one, or above it.
@@ -133,7 +139,16 @@ fn place(shape: Str, scale: Scale, rows: [List<Figure>]) -> Plate {
 
   tops = spread(rows.map(row => row_height(row, scale)), area_height, max_row_gap)
   var cells = List<Cell>()
-  for at, row in rows { cells.append(place_row(row, tops[at], scale)) }
+  for at, row in rows {
+    // The rows so far end above every later one.
+    invariant are_apart(cells)
+    invariant every cell in cells {
+      every later in at..rows.size { cell.top + cell.height <= tops[later] }
+    }
+
+    cells.append(place_row(row, tops[at], scale))
+  }
+
   Plate { shape, scale, cells }
 }
 
@@ -142,7 +157,7 @@ fn place_row(row: [Figure], top: Int, scale: Scale) -> List<Cell> {
   claim are_apart(result)
   claim every cell in result {
     0 <= cell.left <= area_width - cell.width
-      and holds_its_drawing(cell, scale)
+      and holds_its_figure(cell, scale)
       and cell.top == top
       and cell.height <= row_height(row, scale)
   }
