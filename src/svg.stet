@@ -25,9 +25,20 @@ const min_dashed_step = 0.3
 const monospace_advance = 0.61
 const serif_advance = 0.7
 
-pub fn render(plate: Plate, number: Int) -> Text {
-  figures = plate.cells.map(cell => figure(cell, plate.scale))
-  page: Html = """
+pub fn render(plate: Plate, number: Int) -> Text { page(plate, number).xml() }
+
+fn page(plate: Plate, number: Int) -> Html {
+  // The page has a figure for each of the plate's cells, and no others.
+  claim every cell in plate.cells { shows(result, figure(cell, plate.scale)) }
+  claim figure.calls.size == plate.cells.size
+
+  // The scale that's printed is the one for every point, and for the scale bar.
+  claim result.text().contains(">1:{plate.scale}</text>")
+  claim before on_paper(_, scale) { scale == plate.scale }
+  claim before scale_bar(scale) { scale == plate.scale }
+
+  figures = joined(plate.cells.map(cell => figure(cell, plate.scale)))
+  """
     <svg xmlns="http://www.w3.org/2000/svg" width="{page_width}mm" height="{page_height}mm"
       viewBox="0 0 {page_width} {page_height}" stroke-linejoin="round"
       font-family="'Times New Roman', 'Liberation Serif', serif" font-size="2.9">
@@ -43,15 +54,33 @@ pub fn render(plate: Plate, number: Int) -> Text {
     </svg>
 
     """
-  page.xml()
+}
+
+spec fn shows(whole: Html, part: Html) -> Bool { whole.text().contains(part.text()) }
+
+proof fn shows_through(whole: Html, middle: Html, part: Html) {
+  about shows(whole, middle), shows(middle, part)
+  claim if shows(whole, middle) and shows(middle, part) { shows(whole, part) }
+}
+
+fn joined(parts: [Html]) -> Html {
+  claim every part in parts { shows(result, part) }
+
+  "{parts}"
 }
 
 fn figure(cell: Cell, scale: Scale) -> Html {
+  claim result.text().contains(section_points(cell.figure.drawing.section, scale))
+
+  // Every reconstructed line is drawn, and drawn dashed.
+  claim every line in cell.figure.drawing.reconstructed { shows(result, dashed(line, scale)) }
+  claim dashed.calls.size == cell.figure.drawing.reconstructed.size
+
   drawing = cell.figure.drawing
   middle = F64(area_left + cell.left) + F64(cell.width) / 2
   baseline = drawing.height.ceil_div(scale) + 5
   tints = drawing.reconstructed.filter(line => line.role is :outline).map(line => tint(line, scale))
-  lines = drawing.reconstructed.map(line => dashed(line, scale))
+  lines = joined(drawing.reconstructed.map(line => dashed(line, scale)))
   """
     <g class="fragment" transform="translate({middle} {area_top + cell.top + padding})">
     {tints}{lines}<polygon class="section" points="{coordinates(drawing.section, scale)}"/>
@@ -59,6 +88,12 @@ fn figure(cell: Cell, scale: Scale) -> Html {
     </g>
 
     """
+}
+
+spec fn section_points(section: [Point], scale: Scale) -> [u8] {
+  `<polygon class="section" points="`.bytes
+    + coordinates(section, scale).html_escaped()
+    + `"/>`.bytes
 }
 
 // Shades the outside of the pot, between its outline and the axis.
@@ -73,6 +108,12 @@ fn tint(outline: Line, scale: Scale) -> Html {
 
 // This is the only stroke in a drawing. The dashes of a very short line shrink so that it has gaps.
 fn dashed(line: Line, scale: Scale) -> Html {
+  // It's written with dashes and gaps that are too long to round to zero.
+  claim result.text().starts_with("<polyline ")
+  claim any dash: F64 {
+    0.02 <= dash <= 2.5 and result.text().contains(dash_pattern(dash))
+  }
+
   (weight, full_dash) = match line.role {
     :outline => (0.35, 1.5)
     :ring => (0.2, 1.5)
@@ -81,12 +122,20 @@ fn dashed(line: Line, scale: Scale) -> Html {
 
   points = thinned(line.points, min_dashed_step * F64(scale))
   length = segments(points).sum(segment => distance(segment.start, segment.end)) / F64(scale)
-  dash = (length / 3).clamp(0.02, full_dash)
+  dash = if length / 3 > 0.02 { min(length / 3, full_dash) } else { 0.02 }
   """
     <polyline class="{line.role.name}" fill="none" stroke="black" stroke-width="{weight}"
       stroke-dasharray="{mm(dash)} {mm(dash / 2)}" points="{coordinates(points, scale)}"/>
 
     """
+}
+
+spec fn dash_pattern(dash: F64) -> [u8] {
+  ` stroke-dasharray="`.bytes
+    + mm(dash).html_escaped()
+    + " ".bytes
+    + mm(dash / 2).html_escaped()
+    + `"`.bytes
 }
 
 fn caption(find: Find, baseline: Int, room: Int) -> Html {
@@ -154,7 +203,15 @@ fn scale_bar_cm(scale: Scale) -> Int {
 }
 
 fn coordinates(points: [Point], scale: Scale) -> Text {
-  points.map(p => "{mm(p.x / F64(scale))},{mm(p.y / F64(scale))}").join(" ")
+  points.map(p => on_paper(p, scale)).map(p => "{mm(p.x)},{mm(p.y)}").join(" ")
+}
+
+fn on_paper(p: Point, scale: Scale) -> Point {
+  // Enlarged by the scale, it's the real point again, to within a thousandth of a millimeter.
+  claim if p.x.abs() <= 1e9 { (result.x * F64(scale) - p.x).abs() <= 0.001 }
+  claim if p.y.abs() <= 1e9 { (result.y * F64(scale) - p.y).abs() <= 0.001 }
+
+  point(p.x / F64(scale), p.y / F64(scale))
 }
 
 fn mm(length: F64) -> Text { length.to_fixed(2) }

@@ -27,6 +27,11 @@ test "a line that's shorter than a dash still has gaps" {
   expect dashed(line, 10).text().contains(`stroke-dasharray="0.20 0.10"`)
 }
 
+test "the shortest dashes and gaps don't round to zero" {
+  line = Line { role: each(drawing.Role.all), points: [point(0, 0), point(0, each(0.0, 0.1))] }
+  expect dashed(line, 100).text().contains(`stroke-dasharray="0.02 0.01"`)
+}
+
 test "the zigzag of a dense scan doesn't close the gaps between dashes" {
   points = List.filled_by(3001, at => point(F64(at % 2) * 0.2, F64(at) / 100))
   drawn = dashed(Line { role: :outline, points }, 3)
