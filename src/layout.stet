@@ -38,7 +38,7 @@ pub type Plate {
   claim every cell in @cells { is_on_page(cell) and holds_its_figure(cell, @scale) }
   claim are_apart(@cells)
 
-spec fn is_on_page(cell: Cell) -> Bool {
+pub spec fn is_on_page(cell: Cell) -> Bool {
   0 <= cell.left <= area_width - cell.width and 0 <= cell.top <= area_height - cell.height
 }
 

@@ -2,7 +2,6 @@
 import markup
 import unicode
 import ./drawing { Line }
-import ./finds { Find }
 import ./geometry { Point, distance, point, segments, thinned }
 import ./layout { Cell, Plate, Scale, area_height, area_width, catalog_column_width, padding }
 
@@ -21,8 +20,13 @@ const max_scale_bar_width = 50
 // solid.
 const min_dashed_step = 0.3
 
-// The width of a character as a fraction of the font size.
-const monospace_advance = 0.61
+const line_height = 4
+const full_catalog_size = 328  // in hundredths of a millimeter
+
+// The width of a fixed-width character, in thousandths of the font size.
+const monospace_advance = 609
+
+// The width of a title's character, as a fraction of the font size.
 const serif_advance = 0.7
 
 pub fn render(plate: Plate, number: Int) -> Text { page(plate, number).xml() }
@@ -70,6 +74,7 @@ fn joined(parts: [Html]) -> Html {
 }
 
 fn figure(cell: Cell, scale: Scale) -> Html {
+  claim result.text().contains(label_text(cell.figure.find.catalog))
   claim result.text().contains(section_points(cell.figure.drawing.section, scale))
 
   // Every reconstructed line is drawn, and drawn dashed.
@@ -77,14 +82,13 @@ fn figure(cell: Cell, scale: Scale) -> Html {
   claim dashed.calls.size == cell.figure.drawing.reconstructed.size
 
   drawing = cell.figure.drawing
-  middle = F64(area_left + cell.left) + F64(cell.width) / 2
-  baseline = drawing.height.ceil_div(scale) + 5
+  at = origin(cell)
   tints = drawing.reconstructed.filter(line => line.role is :outline).map(line => tint(line, scale))
   lines = joined(drawing.reconstructed.map(line => dashed(line, scale)))
   """
-    <g class="fragment" transform="translate({middle} {area_top + cell.top + padding})">
+    <g class="fragment" transform="translate({at.x} {at.y})">
     {tints}{lines}<polygon class="section" points="{coordinates(drawing.section, scale)}"/>
-    {caption(cell.figure.find, baseline, cell.width - 2 * padding)}
+    {caption(cell, scale)}
     </g>
 
     """
@@ -94,6 +98,24 @@ spec fn section_points(section: [Point], scale: Scale) -> [u8] {
   `<polygon class="section" points="`.bytes
     + coordinates(section, scale).html_escaped()
     + `"/>`.bytes
+}
+
+spec fn label_text(catalog: Str) -> [u8] { ">".bytes + catalog.html_escaped() + "</text>".bytes }
+
+// Where the middle of the drawing's top edge goes on the page.
+fn origin(cell: Cell) -> Point {
+  point(F64(area_left + cell.left) + F64(cell.width) / 2, F64(area_top + cell.top + padding))
+}
+
+// Each point of a drawing lands inside its cell, with most of the padding to spare, and above the
+// caption.
+pub proof fn stays_in_its_cell(cell: Cell, scale: Scale, p: Point) {
+  require layout.is_on_page(cell), layout.holds_its_figure(cell, scale)
+  require drawing.is_within(p, cell.figure.drawing.width, cell.figure.drawing.height)
+
+  spec at = origin(cell) + on_paper(p, scale)
+  claim F64(area_left + cell.left + 2) <= at.x <= F64(area_left + cell.left + cell.width - 2)
+  claim F64(area_top + cell.top + 2) <= at.y <= F64(area_top + cell.top + cell.height - 12)
 }
 
 // Shades the outside of the pot, between its outline and the axis.
@@ -138,8 +160,12 @@ spec fn dash_pattern(dash: F64) -> [u8] {
     + `"`.bytes
 }
 
-fn caption(find: Find, baseline: Int, room: Int) -> Html {
-  column = min(F64(catalog_column_width), F64(room) / F64(unicode.display_width(find.catalog)))
+fn caption(cell: Cell, scale: Scale) -> Html {
+  claim result.text().contains(label_text(cell.figure.find.catalog))
+
+  find = cell.figure.find
+  baseline = catalog_baseline(cell, scale)
+  size = catalog_size(unicode.display_width(find.catalog), cell.width - 2 * padding)
   note: Html = match find.verdict {
     :reliable(rim) => "Ø {(rim.diameter() / 10).to_fixed(1)} cm · {rim.percent().round()}%"
     :doubtful(doubt) => "<tspan font-style='italic'>{doubt.reason}</tspan>"
@@ -147,10 +173,29 @@ fn caption(find: Find, baseline: Int, room: Int) -> Html {
 
   """
     <text class="catalog" y="{baseline}" text-anchor="middle" font-family="monospace"
-      font-weight="bold" font-size="{mm(column / monospace_advance)}"
+      font-weight="bold" font-size="{mm(F64(size) / 100)}"
       xml:space="preserve">{find.catalog}</text>
-    <text class="note" y="{baseline + 4}" text-anchor="middle">{note}</text>
+    <text class="note" y="{baseline + line_height}" text-anchor="middle">{note}</text>
     """
+}
+
+fn catalog_baseline(cell: Cell, scale: Scale) -> Int {
+  // Both lines of the caption are below the drawing, and clear of the cell's bottom padding.
+  claim (result - line_height) * scale >= cell.figure.drawing.height
+  claim if layout.holds_its_figure(cell, scale) { result + line_height < cell.height - 2 * padding }
+
+  cell.figure.drawing.height.ceil_div(scale) + line_height + 1
+}
+
+// The font size in hundredths of a millimeter, which is as finely as it's written. It's rounded
+// down, since a long number would add up the error of rounding to the nearest.
+fn catalog_size(columns: Int, room: Int) -> Int {
+  require columns >= 0, room >= 0
+  claim result * columns * monospace_advance <= room * 100_000
+  claim if columns * catalog_column_width <= room { result == full_catalog_size }
+
+  if columns == 0 { return full_catalog_size }
+  min(full_catalog_size, room * 100_000 / (columns * monospace_advance))
 }
 
 fn heading(shape: Str, number: Int) -> Html {

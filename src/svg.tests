@@ -1,4 +1,5 @@
 import ./samples { cylinder }
+import ./finds { Find }
 
 fn plate_of(find: Find, scale: Scale) -> Text { render(layout.arrange([find], scale)[0], 7) }
 
@@ -20,6 +21,13 @@ test "markup in a label is shown as text" {
   page = plate_of(cylinder("<b>&  1", "</svg>", 200, 40), 4)
   expect page.count(">&lt;b&gt;&amp;  1<") == 1
   expect page.count("</svg>") == 1
+}
+
+test "a catalog number is set small enough for the page, however long it is" {
+  (length, size) = each((1, "3.28"), (92, "3.28"), (93, "3.24"), (4600, "0.06"), (20_000, "0.01"))
+  page = plate_of(cylinder("7".repeat(length), "jar", 200, 40), 4)
+  expect page.contains(`font-weight="bold" font-size="` + size)
+  expect page.contains(">{"7".repeat(length)}<")
 }
 
 test "a line that's shorter than a dash still has gaps" {
