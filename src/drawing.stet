@@ -35,18 +35,27 @@ pub fn Drawing.new(wall: Wall, verdict: Verdict) -> Drawing {
   // Without a reliable diameter the section stands alone, and with one it never does.
   claim result.reconstructed.is_empty() == (verdict is :doubtful(_))
 
-  box = bounds(wall.surface())
-  lip_x = match verdict {
-    :reliable(rim) => rim.radius()
-    :doubtful(_) => -(box.low.x + box.high.x) / 2
-  }
+  // A lone section depends on nothing but its wall, so a rejected diameter can't change its size.
+  claim if verdict is :doubtful(_) { identical(result, section_alone(wall)) }
 
-  lip = point(lip_x, -box.low.y)
-  framed(
-    mirrored(wall.surface().map(p => p + lip)),
-    if verdict is :reliable(_) { reconstruct(wall, lip) } else { [] },
-  )
+  match verdict {
+    :reliable(rim) => whole_pot(wall, rim.radius())
+    :doubtful(_) => section_alone(wall)
+  }
 }
+
+fn whole_pot(wall: Wall, radius: F64) -> Drawing {
+  lip = point(radius, -bounds(wall.surface()).low.y)
+  framed(cut_open(wall, lip), reconstruct(wall, lip))
+}
+
+pub fn section_alone(wall: Wall) -> Drawing {
+  box = bounds(wall.surface())
+  framed(cut_open(wall, point(-(box.low.x + box.high.x) / 2, -box.low.y)), [])
+}
+
+// The section is drawn on the left, as the mirror image of a wall whose lip is at `lip`.
+fn cut_open(wall: Wall, lip: Point) -> List<Point> { mirrored(wall.surface().map(p => p + lip)) }
 
 // The size is taken from the points that will be drawn, so that no line can be left out of it.
 fn framed(take section: List<Point>, take reconstructed: List<Line>) -> Drawing {

@@ -26,6 +26,9 @@ pub type Scale = Int where 1 <= it <= 10_000_000
 pub type Figure { pub readonly find: Find, pub readonly drawing: Drawing }
   // A section stands alone exactly when its rim is in doubt.
   claim @drawing.reconstructed.is_empty() == (@find.verdict is :doubtful(_))
+  // It's drawn from its own find, and if the rim is in doubt, from the wall and nothing else.
+  claim identical(@drawing, Drawing(@find.wall, @find.verdict))
+  claim if @find.verdict is :doubtful(_) { identical(@drawing, drawing.section_alone(@find.wall)) }
 
 pub data Cell { figure: Figure, left: Int, top: Int, width: Int, height: Int }
 
@@ -67,9 +70,33 @@ spec fn figures_on(plates: [Plate]) -> [Figure] {
   plates.flat_map(plate => plate.cells.map(cell => cell.figure))
 }
 
+spec fn is_customary(scale: Int) -> Bool { scale <= 6 or scale == 8 or scale % 5 == 0 }
+
+// The drawing is too large for a page at the wanted scale, and at each customary one before
+// `chosen`.
+spec fn needs_reduction(drawing: Drawing, wanted: Int, chosen: Int) -> Bool {
+  every scale in wanted..chosen {
+    if scale == wanted or is_customary(scale) {
+      drawing.width > 184 * scale or drawing.height > 227 * scale
+    }
+  }
+}
+
+spec fn is_scale_for(chosen: Int, shape: Str, figures: [Figure], wanted: Int) -> Bool {
+  chosen == wanted
+    or (chosen > wanted and is_customary(chosen) and any figure in figures {
+      figure.find.shape == shape and needs_reduction(figure.drawing, wanted, chosen)
+    })
+}
+
 pub fn arrange(finds: [Find], wanted: Scale) -> List<Plate> {
   // Every find is on the plates exactly once, unchanged.
   claim is_permutation(figures_on(result).map(figure => figure.find), finds)
+
+  // A plate is at the wanted scale, or reduced no further than a drawing of its own shape needs.
+  claim every plate in result {
+    is_scale_for(plate.scale, plate.shape, figures_on(result), wanted)
+  }
 
   figures = finds.map(find => Figure { find, drawing: Drawing(find.wall, find.verdict) })
   spec unsorted = figures
@@ -84,6 +111,9 @@ pub fn arrange(finds: [Find], wanted: Scale) -> List<Plate> {
   var plates = List<Plate>()
   for at, group in groups {
     invariant identical(figures_on(plates), groups[..at].flat_map(done => done))
+    invariant every plate in plates {
+      is_scale_for(plate.scale, plate.shape, figures_on(plates), wanted)
+    }
 
     plates.append(arrange_shape(group[0].find.shape, group, wanted))
   }
@@ -94,6 +124,9 @@ pub fn arrange(finds: [Find], wanted: Scale) -> List<Plate> {
 fn arrange_shape(shape: Str, figures: [Figure], wanted: Scale) -> List<Plate> {
   proved require every figure in figures { figure.find.shape == shape }
   claim identical(figures_on(result), figures)
+  claim every plate in result {
+    plate.shape == shape and is_scale_for(plate.scale, shape, figures, wanted)
+  }
 
   scale = common_scale(figures, wanted)
   rows = runs(figures, area_width, figure => figure.width(scale))
@@ -115,8 +148,18 @@ fn common_scale(figures: [Figure], wanted: Scale) -> Scale {
     figure.width(result) <= area_width and figure.height(result) <= area_height
   }
 
+  claim result == wanted
+    or (result > wanted
+      and is_customary(result)
+      and any figure in figures { needs_reduction(figure.drawing, wanted, result) })
+
   var needed = 1
   for at, figure in figures {
+    invariant needed == 1 or any seen in figures[..at] {
+      seen.drawing.width > (needed - 1) * max_drawing_width
+        or seen.drawing.height > (needed - 1) * max_drawing_height
+    }
+
     invariant every seen in figures[..at] {
       seen.drawing.width <= needed * max_drawing_width
         and seen.drawing.height <= needed * max_drawing_height
@@ -135,6 +178,7 @@ fn place(shape: Str, scale: Scale, rows: [List<Figure>]) -> Plate {
     every figure in row { figure.find.shape == shape }
   }
 
+  claim result.shape == shape and result.scale == scale
   claim identical(result.cells.map(cell => cell.figure), rows.flat_map(row => row))
 
   tops = spread(rows.map(row => row_height(row, scale)), area_height, max_row_gap)

@@ -62,3 +62,23 @@ test "every find is placed once, on the page and clear of the others" (
 
   expect placed.sorted() == finds.map(find => find.catalog).sorted()
 }
+
+test "a shape gets the first scale at which it fits, and a rejected diameter doesn't count" (
+  whole: List<Pot>,
+  rejected: List<Pot>,
+  wanted: SmallScale,
+) {
+  // A quarter of a rim that's over 200 mm across is reliable, and 5° of one never is.
+  finds = whole.map(pot => cylinder("1", pot.shape.name, 200 + pot.diameter, pot.depth))
+    + rejected.map(pot => cylinder("2", pot.shape.name, 10 * pot.diameter, pot.depth, degrees: 5))
+
+  for plate in arrange(finds, wanted) {
+    expected = [1, 2, 3, 4, 5, 6].first_where(scale => {
+      scale >= wanted
+        and whole.all(pot => pot.shape.name != plate.shape or 200 + pot.diameter <= 184 * scale)
+        and (whole + rejected).all(pot => pot.shape.name != plate.shape or pot.depth <= 227 * scale)
+    })
+
+    expect expected == plate.scale
+  }
+}
