@@ -29,13 +29,37 @@ type Sheet {
   drafts: Map<Text, Draft> = Map(),
   shape_spellings: Map<Text, Text> = Map(),
   previous: Row? = none,
+  rows: ProofOnly<List<Row>> = proof_only([]),
 }
+  claim are_drafts_of(@drafts, @rows)
+  claim every key, spelling in @shape_spellings { unicode.name_key(spelling) == key }
 
 // Returns one fragment for each catalog number. A file with a mistake is refused whole, since
 // skipping a fragment would leave it off the plates.
 pub fn parse(text: Str) -> List<Fragment> {
+  claim if succeeds { result.all_distinct(fragment => fragment.catalog) }
+  claim if succeeds {
+    every row in decoded_rows() {
+      any fragment in result { fragment.catalog == row.catalog }
+    }
+  }
+
+  claim if succeeds {
+    every fragment in result { is_made_of(fragment, decoded_rows()) }
+  }
+
+  reader = open_reader(text) catch csv.ParseError(e) { fail Mistakes { all: [mistake_of(e)] } }
+  drafts = read_drafts(reader)
   var fragments = List<Fragment>(), mistakes = List<Mistake>()
-  for catalog, draft in read_drafts(text) {
+  for catalog, draft in drafts {
+    invariant fragments.all_distinct(fragment => fragment.catalog)
+    invariant every fragment in fragments { not _rest.has(fragment.catalog) }
+    invariant if mistakes.is_empty() {
+      every done, _ in drafts {
+        _rest.has(done) or any fragment in fragments { fragment.catalog == done }
+      }
+    }
+
     wall = Wall(draft.points(:outer), draft.points(:inner)) catch flaw {
       mistakes.push(Mistake { line: draft.line, message: "{catalog}: {flaw.message()}" })
       continue
@@ -48,16 +72,29 @@ pub fn parse(text: Str) -> List<Fragment> {
   fragments
 }
 
-fn read_drafts(text: Str) -> Map<Text, Draft> {
+fn read_drafts(take reader: csv.Reader) -> Map<Text, Draft> {
+  claim if succeeds { are_drafts_of(result, decoded_rows()) }
+  claim if succeeds { have_their_shapes(result, decoded_rows()) }
+
+  // The file was read to its end, and every row that isn't blank was accepted.
+  claim if succeeds { last csv.Reader.next returned false and no_row_was_skipped() }
+  claim if succeeds { decode_row never failed and Sheet.add never failed }
+
   var sheet = Sheet {}, mistakes = List<Mistake>()
-  {
-    var reader = open_reader(text)
-    while reader.next() {
-      if reader.row.all(cell => cell.is_blank()) { continue }
-      sheet.add(decode_row(reader), reader.line) catch mistake { mistakes.push(mistake) }
+  loop {
+    invariant identical(sheet.rows, decoded_rows())
+    invariant if mistakes.is_empty() { decode_row never failed and Sheet.add never failed }
+    invariant if mistakes.is_empty() { no_row_was_skipped() }
+    invariant if mistakes.is_empty() { have_their_shapes(sheet.drafts, sheet.rows) }
+
+    has_row = reader.next() catch e {
+      mistakes.push(mistake_of(e))
+      break
     }
-  } catch csv.ParseError(e) {
-    mistakes.push(Mistake { line: e.line, message: "{e.kind.message()}" })
+
+    if not has_row { break }
+    if reader.row.all(cell => cell.is_blank()) { continue }
+    sheet.add(decode_row(reader), reader.line) catch mistake { mistakes.push(mistake) }
   }
 
   if not mistakes.is_empty() { fail Mistakes { all: mistakes } }
@@ -80,6 +117,10 @@ fn open_reader(text: Str) -> csv.Reader {
   reader
 }
 
+fn mistake_of(e: csv.ParseError) -> Mistake {
+  Mistake { line: e.line, message: "{e.kind.message()}" }
+}
+
 fn decode_row(reader: csv.Reader) -> Row {
   has_comma = ["x", "y"].any(column => reader.get(column) is some(cell) and cell.has(','))
   decimal_mark: csv.DecimalMark = if has_comma { :comma } else { :point }
@@ -90,8 +131,14 @@ fn decode_row(reader: csv.Reader) -> Row {
 }
 
 fn Sheet.add(edit self, row: Row, line: Int) {
+  claim identical(@rows, old @rows + [row])
+  claim if succeeds and have_their_shapes(old @drafts, old @rows) {
+    have_their_shapes(@drafts, @rows)
+  }
+
   is_continued = @previous is some(last) and last.catalog == row.catalog and last.part == row.part
   @previous = row
+  @rows = proof_only(@rows + [row])
 
   shape = @shape_spellings.get_or_insert(unicode.name_key(row.shape), row.shape)
   edit draft = @drafts.get_or_insert(row.catalog, Draft { line, shape })
@@ -118,4 +165,49 @@ fn is_label(text: Str) -> Bool {
     and not text.chars.any(
       c => c is '\0'..='\u{1f}' | '\u{7f}'..='\u{9f}' | '\u{fffe}' | '\u{ffff}'
     )
+}
+
+// The rows that have been decoded so far, in the file's order.
+spec fn decoded_rows() -> [Row] { decode_row.calls.filter_map(call => call.result) }
+
+spec fn no_row_was_skipped() -> Bool {
+  after csv.Reader.next(reader) returned true {
+    reader.row.all(cell => cell.is_blank())
+      or any decode_row(decoded) returned _ { identical(decoded, reader) }
+  }
+}
+
+// The fragment has the number and shape of its rows, and all of their points and no others.
+spec fn is_made_of(fragment: Fragment, rows: [Row]) -> Bool {
+  (any row in rows { row.catalog == fragment.catalog })
+    and (every row in rows {
+      if row.catalog == fragment.catalog { is_same_shape(fragment.shape, row.shape) }
+    })
+    and identical(fragment.rim, points_in(rows, fragment.catalog, :rim))
+    and any Wall.new(outer, inner) returned wall {
+      identical(wall, fragment.wall)
+        and identical(outer, points_in(rows, fragment.catalog, :outer))
+        and identical(inner, points_in(rows, fragment.catalog, :inner))
+    }
+}
+
+// There's a draft for each catalog number in the rows and for no other, with just its own points.
+spec fn are_drafts_of(drafts: Map<Text, Draft>, rows: [Row]) -> Bool {
+  (every row in rows { drafts.has(row.catalog) }) and every catalog, draft in drafts {
+    (any row in rows { row.catalog == catalog }) and every part: Part {
+      identical(draft.points(part), points_in(rows, catalog, part))
+    }
+  }
+}
+
+spec fn have_their_shapes(drafts: Map<Text, Draft>, rows: [Row]) -> Bool {
+  every row in rows {
+    drafts.get(row.catalog) is some(draft) and is_same_shape(draft.shape, row.shape)
+  }
+}
+
+spec fn is_same_shape(a: Str, b: Str) -> Bool { unicode.name_key(a) == unicode.name_key(b) }
+
+spec fn points_in(rows: [Row], catalog: Str, part: Part) -> [Point] {
+  rows.filter(row => row.catalog == catalog and row.part == part).map(row => point(row.x, row.y))
 }

@@ -1,3 +1,4 @@
+import random
 import ./samples { header, path, wall_rows }
 
 fn mistakes_in(text: Str) -> List<Text> {
@@ -63,4 +64,84 @@ test "a missing column or wall is reported" {
     == ["1: the first row must name the columns catalog, shape, part, x, y"]
   expect mistakes_in(header + wall_rows("A") + "B,jar,rim,0,0\n")
     == ["6: B: it needs at least two outer and two inner points"]
+}
+
+test "a broken quote is reported, in the first row or a later one" {
+  expect mistakes_in(`"` + header).size == 1
+  expect mistakes_in(header + wall_rows("A") + `"B,jar,rim,0,0`).size == 1
+}
+
+table Number | text: Str {
+  seven      | "7"
+  padded     | "007"
+  lower      | "a1"
+  upper      | "A1"
+  punctuated | `1,2;"b"`
+}
+
+type Separator = comma | semicolon | tab
+
+// A run of rows for one part of one fragment. Its points follow from its place in the file.
+data Batch { number: Number, part: Part }
+
+fn batch_points(part: Part, place: Int) -> List<Point> {
+  depth = F64(place + 30)
+  match part {
+    :rim => path([(depth, 0.5), (-1.25, depth)])
+    :outer => path([(0, 0), (0, depth)])
+    :inner => path([(-5, 0), (-5, depth)])
+  }
+}
+
+test "batches in any order are read back under their own numbers, and a repeat is refused" (
+  chosen: List<(Number, Bool)>,
+  seed: u16,
+  separator: Separator,
+  repeats_one: Bool,
+) {
+  has_rim = Map.of_pairs(chosen + [(:seven, true)])
+  var batches = List<Batch>(), rng = random.new(seed)
+  for number, with_rim in has_rim {
+    for part in Part.all {
+      if with_rim or part is not :rim { batches.push(Batch { number, part }) }
+    }
+  }
+
+  rng.shuffle(edit batches)
+  if repeats_one { batches.push(batches[0]) }
+
+  var file = csv.Writer.for_programs(match separator {
+    :comma => ','
+    :semicolon => ';'
+    :tab => '\t'
+  })
+
+  file.write_row(["catalog", "shape", "part", "x", "y"])
+  for place, batch in batches {
+    for p in batch_points(batch.part, place) {
+      file.write_row([batch.number.text, batch.number.name, batch.part.name, "{p.x}", "{p.y}"])
+    }
+  }
+
+  text = file.take_text()
+  if repeats_one {
+    expect mistakes_in(text).map(mistake => mistake.ends_with("used twice?")) == [true]
+    return
+  }
+
+  found = parse(text)
+  expect found.size == has_rim.size
+  for place, batch in batches {
+    [fragment] = found.filter(each_one => each_one.catalog == batch.number.text)
+      else panic("one fragment has that number")
+    points = match batch.part {
+      :rim => fragment.rim
+      :outer => fragment.wall.outer
+      :inner => fragment.wall.inner
+    }
+
+    expect points == batch_points(batch.part, place)
+    expect fragment.shape == batch.number.name
+    expect has_rim.get(batch.number) == not fragment.rim.is_empty()
+  }
 }
