@@ -16,7 +16,7 @@ None.
 ## Other rules
 - Spaces around a cell aren't part of it. Otherwise catalog numbers are compared exactly, so `7`, `007`, `a1` and `A1` are four fragments.
 - Shapes that differ only in case are one shape, under its first spelling.
-- A catalog number or shape can't be blank or hold control characters. A very long one is set smaller, and never cut.
+- A catalog number or shape can't be blank or hold control characters, which include line separators and those that override, embed or isolate the direction of text. The invisible left-to-right and right-to-left marks are allowed, and are on the plate but not in the index. A very long one is set smaller, and never cut.
 - The rows for one part of a fragment have to be together. A second batch is refused as a number that was used twice.
 - A fragment needs two points on each face, but no rim points. A section that crosses itself, is inside out or has no thickness is refused. Such faults are reported once every row can be read.
 - No rim point is ever corrected, or dropped as a suspected slip.
@@ -26,4 +26,5 @@ None.
 - A shape that has to be reduced gets the first of 1:2, 3, 4, 5, 6, 8, 10, 15, 20 and so on at which it fits.
 - Everything but the measured section is dashed, including the whole rim line, however much of it survives.
 - A turn of 30° or more in a wall is carried to the axis as a level line. The bottom is left open unless the base survives.
+- On a disk that ignores case, a file such as Plate-001.svg stops the run when that plate's turn comes, and is left as it is.
 - Each plate is saved whole, but a run that's interrupted may leave old and new plates together. Running it again mends that.

@@ -160,11 +160,13 @@ fn Sheet.add(edit self, row: Row, line: Int) {
 fn Draft.points(self, part: Part) -> List<Point> { @parts.get(part) else [] }
 
 // SVG can't hold control characters, U+FFFE or U+FFFF, so they'd change a label when it's drawn.
+// The index can't show line separators, or the controls that would put a number in another order.
 fn is_label(text: Str) -> Bool {
   unicode.display_width(unicode.trim(text)) > 0
     and not text.chars.any(
       c => c is '\0'..='\u{1f}' | '\u{7f}'..='\u{9f}' | '\u{fffe}' | '\u{ffff}'
     )
+    and not text.chars.any(c => c is '\u{2028}'..='\u{202e}' | '\u{2066}'..='\u{2069}')
 }
 
 // The rows that have been decoded so far, in the file's order.

@@ -1,0 +1,26 @@
+import ./fragments
+import ./samples { header, wall_rows }
+
+// The index's line for a fragment with this number, or none if the number is refused.
+fn listed(catalog: Str) -> Text? {
+  measured = fragments.parse(header + wall_rows(`"` + catalog.replace(`"`, `""`) + `"`)) catch _ {
+    return none
+  }
+
+  index(layout.arrange(finds.examine(measured), 3)).lines()[1]
+}
+
+test "a catalog number with any character in it is listed as it was written, or refused" {
+  (first, end) = each((0, 0x800), (0x2000, 0x2100), (0xfe00, 0x10000))
+  for code in first..end {
+    c = Char.of(u32(code)) else panic("these are all characters")
+    line = listed("1{c}2") else continue
+    is_direction_mark = c is '\u{200e}' | '\u{200f}' | '\u{61c}'
+    expect line.starts_with(if is_direction_mark { "12 " } else { "1{c}2 " })
+  }
+}
+
+test "a number in any script is accepted, but not one that would be shown in another order" {
+  expect listed(each("Π-12", "ب١٢", "ב\u{200f}12", "陶12")) is not none
+  expect listed(each("\u{202e}12", "1\u{2028}2", "\u{2067}1-2\u{2069}")) is none
+}
