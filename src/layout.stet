@@ -66,7 +66,7 @@ spec fn are_apart(cells: [Cell]) -> Bool {
   }
 }
 
-spec fn figures_on(plates: [Plate]) -> [Figure] {
+pub spec fn figures_on(plates: [Plate]) -> [Figure] {
   plates.flat_map(plate => plate.cells.map(cell => cell.figure))
 }
 

@@ -4,7 +4,7 @@ import io
 import system
 import ./finds
 import ./folder { ForeignFile }
-import ./fragments { Mistakes }
+import ./fragments { Fragment, Mistakes }
 import ./layout { Plate, Scale }
 import ./report
 import ./svg
@@ -21,13 +21,83 @@ data Options {
 
 Options is cli.Cli { file as "FILE", folder as "FOLDER" }
 
+// Only `replace_plates` changes any file.
+claim never uses files except [files.read, folder.replace_plates]
+
+// The fragments are read from the file that was named.
+claim before fragments.parse(text) {
+  any cli.read<Options>(_, _, _, _, _) returned options {
+    any io.read_text(path, _) returned contents {
+      identical(path, options.file.path()) and text == contents
+    }
+  }
+}
+
 fn run(options: Options) {
+  // There's one layout, at the scale that was asked for.
+  claim layout.arrange.calls.size <= 1
+  claim before layout.arrange(_, wanted) { wanted == options.scale }
+
+  // The pages that are saved are all of its plates, in order.
+  claim before folder.replace_plates(path, pages) {
+    identical(path, options.folder.path()) and any fragments.parse(_) returned measured {
+      any layout.arrange(_, _) returned plates {
+        shows_each_once(plates, measured)
+          and pages.size == plates.size
+          and every at, page in pages { page == svg.render(plates[at], at + 1) }
+      }
+    }
+  }
+
+  // A run that succeeds has saved them, and printed their index.
+  claim if succeeds { folder.replace_plates returned _ }
+  claim if succeeds {
+    any layout.arrange(_, _) returned plates { io.printed() == report.index(plates).bytes }
+  }
+
   measured = fragments.parse(io.read_text(options.file.path()))
-  plates = layout.arrange(finds.examine(measured), options.scale)
-  pages = List.filled_by(plates.size, at => svg.render(plates[at], at + 1))
+  plates = lay_out(measured, options.scale)
+  pages = render_all(plates)
   folder.replace_plates(options.folder.path(), pages)
   warn_of_reductions(plates, options.scale)
   io.with_stdout(add => add(report.index(plates)))
+}
+
+// Each fragment is placed once, under a number that no other has, with its own shape, wall and rim.
+spec fn shows_each_once(plates: [Plate], measured: [Fragment]) -> Bool {
+  placed = layout.figures_on(plates).map(figure => figure.find)
+  is_permutation(placed.map(find => find.catalog), measured.map(fragment => fragment.catalog))
+    and placed.all_distinct(find => find.catalog)
+    and every find in placed {
+      any fragment in measured { finds.is_find_of(find, fragment) }
+    }
+}
+
+fn lay_out(measured: [Fragment], scale: Scale) -> List<Plate> {
+  claim if measured.all_distinct(fragment => fragment.catalog) { shows_each_once(result, measured) }
+
+  found = finds.examine(measured)
+  plates = layout.arrange(found, scale)
+  spec placed = layout.figures_on(plates).map(figure => figure.find)
+  proof permutation_map(placed, found, find => find.catalog)
+  prove is_permutation(placed.map(find => find.catalog), measured.map(fragment => fragment.catalog))
+  proof permutation_distinct(
+    placed.map(find => find.catalog),
+    measured.map(fragment => fragment.catalog),
+    catalog => catalog,
+  )
+  prove every find in placed {
+    any fragment in measured { finds.is_find_of(find, fragment) }
+  }
+
+  plates
+}
+
+fn render_all(plates: [Plate]) -> List<Text> {
+  claim result.size == plates.size
+    and every at, page in result { page == svg.render(plates[at], at + 1) }
+
+  List.filled_by(plates.size, at => svg.render(plates[at], at + 1))
 }
 
 fn warn_of_reductions(plates: [Plate], wanted: Scale) {
