@@ -7,26 +7,66 @@ import itertools
 import math
 import os
 import random
+import re
 import subprocess
+import unicodedata
 from xml.etree import ElementTree
 
 SVG = "{http://www.w3.org/2000/svg}"
-Pot = collections.namedtuple("Pot", "shape radius degrees depth wall_points has_slip", defaults=[False])
+Pot = collections.namedtuple("Pot", "shape radius degrees outer inner has_slip", defaults=[False])
+
+# The width of a character as a fraction of the font size. DejaVu Sans Mono's is 0.602, and a note
+# in Liberation Serif averages under 0.5.
+MONOSPACE, SERIF = 0.603, 0.55
+
+
+def smooth(depth, steps=20):
+    outer = [(15 * math.sin(5 * step / steps), depth * step / steps) for step in range(steps + 1)]
+    return outer, [(x - 6, y) for x, y in outer]
+
+
+def awkward_wall(radius, depth):
+    """An outer and an inner face of the kinds that give rings, hidden parts or a level edge."""
+    return random.choice([
+        # Carinated
+        ([(0, 0), (25, depth / 2), (-10, depth)], [(-5, 0), (20, depth / 2), (-15, depth)]),
+        # A hooked rim
+        ([(0, 0), (9, 4), (9, 12), (6, 12), (5, 6), (0, 6), (0, depth)], [(-5, 0), (-5, depth)]),
+        # A rounded lip that rises above the first outer point
+        ([(0, 0), (-8, depth)], [(-1, -3), (-5, -3), (-6, 0), (-14, depth + 9)]),
+        # A base that reaches the axis
+        (
+            [(0, 0), (-10, depth), (-radius, depth)],
+            [(-5, 0), (-14, depth - 5), (-radius, depth - 5)],
+        ),
+        # A flat lid
+        ([(0, 0), (10, 0)], [(0, 5), (10, 5)]),
+        # A chip that's shorter than a dash
+        ([(0, 0), (0, 1)], [(-1, 0), (-1, 1)]),
+    ])
+
 
 random.seed(1)
 pots = {
     random.choice(["{:05}", "Π {}/β", '<{}>  & "a", b']).format(number): Pot(
-        shape=random.choice(["Bowls", "Jars & jugs", "Cups"]),
-        radius=random.uniform(40, 200),
-        degrees=random.choice([8, 60, 120, 200]),
-        depth=random.uniform(20, 150),
-        wall_points=20,
+        random.choice(["Bowls", "Jars & jugs", "Cups"]),
+        random.uniform(40, 200),
+        random.choice([8, 60, 120, 200]),
+        *smooth(random.uniform(20, 150)),
     )
     for number in range(2000)
 }
-pots["scanned pithos"] = Pot("Pithoi", 450, 70, 900, 20000)
+pots["scanned pithos"] = Pot("Pithoi", 450, 70, *smooth(900, 20000))
 for radius in range(100, 200):
-    pots[f"mistyped {radius}"] = Pot("Bowls", radius, 40, 50, 20, has_slip=True)
+    pots[f"mistyped {radius}"] = Pot("Bowls", radius, 40, *smooth(50), has_slip=True)
+for number in range(600):
+    radius = random.uniform(40, 140)
+    catalog = random.choice(["W", "陶"]) * random.choice([1, 6, 20, 45, 120, 4600]) + str(number)
+    wall = awkward_wall(radius, random.uniform(20, 150))
+    pots[catalog] = Pot(random.choice(["Dishes", "Urns"]), radius, random.choice([8, 90]), *wall)
+
+# Drawn whole, this would reduce its plate at any of the scales that are tried.
+pots["rejected vat"] = Pot("Urns", 2000, 8, *smooth(50))
 
 with open("finds.csv", "w", newline="", encoding="utf-8") as file:
     rows = csv.writer(file)
@@ -38,13 +78,8 @@ with open("finds.csv", "w", newline="", encoding="utf-8") as file:
             if pot.has_slip and step == 4:
                 x *= 10
             rows.writerow([catalog, pot.shape, "rim", x, y])
-        for part, offset in [("outer", 0), ("inner", -6)]:
-            for step in range(pot.wall_points + 1):
-                along = step / pot.wall_points
-                x, y = offset + 15 * math.sin(5 * along), pot.depth * along
-                rows.writerow([catalog, pot.shape, part, x, y])
-
-subprocess.run([os.environ["PROGRAM"], "finds.csv", "out"], check=True, capture_output=True)
+        rows.writerows([catalog, pot.shape, "outer", x, y] for x, y in pot.outer)
+        rows.writerows([catalog, pot.shape, "inner", x, y] for x, y in pot.inner)
 
 
 def named(element, name):
@@ -55,50 +90,144 @@ def points(element):
     return [tuple(map(float, pair.split(","))) for pair in element.get("points", "").split()]
 
 
+def is_alone(pot):
+    return pot.degrees == 8 or pot.has_slip
+
+
+def real_section(pot):
+    """The section at life size, to the left of the axis or else centered on it."""
+    surface = pot.inner[::-1] + pot.outer
+    xs = [x for x, _ in surface]
+    lip = -(min(xs) + max(xs)) / 2 if is_alone(pot) else pot.radius
+    top = min(y for _, y in surface)
+    return [(-(lip + x), y - top) for x, y in surface]
+
+
+def expected_scale(shape, wanted):
+    drawn = [p for pot in pots.values() if pot.shape == shape for p in real_section(pot)]
+    return next(
+        scale
+        for scale in [wanted] + [smaller for smaller in [2, 3, 4, 5, 6, 8, 10] if smaller > wanted]
+        if all(2 * abs(x) <= 184 * scale and y <= 227 * scale for x, y in drawn)
+    )
+
+
+def check_dashes(line):
+    dash, gap = map(float, line.get("stroke-dasharray").split())
+    length = sum(map(math.dist, points(line), points(line)[1:]))
+    assert line.get("stroke") == "black" and line.get("fill") == "none"
+    assert dash > 0 and gap >= dash / 3
+    assert dash + gap < length or length < 0.05
+
+
 def check_figure(figure, pot, scale):
     [section] = named(figure, "section")
-    assert abs(max(y for _, y in points(section)) - pot.depth / scale) < 0.01
+    real = real_section(pot)
+    assert len(points(section)) == len(real)
+    for drawn, (x, y) in zip(points(section), real):
+        assert math.dist(drawn, (x / scale, y / scale)) < 0.01
+
+    # Nothing else can set a stroke, close the gaps in one or change a size.
+    allowed = {"class", "points", "fill"}
+    assert set(figure.keys()) == {"class", "transform"} and set(section.keys()) <= allowed
     others = [child for child in figure if child is not section and child.tag != SVG + "text"]
-    if pot.degrees == 8 or pot.has_slip:
+    if is_alone(pot):
         assert not others and "Ø" not in "".join(figure.itertext())
         reason = "".join(named(figure, "note")[0].itertext())
         assert reason == ("gap in rim points" if pot.has_slip else "rim too short")
         return
 
+    [tint] = named(figure, "outside")
+    assert set(tint.keys()) == allowed
     for line in others:
-        if line.get("stroke"):
-            assert min(map(float, line.get("stroke-dasharray").split())) > 0
-    [outline] = named(figure, "outline")
-    assert outline.get("stroke")
-    assert abs(points(outline)[0][0] - pot.radius / scale) < 0.01
-    assert all(x < 0 for x, _ in points(section))
+        if line is not tint:
+            assert set(line.keys()) == allowed | {"stroke", "stroke-width", "stroke-dasharray"}
+            check_dashes(line)
+
+    # The reconstructed lines are at the section's scale.
+    [outline], [axis] = named(figure, "outline"), named(figure, "axis")
+    left, bottom = min(x for x, _ in real), max(y for _, y in real)
+    assert math.dist(points(axis)[-1], (0, bottom / scale)) < 0.01
+    assert -0.3 < max(x for x, _ in points(outline)) + left / scale < 0.01
+    mouth = min(x for x, y in real if y == 0)
+    assert math.dist(points(outline)[0], (-mouth / scale, 0)) < 0.01
+    assert points(named(figure, "ring")[0]) == [points(outline)[0], (0, 0)]
+
+    diameter, share = re.fullmatch(r"Ø (.*) cm · (.*)%", named(figure, "note")[0].text).groups()
+    assert abs(float(diameter) - pot.radius / 5) < 0.051 and int(share) == round(pot.degrees / 3.6)
 
 
 def box(figure):
-    left, top = map(float, figure.get("transform")[len("translate("):-1].split())
-    xs = [x for child in figure for x, _ in points(child)]
-    return left + min(xs), top, left + max(xs), top + float(named(figure, "note")[0].get("y"))
+    """What the drawing and both lines of its caption cover on the page."""
+    middle, top = map(float, re.fullmatch(r"translate\((.*)\)", figure.get("transform"))[1].split())
+    xs, ys = zip(*(p for child in figure for p in points(child)))
+    [label], [note] = named(figure, "catalog"), named(figure, "note")
+    assert label.get("text-anchor") == note.get("text-anchor") == "middle"
+
+    size = float(label.get("font-size"))
+    assert 0 < size and max(ys) < float(label.get("y")) - size
+    assert float(label.get("y")) < float(note.get("y")) - 2.9
+    columns = sum(2 if unicodedata.east_asian_width(c) == "W" else 1 for c in label.text)
+    half = max(columns * size * MONOSPACE, len("".join(note.itertext())) * 2.9 * SERIF) / 2
+    left, right = middle + min(*xs, -half), middle + max(*xs, half)
+    return left, top + min(ys), right, top + float(note.get("y")) + 1
 
 
-drawn = []
-for path in glob.glob("out/*.svg"):
-    plate = ElementTree.parse(path).getroot()
-    scale = int(named(plate, "scale")[0].text[len("1:"):])
-    assert scale == (6 if named(plate, "shape")[0].text == "Pithoi" else 3), path
+def check_plate(plate, scale):
+    assert (plate.get("width"), plate.get("height")) == ("210mm", "297mm")
+    assert plate.get("viewBox") == "0 0 210 297"
+    assert not {"stroke", "stroke-linecap", "style", "transform"} & set(plate.keys())
+    assert not plate.findall(f".//{SVG}style")
+    assert [text.text for text in named(plate, "scale")] == [f"1:{scale}"]
     bar_mm = 10 * int(named(plate, "bar-length")[0].text.split()[0])
     assert abs(float(named(plate, "bar")[0].get("width")) - bar_mm / scale) < 0.01
 
     figures = named(plate, "fragment")
+    assert figures and figures == plate.findall("*[@class='fragment']")
     for figure in figures:
         [label] = named(figure, "catalog")
-        drawn.append(label.text)
         assert named(plate, "shape")[0].text == pots[label.text].shape
         check_figure(figure, pots[label.text], scale)
 
     boxes = [box(figure) for figure in figures]
     for left, top, right, bottom in boxes:
-        assert 10 <= left and right <= 200 and 27 <= top and bottom <= 270, path
+        assert 10 <= left and right <= 200 and 27 <= top and bottom <= 270
     for a, b in itertools.combinations(boxes, 2):
-        assert a[2] < b[0] or a[3] < b[1], path
+        assert a[2] < b[0] or a[3] < b[1]
 
-assert sorted(drawn) == sorted(pots)
+
+def check_run(wanted, options):
+    command = [os.environ["PROGRAM"], "finds.csv", "out", *options]
+    run = subprocess.run(command, check=True, capture_output=True, encoding="utf-8")
+    scales = {shape: expected_scale(shape, wanted) for shape in {p.shape for p in pots.values()}}
+    assert sorted(run.stderr.splitlines()) == sorted(
+        f"plates: {shape} is drawn at 1:{scale} to fit the page"
+        for shape, scale in scales.items()
+        if scale != wanted
+    )
+
+    drawn = []
+    for path in glob.glob("out/*.svg"):
+        plate = ElementTree.parse(path).getroot()
+        shape = named(plate, "shape")[0].text
+        check_plate(plate, scales[shape])
+        number = str(int(path[len("out/plate-"):-len(".svg")]))
+        assert f"Plate {number}" in plate.itertext()
+        drawn += [(label.text, shape, number) for label in named(plate, "catalog")]
+    assert sorted(catalog for catalog, _, _ in drawn) == sorted(pots)
+
+    # The index sends the reader to the right plate for each one.
+    line_start = re.compile(r"(.*?\S) {2,}(%s) +(\d+) +(\S+)" % "|".join(scales))
+    listed = [line_start.match(line).groups() for line in run.stdout.splitlines()[1:]]
+    assert sorted(row[:3] for row in listed) == sorted(drawn)
+    for catalog, _, _, diameter in listed:
+        pot = pots[catalog]
+        assert diameter == ("-" if is_alone(pot) else str(round(2 * pot.radius)))
+    return scales
+
+
+# Each run has fewer plates than the one before, so a leftover would show its fragments twice.
+check_run(1, ["--scale", "1"])
+scales = check_run(3, [])
+assert all(scale == (6 if shape == "Pithoi" else 3) for shape, scale in scales.items())
+check_run(7, ["--scale", "7"])
