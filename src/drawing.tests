@@ -64,3 +64,10 @@ test "every line stays within the drawing's width and height" (
   expect points.any(p => 2 * p.x.abs() > F64(drawing.width - 1))
   expect points.any(p => p.y > F64(drawing.height - 1))
 }
+
+test "rounding along an upright wall doesn't add a millimeter to the width" {
+  depth = F64(each(20..60))
+  wall = Wall(path([(0, 0), (0, depth)]), path([(-5, 0), (-5, 7), (-5, depth)]))
+  radius = each(90..100)
+  expect whole_pot(wall, F64(radius)).width == 2 * radius
+}

@@ -89,5 +89,9 @@ fn middle_x(segment: Segment) -> F64 { (segment.start.x + segment.end.x) / 2 }
 // This form gives each end exactly, so that neighboring pieces share their points.
 fn at_depth(segment: Segment, y: F64) -> Point {
   along = (y - segment.start.y) / (segment.end.y - segment.start.y)
-  point(segment.start.x * (1 - along) + segment.end.x * along, y)
+  x = segment.start.x * (1 - along) + segment.end.x * along
+
+  // Rounding could put it just beyond both ends, and so add a millimeter to the drawing's width.
+  (left, right) = (min(segment.start.x, segment.end.x), max(segment.start.x, segment.end.x))
+  point(min(max(x, left), right), y)
 }
