@@ -55,11 +55,34 @@ If you see `gap in rim points`, look for a mistyped point, such as 940 for 94.0 
 The ± is two standard errors, taking the points to be no better than 0.2 mm. It assumes a round pot: a short piece of an oval one can't be told from a piece of a circle.
 
 ## What's proved, and what's tested
-These are proved:
-- Each fragment that was read is placed in the layout exactly once, under the catalog number that it was read with.
-- A diameter is never accepted from fewer than five points, or if the fit's figures miss the 5%, 2% or 10% limit above or put more than half of the arc in one gap. A gap is the reason only when the figures give no other.
+**Proved**
+
+Every fragment appears once:
+- If a file is accepted, it was read to its end and only blank rows were skipped. There's one fragment for each catalog number in it, made from all the points of that number's rows and no others. Turning a row's cells into labels and numbers is only tested.
+- The plates that are saved place each of those fragments exactly once, with its own number, shape and wall, and the verdict on its own rim. Each plate's markup has a figure for each fragment on it, with its section and its catalog number.
+- The index has one row for each of them, with its number, shape and plate, and with no diameter or share if the rim is in doubt. Lining up the columns is only tested.
+
+A doubtful rim is drawn alone:
+- The reason is `too few rim points` exactly when there aren't five different ones.
+- A diameter is never accepted if the fit's figures miss the 5%, 2% or 10% limit above or put more than half of the arc in one gap. A gap is the reason only when the figures give no other. Fitting the circle, and working out those figures and gaps, is only tested.
 - A drawing has reconstructed lines exactly when its diameter was accepted.
-- A plate holds one shape. The spaces set aside for its drawings are on the page, don't overlap, and are large enough for each drawing's stated size at the plate's one scale.
+- A lone section's drawing depends on nothing but its wall. A plate is at the scale that you asked for, or is reduced no further than a drawing of its own shape needs. So a rejected diameter never changes a scale.
+
+Dashes and scale:
+- Every reconstructed line is written with a pattern of dashes and gaps. That the pattern is short enough to show, and that nothing else in a figure draws a line, is only tested.
+- The scale that's printed on a plate is the one that its points are divided by, and the one that its scale bar is made for. Writing those points as decimals, and the bar's length, are only tested.
+
+Layout:
+- A plate holds one shape. The spaces set aside for its figures are on the page and don't overlap.
+- Every point of a drawing is within the drawing's width and height, and at the plate's scale it falls at least 2 mm inside its space. The caption's two lines are below it, and the catalog number's font size is small enough for the space, if a character is at most 0.609 of that size wide, or twice that for a wide one such as 陶. That the SVG puts each figure and caption at those positions, and the width of the caption's second line, are only tested.
+
+Your files:
+- A file is replaced or removed only if the same run read it and found it to be an untouched plate. Telling that, by its name and the checksum at its end, is only tested. An edit that's saved while the run is under way can still be lost.
+- A run that succeeds has saved every plate under its number, and removed the higher-numbered plates that it found. It removes no others.
 - A run that stops for an edited plate has saved and removed nothing.
 
-The rest is only tested: reading the CSV, fitting the circle and working out its figures and gaps, the drawings' geometry and size, that a rejected diameter leaves the scale alone, recognizing edited and leftover plates, and writing the SVG, which includes the labels, the dashes and applying the scale. test/season.py measures the real plates of some 2,000 fragments, including 100 with a mistyped rim point.
+The proofs are about runs that don't crash, apart from those on which files may be replaced or removed. They don't show that a good file is accepted, or that a reconstructed outline has the right form.
+
+**Tested**
+
+The tests cover those two things, all that's called only tested above, the last step from markup to the SVG file, and crashes, failing disks and two runs at once. test/season.py measures the real plates and index of some 2,700 fragments at three scales, including hooked rims, bases, lids, very long catalog numbers and mistyped rim points. It estimates the width of text, which depends on your fonts.
