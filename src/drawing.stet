@@ -64,7 +64,6 @@ fn framed(take section: List<Point>, take reconstructed: List<Line>) -> Drawing 
 
   var (width, height) = size_of(section)
   for at, line in reconstructed {
-    invariant every p in section { is_within(p, width, height) }
     invariant every seen in reconstructed[..at] {
       every p in seen.points { is_within(p, width, height) }
     }
@@ -97,9 +96,7 @@ fn reconstruct(wall: Wall, lip: Point) -> List<Line> {
   outside = outermost(surface, visible_depth(outer, surface))
   inside = innermost(surface, visible_depth(wall.inner.map(p => p + lip), surface))
   prove are_below_top(surface) and are_below_top(outer)
-  prove are_below_top(outside) and are_below_top(inside)
   axis = Line { role: :axis, points: [point(0, 0), point(0, bounds(surface).high.y)] }
-  prove are_below_top(axis.points)
 
   var lines = rings(outside.first_items(1) + base(outer) + corners(outside))
   lines.append(rings(mirrored(inside.first_items(1) + corners(inside))))

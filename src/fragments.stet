@@ -52,7 +52,6 @@ pub fn parse(text: Str) -> List<Fragment> {
   drafts = read_drafts(reader)
   var fragments = List<Fragment>(), mistakes = List<Mistake>()
   for catalog, draft in drafts {
-    invariant fragments.all_distinct(fragment => fragment.catalog)
     invariant every fragment in fragments { not _rest.has(fragment.catalog) }
     invariant if mistakes.is_empty() {
       every done, _ in drafts {

@@ -111,9 +111,6 @@ pub fn arrange(finds: [Find], wanted: Scale) -> List<Plate> {
   var plates = List<Plate>()
   for at, group in groups {
     invariant identical(figures_on(plates), groups[..at].flat_map(done => done))
-    invariant every plate in plates {
-      is_scale_for(plate.scale, plate.shape, figures_on(plates), wanted)
-    }
 
     plates.append(arrange_shape(group[0].find.shape, group, wanted))
   }

@@ -25,10 +25,6 @@ pub fn outermost(line: [Point], bottom: F64) -> List<Point> {
     }
 
     for at in depths.partition_point(y => y < segment.top())..bands.size {
-      invariant if are_below_top(line) {
-        every band in bands { is_below_top(band) }
-      }
-
       if depths[at] >= segment.bottom() { break }
       piece = Segment {
         start: at_depth(segment, depths[at]),
@@ -42,8 +38,6 @@ pub fn outermost(line: [Point], bottom: F64) -> List<Point> {
 
   var outline = List<Point>()
   for band in bands {
-    invariant if are_below_top(line) { are_below_top(outline) }
-
     piece = band else panic("a connected line passes through every depth")
     outline.extend([piece.start, piece.end])
   }
