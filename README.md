@@ -74,7 +74,7 @@ Dashes and scale:
 
 Layout:
 - A plate holds one shape. The spaces set aside for its figures are on the page and don't overlap.
-- Every point of a drawing is within the drawing's width and height, and at the plate's scale it falls at least 2 mm inside its space. The caption's two lines are below it, and the catalog number's font size is small enough for the space, if a character is at most 0.609 of that size wide, or twice that for a wide one such as 陶. That the SVG puts each figure and caption at those positions, and the width of the caption's second line, are only tested.
+- Every point of a drawing is within the drawing's width and height, and at the plate's scale it falls at least 2 mm inside its space. The caption's two lines are below it, and the catalog number's font size is small enough for the space, if a character is at most 0.609 of that size wide, or twice that for a wide one such as 陶. That the SVG puts each figure and caption at those positions and sizes, and the width of the caption's second line, are only tested.
 
 Your files:
 - A file is replaced or removed only if the same run read it and found it to be an untouched plate. Telling that, by its name and the checksum at its end, is only tested. An edit that's saved while the run is under way can still be lost.

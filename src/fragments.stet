@@ -37,6 +37,7 @@ type Sheet {
 // Returns one fragment for each catalog number. A file with a mistake is refused whole, since
 // skipping a fragment would leave it off the plates.
 pub fn parse(text: Str) -> List<Fragment> {
+  claim if succeeds { read_drafts returned _ }
   claim if succeeds { result.all_distinct(fragment => fragment.catalog) }
   claim if succeeds {
     every row in decoded_rows() {

@@ -116,6 +116,9 @@ pub proof fn stays_in_its_cell(cell: Cell, scale: Scale, p: Point) {
   spec at = origin(cell) + on_paper(p, scale)
   claim F64(area_left + cell.left + 2) <= at.x <= F64(area_left + cell.left + cell.width - 2)
   claim F64(area_top + cell.top + 2) <= at.y <= F64(area_top + cell.top + cell.height - 12)
+
+  // That's within the margins of an A4 page, and between its heading and its footer.
+  claim 10 <= at.x <= 200 and 27 <= at.y <= 270
 }
 
 // Shades the outside of the pot, between its outline and the axis.
@@ -191,7 +194,7 @@ fn catalog_baseline(cell: Cell, scale: Scale) -> Int {
 // down, since a long number would add up the error of rounding to the nearest.
 fn catalog_size(columns: Int, room: Int) -> Int {
   require columns >= 0, room >= 0
-  claim result * columns * monospace_advance <= room * 100_000
+  claim result * columns * 609 <= room * 100_000
   claim if columns * catalog_column_width <= room { result == full_catalog_size }
 
   if columns == 0 { return full_catalog_size }
