@@ -1,4 +1,5 @@
 // These tests run the real main on a simulated machine.
+import sim
 import server/scenarios { CommandResult, check_concurrent, read_file, run_command, write_file }
 import ./samples { fragment_rows, header }
 
@@ -62,6 +63,32 @@ test "a plate that was touched up by hand stops the run before it changes anythi
     stderr = "plates: plate-002.svg was edited or made elsewhere; move or rename it first\n"
     expect run_command("one.csv out") == CommandResult { exit_code: 2, stderr }
     expect saved_plates() == before
+  })
+}
+
+test "an edit that's saved to a later plate during a run is kept" with scenarios {
+  with_tool(() => {
+    expect run_command("two.csv out").exit_code == 0
+    first = saved_plates()[0]
+
+    // One run would replace the second plate, and the other remove it.
+    command = each("two.csv out --scale 4", "one.csv out")
+    operation = each(1..=30)
+    (run, was_in_time) = sim.pause_at_file_operation(
+      operation,
+      1m,
+      () => run_command(command),
+      _ => {
+        write_file("out/plate-002.svg", "inked by hand")
+        saved_plates()[0] == first
+      },
+    )
+
+    if operation == 30 { expect was_in_time != true }  // So no operation was left out.
+    if was_in_time == true {
+      expect read_file("out/plate-002.svg") == "inked by hand"
+      expect run.exit_code == 2 and run.stderr.contains("plate-002.svg")
+    }
   })
 }
 
