@@ -1,5 +1,6 @@
 // Keeps a folder's plates in step with the latest run, and leaves its other files alone.
 import codec
+import file_changes { Snapshot }
 import io
 import sha256
 
@@ -12,16 +13,16 @@ pub fn replace_plates(folder: Path, pages: [Text]) {
     io.save never called and io.save_new never called and io.remove never called
   }
 
-  // A file is only replaced or removed if this run found that it's an untouched plate.
-  claim before io.save(path, _, _) { was_read_as_plate(path) }
-  claim before io.remove(path, _) { was_read_as_plate(path) }
+  // A file is only replaced or removed by a call that checks that it's still an untouched plate.
+  claim before Snapshot.replace_if_unchanged(seen, _, _, _) { is_untouched(seen) }
+  claim before Snapshot.remove_if_unchanged(seen, _) { is_untouched(seen) }
   claim never uses files except [
     files.read,
     io.make_folders,
     io.lock,
-    io.save,
     io.save_new,
-    io.remove,
+    Snapshot.replace_if_unchanged,
+    Snapshot.remove_if_unchanged,
   ]
 
   // Every page is saved under its own number, and no plate beyond them is left.
@@ -60,10 +61,6 @@ pub fn replace_plates(folder: Path, pages: [Text]) {
 
     if number > pages.size { io.remove(plate_path(folder, number)) }
   }
-}
-
-spec fn was_read_as_plate(path: Path) -> Bool {
-  any io.read(from, _) returned file { identical(from, path) and is_sealed(file) }
 }
 
 spec fn was_removed(path: Path) -> Bool {
@@ -112,6 +109,9 @@ fn is_sealed(file: [u8]) -> Bool {
   page_size = file.size - seal("").size
   page_size >= 0 and file.ends_with(seal(file[..page_size]))
 }
+
+// A plate that has been moved away meanwhile has nothing to lose either.
+fn is_untouched(seen: Snapshot) -> Bool { if seen.bytes is some(file) { is_sealed(file) } else { true } }
 
 expect plate_number("plate-012.svg") == 12
 expect plate_number("plate-1000.svg") == 1000
