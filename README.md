@@ -16,7 +16,7 @@ That writes plate-001.svg and so on in the folder, and prints an index. Print th
 
 The scale is 1:3 unless you choose another. If a pot won't fit the page, all the plates of its shape are drawn smaller, with a warning.
 
-Running again replaces the folder's plates, and removes any that are left over. If you've edited one, the run stops until you move or rename it.
+Running again replaces the folder's plates, and removes any that are left over. If you've edited one, even while the run is under way, the run stops until you move or rename it.
 
 ## The measurements
 The input is a UTF-8 CSV file with a row for each point, in millimeters.
@@ -77,12 +77,12 @@ Layout:
 - Every point of a drawing is within the drawing's width and height, and at the plate's scale it falls at least 2 mm inside its space. The caption's two lines are below it, and the catalog number's font size is small enough for the space, if a character is at most 0.609 of that size wide, or twice that for a wide one such as 陶. That the SVG puts each figure and caption at those positions and sizes, and the width of the caption's second line, are only tested.
 
 Your files:
-- A file is replaced or removed only if the same run read it and found it to be an untouched plate. Telling that, by its name and the checksum at its end, is only tested. An edit that's saved while the run is under way can still be lost.
+- Apart from the hidden leftovers of an interrupted save, a file is replaced or removed only if it's found, just beforehand, to be an untouched plate. Telling that, by its name and the checksum at its end, is only tested. An edit that's saved in the instant after that check can still be lost.
 - A run that succeeds has saved every plate under its number, and removed the higher-numbered plates that it found. It removes no others.
-- A run that stops for an edited plate has saved and removed nothing.
+- A run that finds an edited plate when it starts has saved and removed no plate.
 
 The proofs are about runs that don't crash, apart from those on which files may be replaced or removed. They don't show that a good file is accepted, or that a reconstructed outline has the right form.
 
 **Tested**
 
-The tests cover those two things, all that's called only tested above, the last step from markup to the SVG file, and crashes, failing disks and two runs at once. test/season.py measures the real plates and index of some 2,700 fragments at three scales, including hooked rims, bases, lids, very long catalog numbers and mistyped rim points. It estimates the width of text, which depends on your fonts.
+The tests cover those two things, all that's called only tested above, the last step from markup to the SVG file, and crashes, failing disks, two runs at once and an edit during a run. test/season.py measures the real plates and index of some 2,700 fragments at three scales, including hooked rims, bases, lids, very long catalog numbers and mistyped rim points. It estimates the width of text, which depends on your fonts.

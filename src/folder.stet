@@ -10,7 +10,9 @@ pub data ForeignFile { name: Text }
 // Leftovers from a longer run are removed, since they'd show their fragments a second time.
 pub fn replace_plates(folder: Path, pages: [Text]) {
   claim if fails ForeignFile(_) {
-    io.save never called and io.save_new never called and io.remove never called
+    io.save_new never called
+      and Snapshot.replace_if_unchanged never called
+      and Snapshot.remove_if_unchanged never called
   }
 
   // A file is only replaced or removed by a call that checks that it's still an untouched plate.
@@ -21,6 +23,7 @@ pub fn replace_plates(folder: Path, pages: [Text]) {
     io.make_folders,
     io.lock,
     io.save_new,
+    file_changes.remove_temps,
     Snapshot.replace_if_unchanged,
     Snapshot.remove_if_unchanged,
   ]
@@ -30,7 +33,7 @@ pub fn replace_plates(folder: Path, pages: [Text]) {
     every at, page in pages { was_saved(plate_path(folder, at + 1), page) }
   }
 
-  claim before io.remove(path, _) {
+  claim before Snapshot.remove_if_unchanged(_, path) {
     any number: Int {
       number > pages.size and identical(path, plate_path(folder, number))
     }
@@ -47,11 +50,16 @@ pub fn replace_plates(folder: Path, pages: [Text]) {
   io.make_folders(folder)
   _lock = io.lock("{folder}/")
   earlier = earlier_plates(folder)
+  _ = file_changes.remove_temps(folder)  // An interrupted save or removal leaves a hidden file.
   for at, page in pages {
     path = plate_path(folder, at + 1)
 
     // A name that wasn't listed may still be taken, as on a disk that ignores case.
-    if earlier.has(at + 1) { io.save(path, sealed(page)) } else { io.save_new(path, sealed(page)) }
+    if earlier.has(at + 1) {
+      still_untouched(path).replace_if_unchanged(path, sealed(page))
+    } else {
+      io.save_new(path, sealed(page))
+    }
   }
 
   for at, number in earlier {
@@ -59,16 +67,19 @@ pub fn replace_plates(folder: Path, pages: [Text]) {
       done <= pages.size or was_removed(plate_path(folder, done))
     }
 
-    if number > pages.size { io.remove(plate_path(folder, number)) }
+    path = plate_path(folder, number)
+    if number > pages.size { still_untouched(path).remove_if_unchanged(path) }
   }
 }
 
 spec fn was_removed(path: Path) -> Bool {
-  any io.remove(removed, _) returned _ { identical(removed, path) }
+  any Snapshot.remove_if_unchanged(_, removed) returned _ { identical(removed, path) }
 }
 
 spec fn was_saved(path: Path, page: Str) -> Bool {
-  (any io.save(to, file, _) returned _ { identical(to, path) and file == sealed(page).bytes })
+  (any Snapshot.replace_if_unchanged(_, to, file, _) returned _ {
+    identical(to, path) and file == sealed(page).bytes
+  })
     or any io.save_new(to, file, _) returned _ {
       identical(to, path) and file == sealed(page).bytes
     }
@@ -91,6 +102,13 @@ fn earlier_plates(folder: Path) -> List<Int> {
   numbers
 }
 
+// An editor ignores the folder's lock, so a plate may have changed since the run began.
+fn still_untouched(path: Path) -> Snapshot {
+  seen = file_changes.snapshot(path)
+  if not is_untouched(seen) { fail io.error(path, :changed) }
+  seen
+}
+
 fn plate_path(folder: Path, number: Int) -> Path { "{folder}/{plate_name(number)}" }
 
 fn plate_name(number: Int) -> Text { "plate-{number.zero_pad(3)}.svg" }
@@ -111,7 +129,9 @@ fn is_sealed(file: [u8]) -> Bool {
 }
 
 // A plate that has been moved away meanwhile has nothing to lose either.
-fn is_untouched(seen: Snapshot) -> Bool { if seen.bytes is some(file) { is_sealed(file) } else { true } }
+fn is_untouched(seen: Snapshot) -> Bool {
+  if seen.bytes is some(file) { is_sealed(file) } else { true }
+}
 
 expect plate_number("plate-012.svg") == 12
 expect plate_number("plate-1000.svg") == 1000

@@ -20,6 +20,7 @@ table Name    | file: Str           | number: Int? {
   signed      | "plate-+02.svg"     | none
   capitalized | "Plate-002.svg"     | none
   backup      | "plate-002.svg.bak" | none
+  hidden      | ".plate-002.svg~"   | none
 }
 
 type Contents = untouched | edited | added_to | cut_short | seal_alone | empty | unrelated

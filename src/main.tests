@@ -73,7 +73,7 @@ test "an edit that's saved to a later plate during a run is kept" with scenarios
 
     // One run would replace the second plate, and the other remove it.
     command = each("two.csv out --scale 4", "one.csv out")
-    operation = each(1..=30)
+    operation = each(1..=50)
     (run, was_in_time) = sim.pause_at_file_operation(
       operation,
       1m,
@@ -84,7 +84,7 @@ test "an edit that's saved to a later plate during a run is kept" with scenarios
       },
     )
 
-    if operation == 30 { expect was_in_time != true }  // So no operation was left out.
+    if operation == 50 { expect was_in_time != true }  // So no operation was left out.
     if was_in_time == true {
       expect read_file("out/plate-002.svg") == "inked by hand"
       expect run.exit_code == 2 and run.stderr.contains("plate-002.svg")
