@@ -1,5 +1,7 @@
-import ./samples { cylinder }
+import ./samples { arc, cylinder, path }
 import ./finds { Find }
+import ./rim
+import ./wall { Wall }
 
 fn plate_of(find: Find, scale: Scale) -> Text { render(layout.arrange([find], scale)[0], 7) }
 
@@ -45,6 +47,86 @@ test "the zigzag of a dense scan doesn't close the gaps between dashes" {
   drawn = dashed(Line { role: :outline, points }, 3)
   expect drawn.text().count(",") < 40
   expect drawn.text().contains(`"0.00,0.00 `) and drawn.text().contains(` 0.00,10.00"`)
+}
+
+// A dashed line, as it's written on a page.
+data Stroke { points: List<Point>, width: F64, dash: F64, gap: F64 }
+
+fn numbers_in(element: Str, attribute: Str) -> List<F64> {
+  (_, some(rest)) = element.cut_text(" " + attribute + `="`) else panic("a line has this attribute")
+  rest.cut('"').0.replace(",", " ").words().map(word => word.to_float() else panic("it's a number"))
+}
+
+fn strokes_on(page: Str) -> List<Stroke> {
+  page.split_text("<polyline").list()[1..].map(element => {
+    pattern = numbers_in(element, "stroke-dasharray")
+    Stroke {
+      points: numbers_in(element, "points").chunks(2).map(pair => point(pair[0], pair[1])),
+      width: numbers_in(element, "stroke-width")[0],
+      dash: pattern[0],
+      gap: pattern[1],
+    }
+  })
+}
+
+fn Stroke.is_dash_at(self, length: F64) -> Bool {
+  period = @dash + @gap
+  length - (length / period).floor() * period < @dash
+}
+
+// Whether the side of one of its dashes comes within `reach` of the point.
+fn Stroke.touches(self, p: Point, reach: F64) -> Bool {
+  var passed = 0.0
+  for side in segments(@points) {
+    length = distance(side.start, side.end)
+    direction = (side.end - side.start).normalize_or_zero()
+    (along, across) = (direction.dot(p - side.start), direction.cross(p - side.start).abs())
+    if 0 <= along < length and across <= @width / 2 + reach and @is_dash_at(passed + along) {
+      return true
+    }
+
+    passed += length
+  }
+
+  false
+}
+
+// How far any line goes before it has a gap that no other line fills, on a plate with one pot.
+fn longest_unbroken_mm(wall: Wall, radius: F64, scale: Scale) -> F64 {
+  find = Find { catalog: "1", shape: "dish", wall, verdict: rim.assess(arc(radius, 90), 0) }
+  strokes = strokes_on(plate_of(find, scale))
+  expect strokes.size >= 4
+
+  var longest = 0.0
+  for stroke in strokes {
+    others = strokes.filter(other => other != stroke)
+    var passed = 0.0, along = 0.0, last_gap = 0.0
+    for side in segments(stroke.points) {
+      length = distance(side.start, side.end)
+      while along < passed + length {
+        p = side.start + (side.end - side.start).scale((along - passed) / length)
+        if not stroke.is_dash_at(along)
+            and not others.any(other => other.touches(p, stroke.width / 2)) {
+          last_gap = along
+        }
+
+        longest = max(longest, along - last_gap)
+        along += 0.1
+      }
+
+      passed += length
+    }
+  }
+
+  longest
+}
+
+// Two lines that meet can join a pair of dashes, but that's shorter than this.
+const solid_mm = 5.0
+
+test "a base that isn't quite level is still dashed" {
+  dish = Wall(path([(0, 0), (-20, 40), (-80, 40.3)]), path([(-5, 0), (-24, 34), (-80, 34)]))
+  expect longest_unbroken_mm(dish, 90, 3) < solid_mm
 }
 
 expect [1, 2, 4, 5, 10, 25].map(scale => scale_bar_cm(scale)) == [5, 10, 10, 25, 50, 100]
