@@ -129,4 +129,20 @@ test "a base that isn't quite level is still dashed" {
   expect longest_unbroken_mm(dish, 90, 3) < solid_mm
 }
 
+type Across = Int where -40 <= it <= 40
+type Drop = Int where 0 <= it <= 12
+type Steps = List<(Across, Drop)> where it.size <= 5
+type UsualScale = Int where 1 <= it <= 10
+
+test "every line has gaps that show, however its wall slopes" (steps: Steps, scale: UsualScale) {
+  // The drops are squared, so that many steps are nearly level.
+  var outer = path([(0, 0)])
+  for (across, drop) in steps + [(0, 10)] {
+    outer.push(outer[outer.size - 1] + point(F64(across), F64(drop * drop) / 10))
+  }
+
+  wall = Wall(outer, outer.map(p => p - point(5, 0))) catch _ { return }
+  expect longest_unbroken_mm(wall, 210, scale) < solid_mm
+}
+
 expect [1, 2, 4, 5, 10, 25].map(scale => scale_bar_cm(scale)) == [5, 10, 10, 25, 50, 100]
