@@ -25,6 +25,6 @@ None.
 - Shapes and catalog numbers are sorted as people count, so A9 is before A10. Within a shape, lone sections come last.
 - A shape that has to be reduced gets the first of 1:2, 3, 4, 5, 6, 8, 10, 15, 20 and so on at which it fits.
 - Everything but the measured section is dashed, including the whole rim line, however much of it survives.
-- A turn of 30° or more in a wall is carried to the axis as a level line. The bottom is left open unless the base survives.
+- A turn of 30° or more in a wall is carried to the axis as a level line. Where the outline runs along such a line, only the outline is drawn. The bottom is left open unless the base survives.
 - A plate that's edited during a run stops it when that plate's turn comes, and is left as it is. So does a file such as Plate-001.svg, on a disk that ignores case.
 - Each plate is saved whole, but a run that's interrupted may leave old and new plates together. Running it again mends that.

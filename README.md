@@ -69,7 +69,7 @@ A doubtful rim is drawn alone:
 - A lone section's drawing depends on nothing but its wall. A plate is at the scale that you asked for, or is reduced no further than a drawing of its own shape needs. So a rejected diameter never changes a scale.
 
 Dashes and scale:
-- Every reconstructed line is written with a pattern of dashes and gaps. That the pattern is short enough to show, and that nothing else in a figure draws a line, is only tested.
+- Every reconstructed line is written with a pattern of dashes and gaps. That the pattern is short enough to show, that no other line fills its gaps, and that nothing else in a figure draws a line, is only tested, at scales down to 1:10.
 - The scale that's printed on a plate is the one that its points are divided by, and the one that its scale bar is made for. Writing those points as decimals, and the bar's length, are only tested.
 
 Layout:

@@ -76,6 +76,23 @@ pub fn corners(outline: [Point]) -> List<Point> {
   found.sorted_by(((turn, _)) => -turn).map(((_, corner)) => corner)
 }
 
+// How near the axis an outline gets between two depths while it's within 30° of level, if it ever
+// is.
+pub fn least_level_x(outline: [Point], top: F64, bottom: F64) -> F64? {
+  var ends = List<Point>()
+  for segment in segments(outline) {
+    is_steep = 2 * (segment.bottom() - segment.top()) > distance(segment.start, segment.end)
+    if is_steep { continue }
+
+    ends.append([segment.start, segment.end].filter(p => top <= p.y <= bottom))
+    for y in [top, bottom] {
+      if segment.top() < y < segment.bottom() { ends.push(at_depth(segment, y)) }
+    }
+  }
+
+  ends.map(p => p.x).min()
+}
+
 fn degrees_between(a: Point, b: Point) -> F64 { a.cross(b).atan2(a.dot(b)).abs().to_degrees() }
 
 fn middle_x(segment: Segment) -> F64 { (segment.start.x + segment.end.x) / 2 }

@@ -1,9 +1,10 @@
 // Writes a plate as an A4 page of SVG, whose unit is a millimeter on paper.
 import markup
 import unicode
-import ./drawing { Line }
+import ./drawing { Drawing, Line }
 import ./geometry { Point, distance, point, segments, thinned }
 import ./layout { Cell, Plate, Scale, area_height, area_width, catalog_column_width, padding }
+import ./silhouette { least_level_x }
 
 const page_width = 210
 const page_height = 297
@@ -19,6 +20,9 @@ const max_scale_bar_width = 50
 // The zigzag of a dense scan would use up a gap's length on the spot, and the line would look
 // solid.
 const min_dashed_step = 0.3
+
+// Two dashed lines that run closer than this fill each other's gaps.
+const min_line_spacing = 0.4
 
 const line_height = 4
 const full_catalog_size = 328  // in hundredths of a millimeter
@@ -78,13 +82,16 @@ fn figure(cell: Cell, scale: Scale) -> Html {
   claim result.text().contains(section_points(cell.figure.drawing.section, scale))
 
   // Every reconstructed line is drawn, and drawn dashed.
-  claim every line in cell.figure.drawing.reconstructed { shows(result, dashed(line, scale)) }
+  claim every line in cell.figure.drawing.reconstructed {
+    shows(result, dashed(kept_clear(line, cell.figure.drawing, scale), scale))
+  }
+
   claim dashed.calls.size == cell.figure.drawing.reconstructed.size
 
   drawing = cell.figure.drawing
   at = origin(cell)
   tints = drawing.reconstructed.filter(line => line.role is :outline).map(line => tint(line, scale))
-  lines = joined(drawing.reconstructed.map(line => dashed(line, scale)))
+  lines = joined(drawing.reconstructed.map(line => dashed(kept_clear(line, drawing, scale), scale)))
   """
     <g class="fragment" transform="translate({at.x} {at.y})">
     {tints}{lines}<polygon class="section" points="{coordinates(drawing.section, scale)}"/>
@@ -131,6 +138,32 @@ fn tint(outline: Line, scale: Scale) -> Html {
     """
 }
 
+// Where the outline runs along a ring, as on a base that's nearly level, the ring starts from where
+// they part. Nothing is left of it if they reach the axis together.
+fn kept_clear(line: Line, drawing: Drawing, scale: Scale) -> Line {
+  claim if line.role is not :ring { identical(result, line) }
+  claim if stays_within(line, drawing) { stays_within(result, drawing) }
+
+  if line.role is not :ring { return line }
+  outline = drawing.reconstructed.first_where(other => other.role is :outline)
+    else panic("a pot with rings has an outline")
+
+  edge = line.points[0]
+  spacing = min_line_spacing * F64(scale)
+  parting =
+    least_level_x(drawn_points(outline, scale), edge.y - spacing, edge.y + spacing) else return line
+  if not (parting < edge.x) { return line }
+  Line { role: :ring, points: [point(max(parting, 0), edge.y), point(0, edge.y)] }
+}
+
+spec fn stays_within(line: Line, whole: Drawing) -> Bool {
+  every p in line.points { drawing.is_within(p, whole.width, whole.height) }
+}
+
+fn drawn_points(line: Line, scale: Scale) -> List<Point> {
+  thinned(line.points, min_dashed_step * F64(scale))
+}
+
 // This is the only stroke in a drawing. The dashes of a very short line shrink so that it has gaps.
 fn dashed(line: Line, scale: Scale) -> Html {
   // It's written with dashes and gaps that are too long to round to zero.
@@ -145,7 +178,7 @@ fn dashed(line: Line, scale: Scale) -> Html {
     :axis => (0.2, 2.5)
   }
 
-  points = thinned(line.points, min_dashed_step * F64(scale))
+  points = drawn_points(line, scale)
   length = segments(points).sum(segment => distance(segment.start, segment.end)) / F64(scale)
   dash = if length / 3 > 0.02 { min(length / 3, full_dash) } else { 0.02 }
   """

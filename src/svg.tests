@@ -74,27 +74,34 @@ fn Stroke.is_dash_at(self, length: F64) -> Bool {
   length - (length / period).floor() * period < @dash
 }
 
-// Whether the side of one of its dashes comes within `reach` of the point.
-fn Stroke.touches(self, p: Point, reach: F64) -> Bool {
+// Whether one of its dashes lies along another line at p, close enough to touch it. A line that
+// comes in at 30° or more doesn't count, since it's much thinner than a gap.
+fn Stroke.runs_beside(self, p: Point, heading: Point, width: F64) -> Bool {
   var passed = 0.0
   for side in segments(@points) {
     length = distance(side.start, side.end)
     direction = (side.end - side.start).normalize_or_zero()
     (along, across) = (direction.dot(p - side.start), direction.cross(p - side.start).abs())
-    if 0 <= along < length and across <= @width / 2 + reach and @is_dash_at(passed + along) {
-      return true
-    }
-
+    is_beside = 0 <= along < length
+      and across <= (@width + width) / 2
+      and direction.cross(heading).abs() < 0.5
+    if is_beside and @is_dash_at(passed + along) { return true }
     passed += length
   }
 
   false
 }
 
+fn plate_of_wall(wall: Wall, radius: F64, scale: Scale) -> Text {
+  plate_of(
+    Find { catalog: "1", shape: "dish", wall, verdict: rim.assess(arc(radius, 90), 0) },
+    scale,
+  )
+}
+
 // How far any line goes before it has a gap that no other line fills, on a plate with one pot.
 fn longest_unbroken_mm(wall: Wall, radius: F64, scale: Scale) -> F64 {
-  find = Find { catalog: "1", shape: "dish", wall, verdict: rim.assess(arc(radius, 90), 0) }
-  strokes = strokes_on(plate_of(find, scale))
+  strokes = strokes_on(plate_of_wall(wall, radius, scale))
   expect strokes.size >= 4
 
   var longest = 0.0
@@ -103,13 +110,12 @@ fn longest_unbroken_mm(wall: Wall, radius: F64, scale: Scale) -> F64 {
     var passed = 0.0, along = 0.0, last_gap = 0.0
     for side in segments(stroke.points) {
       length = distance(side.start, side.end)
+      heading = (side.end - side.start).normalize_or_zero()
       while along < passed + length {
-        p = side.start + (side.end - side.start).scale((along - passed) / length)
-        if not stroke.is_dash_at(along)
-            and not others.any(other => other.touches(p, stroke.width / 2)) {
-          last_gap = along
-        }
-
+        p = side.start + heading.scale(along - passed)
+        is_inked = stroke.is_dash_at(along)
+          or others.any(other => other.runs_beside(p, heading, stroke.width))
+        if not is_inked { last_gap = along }
         longest = max(longest, along - last_gap)
         along += 0.1
       }
@@ -127,6 +133,15 @@ const solid_mm = 5.0
 test "a base that isn't quite level is still dashed" {
   dish = Wall(path([(0, 0), (-20, 40), (-80, 40.3)]), path([(-5, 0), (-24, 34), (-80, 34)]))
   expect longest_unbroken_mm(dish, 90, 3) < solid_mm
+
+  // A ring still closes the bottom, from where the outline ends.
+  expect strokes_on(plate_of_wall(dish, 90, 3))
+    .any(stroke => stroke.points == path([(3.33, 13.33), (0, 13.33)]))
+}
+
+test "a ring doesn't fill the gaps of an outline that zigzags beside it" {
+  outer = path([(0, 0), (15, 0.1), (-7, 0.1), (9, 5), (9, 15)])
+  expect longest_unbroken_mm(Wall(outer, path([(-12, 0), (-12, 15)])), 210, 8) < solid_mm
 }
 
 type Across = Int where -40 <= it <= 40
