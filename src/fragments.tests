@@ -71,6 +71,12 @@ test "a broken quote is reported, in the first row or a later one" {
   expect mistakes_in(header + wall_rows("A") + `"B,jar,rim,0,0`).size == 1
 }
 
+test "ditto marks in a column of notes don't hide a fragment" {
+  noted = (header + wall_rows("A") + wall_rows("B")).replace("\n", ",\n")
+  expect mistakes_in(noted.replace("-5,30,", `-5,30,"`))
+    == ["5: a quoted cell takes in the rows below it; is there a stray quote?"]
+}
+
 table Number | text: Str {
   seven      | "7"
   padded     | "007"
