@@ -85,7 +85,11 @@ table Number | text: Str {
   punctuated | `1,2;"b"`
 }
 
-type Separator = comma | semicolon | tab
+table Separator | character: csv.Separator {
+  comma         | ','
+  semicolon     | ';'
+  tab           | '\t'
+}
 
 // A run of rows for one part of one fragment. Its points follow from its place in the file.
 data Batch { number: Number, part: Part }
@@ -116,12 +120,7 @@ test "batches in any order are read back under their own numbers, and a repeat i
   rng.shuffle(edit batches)
   if repeats_one { batches.push(batches[0]) }
 
-  var file = csv.Writer.for_programs(match separator {
-    :comma => ','
-    :semicolon => ';'
-    :tab => '\t'
-  })
-
+  var file = csv.Writer.for_programs(separator.character)
   file.write_row(["catalog", "shape", "part", "x", "y"])
   for place, batch in batches {
     for p in batch_points(batch.part, place) {
@@ -150,4 +149,36 @@ test "batches in any order are read back under their own numbers, and a repeat i
     expect fragment.shape == batch.number.name
     expect has_rim.get(batch.number) == not fragment.rim.is_empty()
   }
+}
+
+table Note  | text: Str {
+  empty     | ""
+  plain     | "sooty"
+  ditto     | `"`
+  quoted    | `"worn, 5"" long"`
+  two_lines | "\"burnt on the\nrim, inner face and base, and worn, too\""
+}
+
+type Place = Int where 0 <= it <= 5
+
+test "whatever its notes hold, a file gives every point that was typed, or is refused" (
+  notes: List<Note>,
+  place: Place,
+  separator: Separator,
+) {
+  rim_rows = List.filled_by(notes.size, at => "A,jar,rim,{at},0\n").join("")
+  var text = ""
+  for at, line in (header + rim_rows + wall_rows("A")).lines() {
+    var cells: List<Text> = line.split(',').map(cell => "{cell}")
+    cells.insert(place, if 1 <= at <= notes.size { notes[at - 1].text } else { "note" })
+    text.add(cells.join("{Char(separator.character)}") + "\n")
+  }
+
+  found = parse(text) catch _ {
+    expect notes.has(:ditto)
+    return
+  }
+
+  expect found.map(fragment => fragment.rim)
+    == [List.filled_by(notes.size, at => point(F64(at), 0))]
 }
