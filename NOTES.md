@@ -22,6 +22,7 @@ None.
 - No rim point is ever corrected, or dropped as a suspected slip.
 - A coordinate has to be within 1,000,000 mm of zero. A comma in a number is always a decimal comma.
 - Columns may come in any order, others are ignored, and semicolons or tabs may separate them. A file with no measurements is refused.
+- A quoted note may have several lines, but is refused if it seems to hold a row of measurements, as it does between two ditto marks (").
 - Shapes and catalog numbers are sorted as people count, so A9 is before A10. Within a shape, lone sections come last.
 - A shape that has to be reduced gets the first of 1:2, 3, 4, 5, 6, 8, 10, 15, 20 and so on at which it fits.
 - Everything but the measured section is dashed, including the whole rim line, however much of it survives.

@@ -7,6 +7,8 @@ import ./wall { Wall }
 // A kilometer is far beyond any pot, and keeps all the later arithmetic in range.
 const max_coordinate_mm = 1_000_000.0
 
+const cell_ends = ascii_set(",;\t|\n")
+
 pub data Fragment { catalog: Text, shape: Text, rim: List<Point>, wall: Wall }
 
 pub data Mistake { line: Int, message: Text }
@@ -122,12 +124,25 @@ fn mistake_of(e: csv.ParseError) -> Mistake {
 }
 
 fn decode_row(reader: csv.Reader) -> Row {
+  if reader.row.any(cell => holds_a_row(cell, reader.row.size)) {
+    message = "a quoted cell takes in the rows below it; is there a stray quote?"
+    fail Mistake { line: reader.line, message }
+  }
+
   has_comma = ["x", "y"].any(column => reader.get(column) is some(cell) and cell.has(','))
   decimal_mark: csv.DecimalMark = if has_comma { :comma } else { :point }
   reader.decode<Row>(csv.RecordOptions { trim_cells: true, decimal_mark }) catch e {
     rule: Text = if e.column == "part" { "must be rim, outer or inner" } else { "{e.message}" }
     fail Mistake { line: e.line, message: "{e.column} {rule}" }
   }
+}
+
+// Two stray quotes, such as ditto marks, make one valid cell of the rows between them. Unlike a
+// note of several lines, that has a whole row's separators, and a part's name between two of them.
+fn holds_a_row(cell: Str, columns: Int) -> Bool {
+  if not cell.has('\n') { return false }
+  pieces = cell.split_in(cell_ends).list()
+  pieces.size > columns and pieces.any(piece => Part.from_name(piece.trim()) is not none)
 }
 
 fn Sheet.add(edit self, row: Row, line: Int) {
