@@ -34,3 +34,9 @@ test "faces that cross, or run in opposite directions, are refused" {
   expect Wall(outer, path([(-5, 0), (1, 20), (-5, 30)])) fails :crosses_itself(_)
   expect Wall(outer, path([(-5, 30), (-5, 0)])) fails :crosses_itself(_)
 }
+
+test "faces that cross exactly at a measured point are refused too" {
+  outer = each(path([(0, 0), (0, 30)]), path([(0, 0), (0, 20), (0, 30)]))
+  expect Wall(outer, path([(-6, 0), (0, 20), (4, 30)])) fails :crosses_itself(_)
+  expect Wall(outer, path([(-6, 0), (0, 15), (0, 20), (4, 30)])) fails :crosses_itself(_)
+}
