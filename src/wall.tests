@@ -40,3 +40,51 @@ test "faces that cross exactly at a measured point are refused too" {
   expect Wall(outer, path([(-6, 0), (0, 20), (4, 30)])) fails :crosses_itself(_)
   expect Wall(outer, path([(-6, 0), (0, 15), (0, 20), (4, 30)])) fails :crosses_itself(_)
 }
+
+test "a rim may fold over until it touches the wall" {
+  outer = path([(0, 0), (6, 5), (0, 12), (3, 6), (0, 4), (0, 30)])
+  expect Wall(outer, path([(-5, 0), (-5, 30)])) succeeds
+}
+
+// On so small a grid, points often fall on each other and on sides.
+type Step = Int where 0 <= it <= 3
+type Face = List<(Step, Step)> where 2 <= it.size <= 4
+
+fn on_grid(face: Face) -> List<Point> { face.map(((x, y)) => geometry.point(F64(x), F64(y))) }
+
+// How many times the section goes clockwise round each of many spots, none of them on a side.
+fn turns_round_spots(section: [Point]) -> List<Int> {
+  sides = geometry.segments(section + [section[0]])
+  List.filled_by(100, at => {
+    spot = geometry.point(F64(at % 10) / 3 + 0.001, F64(at / 10) / 3 + 0.00013)
+    angle = sides.sum(side => {
+      (from, to) = (side.start - spot, side.end - spot)
+      from.cross(to).atan2(from.dot(to))
+    })
+
+    (angle.to_degrees() / 360).round().to_int() else panic("it's a few turns at most")
+  })
+}
+
+fn has_clean_crossing(section: [Point]) -> Bool {
+  sides = geometry.segments(section + [section[0]])
+  sides.any(a => sides.any(b => straddles(a, b) and straddles(b, a)))
+}
+
+fn straddles(a: geometry.Segment, b: geometry.Segment) -> Bool {
+  along = b.end - b.start
+  along.cross(a.start - b.start) * along.cross(a.end - b.start) < 0
+}
+
+test "a section is accepted just when it goes once round its clay, and no sides cross" (
+  outer: Face,
+  inner: Face,
+) {
+  section = on_grid(outer) + on_grid(inner).reversed()
+  turns = turns_round_spots(section)
+  if turns.has(1) and turns.all(count => count is 0 | 1) and not has_clean_crossing(section) {
+    expect Wall(on_grid(outer), on_grid(inner)) succeeds
+  } else {
+    expect Wall(on_grid(outer), on_grid(inner)) fails _
+  }
+}
