@@ -18,7 +18,7 @@ None.
 - Shapes that differ only in case are one shape, under its first spelling.
 - A catalog number or shape can't be blank or hold control characters, which include line separators and those that override, embed or isolate the direction of text. The invisible left-to-right and right-to-left marks are allowed, and are on the plate but not in the index. A very long one is set smaller, and never cut.
 - The rows for one part of a fragment have to be together. A second batch is refused as a number that was used twice.
-- A fragment needs two points on each face, but no rim points. A section that crosses itself, is inside out or has no thickness is refused. Such faults are reported once every row can be read.
+- A fragment needs two points on each face, but no rim points. A section that crosses itself, is inside out or has no thickness is refused, but one may touch itself, as a folded rim does. Such faults are reported once every row can be read.
 - No rim point is ever corrected, or dropped as a suspected slip.
 - A coordinate has to be within 1,000,000 mm of zero. A comma in a number is always a decimal comma.
 - Columns may come in any order, others are ignored, and semicolons or tabs may separate them. A file with no measurements is refused.

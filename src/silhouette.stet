@@ -97,12 +97,7 @@ fn degrees_between(a: Point, b: Point) -> F64 { a.cross(b).atan2(a.dot(b)).abs()
 
 fn middle_x(segment: Segment) -> F64 { (segment.start.x + segment.end.x) / 2 }
 
-// This form gives each end exactly, so that neighboring pieces share their points.
 fn at_depth(segment: Segment, y: F64) -> Point {
-  along = (y - segment.start.y) / (segment.end.y - segment.start.y)
-  x = segment.start.x * (1 - along) + segment.end.x * along
-
   // Rounding could put it just beyond both ends, and so add a millimeter to the drawing's width.
-  (left, right) = (min(segment.start.x, segment.end.x), max(segment.start.x, segment.end.x))
-  point(min(max(x, left), right), y)
+  point(min(max(segment.x_at(y), segment.left()), segment.right()), y)
 }

@@ -1,5 +1,5 @@
 // The measured section through a fragment's wall. x grows outward, and y downward.
-import ./geometry { Point, bounds, crossing_side, signed_area }
+import ./geometry { Point, bounds, crossing, signed_area }
 
 // In square millimeters. Rounding can give a wall of no thickness an area just above zero.
 const min_area = 0.001
@@ -13,7 +13,7 @@ pub type Flaw = too_few_points | crosses_itself(near: Point) | inside_out
 pub fn Wall.new(outer: [Point], inner: [Point]) -> Wall {
   if outer.size < 2 or inner.size < 2 { fail Flaw.too_few_points }
   section = outer + inner.reversed()
-  if crossing_side(section) is some(side) { fail Flaw.crosses_itself(side.start) }
+  if crossing(section) is some(near) { fail Flaw.crosses_itself(near) }
   if signed_area(section) < min_area { fail Flaw.inside_out }
 
   lip = outer[0]
