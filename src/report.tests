@@ -24,3 +24,7 @@ test "a number in any script is accepted, but not one that would be shown in ano
   expect listed(each("Π-12", "ب١٢", "ב\u{200f}12", "陶12")) is not none
   expect listed(each("\u{202e}12", "1\u{2028}2", "\u{2067}1-2\u{2069}")) is none
 }
+
+test "a direction mark stays in its catalog number" {
+  expect listed("ב\u{200f}12-3")?.starts_with("ב\u{200f}12-3 ") == true
+}
