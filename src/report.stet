@@ -6,6 +6,11 @@ import ./layout { Plate }
 const headings: List<Text> = ["catalog", "shape", "plate", "diameter (mm)", "rim", "note"]
 
 pub fn index(plates: [Plate]) -> Text {
+  // Every cell of every row is in the text, unchanged.
+  claim every cells in rows_of(plates) {
+    every cell in cells { result.contains(cell) }
+  }
+
   // The table that's returned has a row for each figure on the plates, and no others.
   claim before unicode.format_table(table_rows, _) {
     table_rows.size > 0 and is_permutation(table_rows[1..], rows_of(plates))

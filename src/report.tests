@@ -15,8 +15,7 @@ test "a catalog number with any character in it is listed as it was written, or 
   for code in first..end {
     c = Char.of(u32(code)) else panic("these are all characters")
     line = listed("1{c}2") else continue
-    is_direction_mark = c is '\u{200e}' | '\u{200f}' | '\u{61c}'
-    expect line.starts_with(if is_direction_mark { "12 " } else { "1{c}2 " })
+    expect line.starts_with("1{c}2 ")
   }
 }
 
