@@ -16,7 +16,7 @@ None.
 ## Other rules
 - Spaces around a cell aren't part of it. Otherwise catalog numbers are compared exactly, so `7`, `007`, `a1` and `A1` are four fragments.
 - Shapes that differ only in case are one shape, under its first spelling.
-- A catalog number or shape can't be blank or hold control characters, which include line separators and those that override, embed or isolate the direction of text. The invisible left-to-right and right-to-left marks are allowed, and are on the plate but not in the index. A very long one is set smaller, and never cut.
+- A catalog number or shape can't be blank or hold control characters, which include line separators and those that override, embed or isolate the direction of text. The invisible left-to-right and right-to-left marks are allowed. A very long one is set smaller, and never cut.
 - The rows for one part of a fragment have to be together. A second batch is refused as a number that was used twice.
 - A fragment needs two points on each face, but no rim points. A section that crosses itself, is inside out or has no thickness is refused, but one may touch itself, as a folded rim does. Such faults are reported once every row can be read.
 - No rim point is ever corrected, or dropped as a suspected slip.

@@ -60,7 +60,7 @@ The ± is two standard errors, taking the points to be no better than 0.2 mm. It
 Every fragment appears once:
 - If a file is accepted, it was read to its end and only blank rows were skipped. There's one fragment for each catalog number in it, made from all the points of that number's rows and no others. Turning a row's cells into labels and numbers is only tested.
 - The plates that are saved place each of those fragments exactly once, with its own number, shape and wall, and the verdict on its own rim. Each plate's markup has a figure for each fragment on it, with its section and its catalog number.
-- The index has one row for each of them, with its number, shape and plate, and with no diameter or share if the rim is in doubt. Lining up the columns is only tested.
+- The index has one row for each of them, with its number, shape and plate, and with no diameter or share if the rim is in doubt. Each of those cells is printed unchanged. Their order on the page, and lining up the columns, are only tested.
 
 A doubtful rim is drawn alone:
 - The reason is `too few rim points` exactly when there aren't five different ones.

@@ -12,11 +12,11 @@ pub fn index(plates: [Plate]) -> Text {
   }
 
   // The table that's returned has a row for each figure on the plates, and no others.
-  claim before unicode.format_table(table_rows, _) {
+  claim before tabulated(table_rows) {
     table_rows.size > 0 and is_permutation(table_rows[1..], rows_of(plates))
   }
 
-  claim last unicode.format_table returned result
+  claim last tabulated returned result
 
   var rows = List<List<Text>>()
   for at, plate in plates {
@@ -27,7 +27,41 @@ pub fn index(plates: [Plate]) -> Text {
 
   rows.sort_by(cells => natural_key(cells[0]))
   rows.insert(0, headings)
-  unicode.format_table(rows, [:left, :left, :right, :right, :right, :left])
+  tabulated(rows)
+}
+
+// unicode.format_table would leave the direction marks out of a catalog number.
+fn tabulated(rows: [List<Text>]) -> Text {
+  claim every cells in rows {
+    every cell in cells { result.contains(cell) }
+  }
+
+  widths = List.filled_by(
+    headings.size,
+    column => rows.map(cells => unicode.display_width(cells[column])).max() else 0,
+  )
+  var text = ""
+  for at, cells in rows {
+    invariant every done in rows[..at] {
+      every cell in done { text.contains(cell) }
+    }
+
+    text.add(line(cells, widths))
+  }
+
+  text
+}
+
+// The three columns of numbers are aligned on the right.
+fn line(cells: [Text], widths: [Int]) -> Text {
+  claim every cell in cells { result.contains(cell) }
+
+  [catalog, shape, plate, diameter, share, note] =
+    cells else panic("a row has a cell for each heading")
+  pads = List.filled_by(cells.size, at => " ".repeat(widths[at] - unicode.display_width(cells[at])))
+  labels = "{catalog}{pads[0]}  {shape}{pads[1]}"
+  numbers = "{pads[2]}{plate}  {pads[3]}{diameter}  {pads[4]}{share}"
+  if note.is_empty() { "{labels}  {numbers}\n" } else { "{labels}  {numbers}  {note}\n" }
 }
 
 // A row for each cell, with the number of the plate that it's on.

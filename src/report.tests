@@ -27,3 +27,13 @@ test "a number in any script is accepted, but not one that would be shown in ano
 test "a direction mark stays in its catalog number" {
   expect listed("ב\u{200f}12-3")?.starts_with("ב\u{200f}12-3 ") == true
 }
+
+test "the columns line up, whatever the width of a character" {
+  measured =
+    fragments.parse(header + wall_rows("陶陶陶陶1") + wall_rows("e\u{301}\u{200e}2", "Πίθοι A"))
+  expect index(layout.arrange(finds.examine(measured), 3)).lines() == [
+    "catalog    shape    plate  diameter (mm)  rim  note",
+    "e\u{301}\u{200e}2         Πίθοι A      2              -    -  section only: too few rim points",
+    "陶陶陶陶1  jar          1              -    -  section only: too few rim points",
+  ]
+}
