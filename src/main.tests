@@ -192,6 +192,21 @@ test "a rim with a gap and another fault is listed under the other" with scenari
   with_tool(() => expect_index(rows, index))
 }
 
+test "the plate and the index round a diameter of 124.5 mm the same way" with scenarios {
+  with_tool(() => {
+    index = """
+      catalog  shape  plate  diameter (mm)  rim  note
+      113      bowl       1        125 ± 1  50%
+
+      """
+    expect_index(
+      [typed_rows("113", "62.25,0 49.8,37.35 37.35,49.8 0,62.25 -37.35,49.8 -62.25,0")],
+      index,
+    )
+    expect saved_plates()[0].contains("Ø 12.5 cm")
+  })
+}
+
 fn expect_drawn_or_refused(input: [u8]) {
   measured = fragments.parse(input.utf8_lossy()) catch _ { return }
   pages = layout.arrange(finds.examine(measured), 3).map(plate => svg.render(plate, 1))
