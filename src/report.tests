@@ -1,5 +1,6 @@
 import ./fragments
-import ./samples { header, wall_rows }
+import ./samples { fragment_rows, header, wall_rows }
+import ./svg
 
 // The index's line for a fragment with this number, or none if the number is refused.
 fn listed(catalog: Str) -> Text? {
@@ -36,4 +37,14 @@ test "the columns line up, whatever the width of a character" {
     "e\u{301}\u{200e}2         Πίθοι A      2              -    -  section only: too few rim points",
     "陶陶陶陶1  jar          1              -    -  section only: too few rim points",
   ]
+}
+
+test "a caption gives the same diameter and share as the index" {
+  for quarters in 400..800 {
+    // Some shares are halfway between two percents, as some diameters are between millimeters.
+    rows = fragment_rows("1", "jar", F64(quarters) / 8, 1.8 * F64(50 + quarters % 7))
+    plates = layout.arrange(finds.examine(fragments.parse(header + rows)), 3)
+    [_, _, _, mm, _, _, share] = index(plates).lines()[1].words().list() else panic("it's reliable")
+    expect svg.render(plates[0], 1).contains(">Ø {mm[..2]}.{mm[2..]} cm · {share}<")
+  }
 }
