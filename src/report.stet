@@ -79,7 +79,7 @@ fn row(find: Find, plate_number: Int) -> List<Text> {
 
   estimate: List<Text> = match find.verdict {
     :reliable(rim) => [
-      "{rim.diameter().round()} ± {rim.diameter_margin().ceil()}",
+      "{rim.stated_diameter()} ± {rim.diameter_margin().ceil()}",
       "{rim.percent().round()}%",
       "",
     ]

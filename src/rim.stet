@@ -44,9 +44,12 @@ pub table Doubt     | reason: Str {
 pub type Verdict = reliable(Rim) | doubtful(Doubt)
 
 pub fn Rim.radius(self) -> F64 { @fit.radius }
-pub fn Rim.diameter(self) -> F64 { 2 * @fit.radius }
+fn Rim.diameter(self) -> F64 { 2 * @fit.radius }
 pub fn Rim.diameter_margin(self) -> F64 { @diameter() * @fit.margin }
 pub fn Rim.percent(self) -> F64 { 100 * @fit.share }
+
+// In whole millimeters. It's rounded here, so that a plate and the index can't disagree.
+pub fn Rim.stated_diameter(self) -> F64 { @diameter().round() }
 
 // `inward_reach` is how far the fragment's wall reaches from the lip toward the axis.
 pub fn assess(points: [Point], inward_reach: F64) -> Verdict {

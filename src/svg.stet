@@ -203,7 +203,7 @@ fn caption(cell: Cell, scale: Scale) -> Html {
   baseline = catalog_baseline(cell, scale)
   size = catalog_size(unicode.display_width(find.catalog), cell.width - 2 * padding)
   note: Html = match find.verdict {
-    :reliable(rim) => "Ø {(rim.diameter() / 10).to_fixed(1)} cm · {rim.percent().round()}%"
+    :reliable(rim) => "Ø {(rim.stated_diameter() / 10).to_fixed(1)} cm · {rim.percent().round()}%"
     :doubtful(doubt) => "<tspan font-style='italic'>{doubt.reason}</tspan>"
   }
 
