@@ -39,6 +39,13 @@ type Sheet {
 // Returns one fragment for each catalog number. A file with a mistake is refused whole, since
 // skipping a fragment would leave it off the plates.
 pub fn parse(text: Str) -> List<Fragment> {
+  // The drafts are read from all that follows the text's first row.
+  claim before read_drafts(reader) {
+    any csv.named_reader(source, _, _) returned opened {
+      source == text and reader.remaining() == opened.remaining()
+    }
+  }
+
   claim if succeeds { read_drafts returned _ }
   claim if succeeds { result.all_distinct(fragment => fragment.catalog) }
   claim if succeeds {
