@@ -1,7 +1,13 @@
 # Notes
 
 ## Open questions
-None.
+1. Should a repeated first point always mean a complete rim? It does today if the points cover over half of the circle, so 185° that ends where it began is 100%. It could also need the closing gap to be no wider than, say, twice the others.
+2. Should the order of rim points count toward the share? Today the widest gap is taken to be the lost part, so five even points over 92% of a rim give 77%. Going by the first and last points would mend that, but only if they're the breaks.
+3. Should more rim points always narrow the ±? They do today, which trusts a dense scan of a rim that isn't round. Two straight edges that meet at an angle are `diameter uncertain` from 9 points, but 110 ± 4 from 300, and quarters of one 200 by 220 mm oval give 187 ± 1 and 237 ± 1. The ± could count no more than a dozen points, or never be under some share of the diameter.
+4. Should a suspect wall point be flagged? Today it's drawn as typed, unless the faces cross. A depth of 3000 for 30.00 takes its whole shape to 1:15, and the warning names only the shape. It could name the fragment, or a wall could have a largest size.
+5. Are catalog numbers that look the same one number? Today `A1` and `A1` with a no-break space after it are two fragments, and so are two ways of encoding `é`. They could be refused as a number that was used twice.
+6. Should an interrupted run leave all of the old plates or all of the new? Today it can leave some of each, with a fragment on none or on two, until it's run again. The alternative needs a hidden journal in the folder.
+7. Do very small drawings need finer lines? A flange that's under 0.35 mm thick on paper, or level lines beyond 1:20, can run together and hide their gaps. The lines could get thinner with the scale, or such detail could be left out.
 
 ## Rules that must always hold
 1. Every fragment appears exactly once, under its unchanged catalog number.
@@ -20,8 +26,8 @@ None.
 - The rows for one part of a fragment have to be together. A second batch is refused as a number that was used twice.
 - A fragment needs two points on each face, but no rim points. A section that crosses itself, is inside out or has no thickness is refused, but one may touch itself, as a folded rim does. Such faults are reported once every row can be read.
 - No rim point is ever corrected, or dropped as a suspected slip.
-- A coordinate has to be within 1,000,000 mm of zero. A comma in a number is always a decimal comma.
-- Columns may come in any order, others are ignored, and semicolons or tabs may separate them. A file with no measurements is refused.
+- A coordinate has to be within 1,000,000 mm of zero. A comma in a number is always a decimal comma, and a row can't have both kinds of decimal mark.
+- Columns may come in any order, others are ignored, and semicolons or tabs may separate them. No two may have the same name, and every line that isn't empty needs a cell for each. A file with no measurements is refused.
 - A quoted note may have several lines, but is refused if it seems to hold a row of measurements, as it does between two ditto marks (").
 - Shapes and catalog numbers are sorted as people count, so A9 is before A10. Within a shape, lone sections come last.
 - A shape that has to be reduced gets the first of 1:2, 3, 4, 5, 6, 8, 10, 15, 20 and so on at which it fits.

@@ -32,7 +32,7 @@ The input is a UTF-8 CSV file with a row for each point, in millimeters.
     007,bowl,inner,-6,0
     007,bowl,inner,-18,38
 
-- **rim** points follow the outer edge of the lip from break to break, as seen from above, from any origin. Spread them evenly along the rim. For a complete rim, go all the way round and repeat the first point.
+- **rim** points follow the outer edge of the lip from break to break, as seen from above, from any origin. Spread them evenly along the rim, closer together than the lost part is long. For a complete rim, go all the way round and repeat the first point.
 - **outer** and **inner** points run down each face from the lip to the break, with the fragment held as the pot stood. x grows outward and y downward, from any origin that both faces share.
 - The first outer point is on the edge that the rim points follow, which is where the diameter is taken. Give the top of a rounded lip as the first inner points. Points are joined by straight lines.
 
@@ -69,7 +69,7 @@ A doubtful rim is drawn alone:
 - A lone section's drawing depends on nothing but its wall. A plate is at the scale that you asked for, or is reduced no further than a drawing of its own shape needs. So a rejected diameter never changes a scale.
 
 Dashes and scale:
-- Every reconstructed line is written with a pattern of dashes and gaps. That the pattern is short enough to show, that no other line fills its gaps, and that nothing else in a figure draws a line, is only tested, at scales down to 1:10.
+- Every reconstructed line is written with a pattern of dashes and gaps. Only tested are that the pattern is short enough to show, that nothing else in a figure draws a line, and that a level line stops short of an outline that would fill its gaps, at scales down to 1:10.
 - The scale that's printed on a plate is the one that its points are divided by, and the one that its scale bar is made for. Writing those points as decimals, and the bar's length, are only tested.
 
 Layout:
@@ -85,4 +85,4 @@ The proofs are about runs that don't crash, apart from those on which files may 
 
 **Tested**
 
-The tests cover those two things, all that's called only tested above, the last step from markup to the SVG file, and crashes, failing disks, two runs at once and an edit during a run. test/season.py measures the real plates and index of some 2,700 fragments at three scales, including hooked rims, bases, lids, very long catalog numbers and mistyped rim points. It estimates the width of text, which depends on your fonts.
+The tests cover those two things, all that's called only tested above, the last step from markup to the SVG file, and crashes, failing disks, two runs at once and an edit during a run. test/season.py measures the real plates and index of some 2,700 fragments at three scales, including hooked rims, bases, lids, very long catalog numbers and mistyped rim points. It estimates the width of text, which depends on your fonts. A long label of characters that your fixed-width font lacks, such as Ⅷ, can be wider than its space.
