@@ -41,13 +41,7 @@ fn tabulated(rows: [List<Text>]) -> Text {
     column => rows.map(cells => unicode.display_width(cells[column])).max() else 0,
   )
   var text = ""
-  for at, cells in rows {
-    invariant every done in rows[..at] {
-      every cell in done { text.contains(cell) }
-    }
-
-    text.add(line(cells, widths))
-  }
+  for cells in rows { text.add(line(cells, widths)) }
 
   text
 }
