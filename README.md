@@ -60,7 +60,7 @@ The ± is two standard errors, taking the points to be no better than 0.2 mm. It
 Every fragment appears once:
 - If a file is accepted, it was read to its end and only blank rows were skipped. There's one fragment for each catalog number in it, made from all the points of that number's rows and no others. Turning a row's cells into labels and numbers is only tested.
 - The plates that are saved place each of those fragments exactly once, with its own number, shape and wall, and the verdict on its own rim. Each plate's markup has a figure for each fragment on it, with its section and its catalog number.
-- The index has one row for each of them, with its number, shape and plate, and with no diameter or share if the rim is in doubt. Each of those cells is printed unchanged. Their order on the page, and lining up the columns, are only tested.
+- The index has one row for each of them, with its number, shape and plate, and with no diameter or share if the rim is in doubt. The text of each cell occurs unchanged in what's printed. Setting each row on one line, in its columns, is only tested.
 
 A doubtful rim is drawn alone:
 - The reason is `too few rim points` exactly when there aren't five different ones.
@@ -79,7 +79,7 @@ Layout:
 Your files:
 - Apart from the hidden leftovers of an interrupted save, a file is replaced or removed only if it's found, just beforehand, to be an untouched plate. Telling that, by its name and the checksum at its end, is only tested. An edit that's saved in the instant after that check can still be lost.
 - A run that succeeds has saved every plate under its number, and removed the higher-numbered plates that it found. It removes no others.
-- A run that finds an edited plate when it starts has saved and removed no plate.
+- A run that stops at the start for an edited plate has saved and removed no plate.
 
 The proofs are about runs that don't crash, apart from those on which files may be replaced or removed. They don't show that a good file is accepted, or that a reconstructed outline has the right form.
 
