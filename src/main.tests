@@ -207,6 +207,50 @@ test "the plate and the index round a diameter of 124.5 mm the same way" with sc
   })
 }
 
+test "half a rim isn't whole because its points end where they began" with scenarios {
+  with_tool(() => {
+    index = """
+      catalog  shape  plate  diameter (mm)  rim  note
+      201      bowl       1        200 ± 1  51%
+      202      bowl       1        200 ± 1  51%
+      203      bowl       1        200 ± 1  83%
+
+      """
+    half = "100,0 92,39.3 69.2,72.2 35.2,93.6 -4.4,99.9 -43.2,90.2 -75.2,65.9 -95,31.1 -99.6,-8.7"
+    most = "100,0 90.6,42.3 64.3,76.6 25.9,96.6 -17.4,98.5 -57.4,81.9 -86.6,50 -99.6,8.7"
+      + " -94,-34.2 -70.7,-70.7 -34.2,-94 8.7,-99.6 50,-86.6"
+    expect_index(
+      [
+        typed_rows("201", "{half} 100,0"),
+        typed_rows("202", half),
+        typed_rows("203", "{most} 100,0"),
+      ],
+      index,
+    )
+    expect saved_plates().map(page => (page.count("· 51%<"), page.count("· 100%<"))) == [(2, 0)]
+  })
+}
+
+test "a complete rim's widest gap may be just under twice the next, but not over" with scenarios {
+  index = """
+    catalog  shape  plate  diameter (mm)   rim  note
+    204      bowl       1        120 ± 1  100%
+    205      bowl       1        120 ± 1   77%
+    206      bowl       1        120 ± 1   75%
+    207      bowl       1        120 ± 1   92%
+
+    """
+  every_40_degrees = "60,0 46,38.6 10.4,59.1 -30,52 -56.4,20.5 -56.4,-20.5 -30,-52"
+  every_30_degrees = "60,0 52,30 30,52 0,60 -30,52 -52,30 -60,0 -52,-30 -30,-52 0,-60 30,-52 52,-30"
+  rows = [
+    typed_rows("204", "{every_40_degrees} -8.4,-59.4 14.5,-58.2 60,0"),
+    typed_rows("205", "{every_40_degrees} -12.5,-58.7 6.3,-59.7 60,0"),
+    typed_rows("206", every_30_degrees.replace(" 0,60 -30,52", "") + " 60,0"),
+    typed_rows("207", every_30_degrees),
+  ]
+  with_tool(() => expect_index(rows, index))
+}
+
 fn expect_drawn_or_refused(input: [u8]) {
   measured = fragments.parse(input.utf8_lossy()) catch _ { return }
   pages = layout.arrange(finds.examine(measured), 3).map(plate => svg.render(plate, 1))
