@@ -61,6 +61,13 @@ pub fn assess(points: [Point], inward_reach: F64) -> Verdict {
       == any chosen: List<Point> { are_five_different(chosen, points) }
   }
 
+  // A rim's share is the arc that its points cover, unless they go all the way round.
+  claim if result is :reliable(rim) {
+    different = without_repeats(points)
+    circle.fit(different) is some(best)
+      and is_share_of(rim.fit.share, spanned_arc(different, best.center), points)
+  }
+
   // A point that was entered twice is no more evidence than it was once.
   distinct = without_repeats(points)
   prove if are_numbers(points) and distinct.size >= 5 { are_five_different(distinct, points) }
@@ -83,6 +90,12 @@ spec fn are_numbers(points: [Point]) -> Bool {
 
 spec fn are_five_different(chosen: [Point], points: [Point]) -> Bool {
   chosen.size >= 5 and chosen.all_distinct(p => p) and every p in chosen { points.has(p) }
+}
+
+spec fn is_share_of(share: F64, arc: Arc, listed: [Point]) -> Bool {
+  covered = arc.angle / tau
+  has_no_break = covered > 0.5 and tau - arc.angle <= 2 * arc.widest_gap
+  share == if has_no_break and listed.first() == listed.last() { 1 } else { covered }
 }
 
 fn without_repeats(points: [Point]) -> List<Point> {

@@ -117,6 +117,40 @@ test "a round rim is reliable just when no gap takes over half of its arc" (
   }
 }
 
+type Step = Int where 10 <= it <= 70
+
+test "a repeated first point completes just the rims that have no break, and changes no other" (
+  steps: List<Step>,
+  last: Bearing,
+  first: u8,
+  turn: Bearing,
+) {
+  // The points go round by uneven steps as far as `last`, and the list may start at any of them.
+  var bearings: List<Bearing> = [0], reached = 0
+  for step in steps + List.filled(9, Step(40)) {
+    reached += step
+    if reached <= last { bearings.push(reached) }
+  }
+
+  bearings.swap(0, first % bearings.size)
+  points = at_bearings(bearings, turn)
+  closed = assess(points + [points[0]], 0)
+  :reliable(open) = assess(points, 0) else {
+    expect closed == assess(points, 0)
+    return
+  }
+
+  [widest, next_widest, ..] = gaps_between(bearings).reversed() else panic("there are five points")
+  expect (open.percent() - F64(360 - widest) / 3.6).abs() < 0.001
+
+  // Exactly on a limit, either answer will do.
+  if widest > 180 or widest > 2 * next_widest {
+    expect closed == :reliable(open)
+  } else if widest < 180 and widest < 2 * next_widest {
+    expect closed == :reliable(Rim { fit: Fit { ..open.fit, share: 1 } })
+  }
+}
+
 test "a complete rim's arc still leaves out its widest gap" {
   expect assess(at_bearings([0, 30, 60, 100, 220, 0]), 0) is :doubtful(:gap_in_points)
   expect reliable(at_bearings([0, 30, 60, 120, 220, 0])).percent() == 100
