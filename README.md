@@ -38,6 +38,11 @@ The input is a UTF-8 CSV file with a row for each point, in millimeters.
 
 A file with mistakes is refused whole, with their line numbers, and the exit code is 1. It's 2 for a wrong option or a file that can't be read or written.
 
+## The share and the ±
+The share is the arc that the points cover. A repeated first point makes it 100% only if they cover over half of the circle, and their widest gap is at most twice the next widest, by angle. Otherwise the repeat changes nothing. So a complete rim needs points all the way round, and a few points round most of a rim can still pass as whole: five even points over 240° or more do.
+
+The ± is two standard errors, taking the points to be no better than 0.2 mm. It assumes a round pot: a short piece of an oval one can't be told from a piece of a circle.
+
 ## When a section is drawn alone
 | The caption says | Because |
 |-|-|
@@ -52,8 +57,6 @@ The first reason that applies is given. The points are taken in order round the 
 
 If you see `gap in rim points`, look for a mistyped point, such as 940 for 94.0 or a wrong sign. One stray point can fit a very different pot, and the command doesn't guess which it is. If they're all right, measure points that are spread along the rim. A slip that lands near the other points can still pass, and along the rim, near can be as far off as the sherd is long.
 
-The ± is two standard errors, taking the points to be no better than 0.2 mm. It assumes a round pot: a short piece of an oval one can't be told from a piece of a circle.
-
 ## What's proved, and what's tested
 **Proved**
 
@@ -67,6 +70,9 @@ A doubtful rim is drawn alone:
 - A diameter is never accepted if the fit's figures miss the 5%, 2% or 10% limit above or put more than half of the arc in one gap. A gap is the reason only when the figures give no other. Fitting the circle, and working out those figures and gaps, is only tested.
 - A drawing has reconstructed lines exactly when its diameter was accepted.
 - A lone section's drawing depends on nothing but its wall. A plate is at the scale that you asked for, or is reduced no further than a drawing of its own shape needs. So a rejected diameter never changes a scale.
+
+Half a rim isn't called whole:
+- A rim's share is the arc of its own different points, unless its first point is repeated, that arc is over half of the circle, and the rest of the circle is at most twice the widest gap within it. Then it's 100%. Finding the arc and its gaps, printing the share, and that the repeat never puts a rim in doubt, are only tested.
 
 Dashes and scale:
 - Every reconstructed line is written with a pattern of dashes and gaps. Only tested are that the pattern is short enough to show, that nothing else in a figure draws a line, and that a level line stops short of an outline that would fill its gaps, at scales down to 1:10.

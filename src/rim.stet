@@ -133,15 +133,17 @@ fn measure(points: [Point], returns_to_start: Bool) -> Fit? {
   scatter_mm = (best.squared_error(points) / F64(points.size - 3)).sqrt()
   error_mm = max(scatter_mm, least_error_mm) * (try best.radius_sensitivity(points))
   arc = spanned_arc(points, best.center)
-  spanned = arc.angle / tau
   Fit {
     radius: best.radius,
-    share: if returns_to_start and spanned > 0.5 { 1 } else { spanned },
+    share: if returns_to_start and arc.goes_round() { 1 } else { arc.angle / tau },
     scatter: scatter_mm / best.radius,
     margin: 2 * error_mm / best.radius,
     gap: arc.widest_gap / arc.angle,
   }
 }
+
+// Whether the rest of the circle could be just one more step between points, and not a lost part.
+fn Arc.goes_round(self) -> Bool { @angle / tau > 0.5 and tau - @angle <= 2 * @widest_gap }
 
 // The widest gap between the points is taken to be the part that's lost.
 fn spanned_arc(points: [Point], center: Point) -> Arc {
