@@ -1,7 +1,7 @@
 // These tests run the real main on a simulated machine.
 import sim
 import server/scenarios { CommandResult, check_concurrent, read_file, run_command, write_file }
-import ./samples { fragment_rows, header }
+import ./samples { arc, fragment_rows, header }
 
 const two_shapes =
   header + fragment_rows("A10", "jar", 60, 10) + fragment_rows("A9", "bowl", 100, 90)
@@ -247,6 +247,49 @@ test "a complete rim's widest gap may be just under twice the next, but not over
     typed_rows("205", "{every_40_degrees} -12.5,-58.7 6.3,-59.7 60,0"),
     typed_rows("206", every_30_degrees.replace(" 0,60 -30,52", "") + " 60,0"),
     typed_rows("207", every_30_degrees),
+  ]
+  with_tool(() => expect_index(rows, index))
+}
+
+// Two straight edges that meet at an angle, with a point every so many millimeters.
+fn corner(spacing: Int) -> Text {
+  List
+    .filled_by(40 / spacing + 1, at => F64(at * spacing - 20))
+    .map(x => "{x},{x.abs() / 4}")
+    .join(" ")
+}
+
+test "more points don't turn a corner into a round pot" with scenarios {
+  index = """
+    catalog  shape  plate  diameter (mm)  rim  note
+    208      bowl       1              -    -  section only: diameter uncertain
+    209      bowl       1              -    -  section only: diameter uncertain
+
+    """
+  with_tool(() => expect_index([typed_rows("208", corner(5)), typed_rows("209", corner(1))], index))
+}
+
+// Even points on a 200 mm pot, to a tenth of a millimeter.
+fn scan(degrees: F64, count: Int) -> Text {
+  arc(100, degrees, count).map(p => "{p.x.to_fixed(1)},{p.y.to_fixed(1)}").join(" ")
+}
+
+test "a scan gets credit for a dozen points, and a repeated point counts once" with scenarios {
+  index = """
+    catalog  shape  plate  diameter (mm)  rim  note
+    210      bowl       1        200 ± 9  13%
+    211      bowl       1        200 ± 9  13%
+    212      bowl       1       200 ± 10  13%
+    213      bowl       1              -    -  section only: diameter uncertain
+    214      bowl       1              -    -  section only: diameter uncertain
+
+    """
+  rows = [
+    typed_rows("210", scan(46, 12)),
+    typed_rows("211", scan(46, 12).words().map(pair => "{pair} ".repeat(4)).join("")),
+    typed_rows("212", scan(46, 48)),
+    typed_rows("213", scan(25, 12)),
+    typed_rows("214", scan(25, 48)),
   ]
   with_tool(() => expect_index(rows, index))
 }
