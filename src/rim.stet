@@ -1,6 +1,6 @@
 // Estimates a rim's diameter and surviving share, and decides whether they can be relied on.
 import math { tau }
-import ./circle
+import ./circle { Circle }
 import ./geometry { Point }
 
 // Any three points fit a circle exactly, so it takes more to notice an irregular rim.
@@ -62,10 +62,18 @@ pub fn assess(points: [Point], inward_reach: F64) -> Verdict {
   }
 
   // A rim's share is the arc that its points cover, unless they go all the way round.
+  spec different = without_repeats(points)
   claim if result is :reliable(rim) {
-    different = without_repeats(points)
     circle.fit(different) is some(best)
       and is_share_of(rim.fit.share, spanned_arc(different, best.center), points)
+  }
+
+  // The ± that a rim is judged by, and keeps, gives credit for a dozen different points at most.
+  claim if result is :reliable(rim) {
+    circle.fit(different) is some(best)
+      and radius_error(best, different) is some(error)
+      and identical(rim.fit.radius, best.radius)
+      and rim.fit.margin == 2 * error * (F64(max(different.size, 12)) / 12).sqrt() / best.radius
   }
 
   // A point that was entered twice is no more evidence than it was once.
@@ -130,16 +138,24 @@ fn judge(fit: Fit, inward_reach: F64) -> Verdict {
 // Returns none if the points show no curve.
 fn measure(points: [Point], returns_to_start: Bool) -> Fit? {
   best = try circle.fit(points)
-  scatter_mm = (best.squared_error(points) / F64(points.size - 3)).sqrt()
-  error_mm = max(scatter_mm, least_error_mm) * (try best.radius_sensitivity(points))
+  error_mm = try radius_error(best, points)
   arc = spanned_arc(points, best.center)
   Fit {
     radius: best.radius,
     share: if returns_to_start and arc.goes_round() { 1 } else { arc.angle / tau },
-    scatter: scatter_mm / best.radius,
+    scatter: scatter_mm(best, points) / best.radius,
     margin: 2 * error_mm / best.radius,
     gap: arc.widest_gap / arc.angle,
   }
+}
+
+fn scatter_mm(best: Circle, points: [Point]) -> F64 {
+  (best.squared_error(points) / F64(points.size - 3)).sqrt()
+}
+
+// The radius's standard error in millimeters, if each point's error is independent of the others'.
+fn radius_error(best: Circle, points: [Point]) -> F64? {
+  max(scatter_mm(best, points), least_error_mm) * (try best.radius_sensitivity(points))
 }
 
 // Whether the rest of the circle could be just one more step between points, and not a lost part.

@@ -75,6 +75,54 @@ test "a diameter that's given is seldom out by a tenth, and never by a third" {
   expect poor * 50 < given
 }
 
+type Count = Int where 5 <= it <= 300
+type ShortArc = Int where 19 <= it <= 120
+
+// The ± for even points on an exact arc, in closed form. Each is taken to be good to 0.2 mm.
+fn expected_margin(degrees: F64, count: Int) -> F64 {
+  bulges = arc(1, degrees, count, start: -degrees / 2).map(p => p.x)
+  mean = bulges.sum() / F64(count)
+  variance = bulges.sum(bulge => (bulge - mean).powi(2)) / F64(count)
+  4 * 0.2 * ((1 + mean * mean / variance) / F64(min(count, 12))).sqrt()
+}
+
+test "the ± gives credit for a dozen different points at most, wherever it's used" (
+  radius: Radius,
+  degrees: ShortArc,
+  count: Count,
+  repeats: u8,
+) {
+  different = arc(F64(radius), F64(degrees), count)
+  points = different.first_items(repeats) + different
+  margin = expected_margin(F64(degrees), count)
+  if margin > 0.2 * F64(radius) {
+    expect assess(points, 0) is :doubtful(:uncertain)
+    return
+  }
+
+  expect (reliable(points).diameter_margin() / margin - 1).abs() < 0.0001
+  expect assess(points, F64(radius) + 0.499 * margin) is :reliable(_)
+  expect assess(points, F64(radius) + 0.501 * margin) is :doubtful(:wall_crosses_axis)
+}
+
+// How many of 300 sherds of pots that are 2% oval get a diameter that's out by more than its ±.
+fn misleading_ovals(count: Int) -> Int {
+  var misleading = 0
+  for seed in 0..300 {
+    radius = F64(60 + seed % 7 * 20)
+    round = arc(radius, F64(30 + seed % 83), count, start: F64(seed * 37))
+    points = jittered(round.map(p => point(p.x * 1.01, p.y * 0.99)), 0.3, seed)
+    :reliable(rim) = assess(points, 0) else continue
+    if (rim.diameter() - 2 * radius).abs() > rim.diameter_margin() { misleading += 1 }
+  }
+
+  misleading
+}
+
+test "a dense scan of an oval pot misleads no more often than a dozen points do" {
+  expect misleading_ovals(each(24, 200)) <= misleading_ovals(12)
+}
+
 type Bearing = Int where 0 <= it < 360
 type Bearings = List<Bearing> where it.size >= 5
 
