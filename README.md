@@ -41,7 +41,9 @@ A file with mistakes is refused whole, with their line numbers, and the exit cod
 ## The share and the ±
 The share is the arc that the points cover. A repeated first point makes it 100% only if they cover over half of the circle, and their widest gap is at most twice the next widest, by angle. Otherwise the repeat changes nothing. So a complete rim needs points all the way round, and a few points round most of a rim can still pass as whole: five even points over 240° or more do.
 
-The ± is two standard errors, taking the points to be no better than 0.2 mm. It assumes a round pot: a short piece of an oval one can't be told from a piece of a circle.
+The ± is two standard errors, taking the points to be no better than 0.2 mm, and is rounded up. It gives credit for a dozen points at most: for N different points, with N over 12, it's multiplied by the square root of N/12 before it's rounded. That wider ± also decides `diameter uncertain` and `wall crosses axis`, so a short sherd can be drawn alone however densely it was scanned. Every point still counts in the circle, the share, the gaps and how irregular the rim is.
+
+The ± assumes a round pot: a short piece of an oval one can't be told from a piece of a circle.
 
 ## When a section is drawn alone
 | The caption says | Because |
@@ -68,6 +70,7 @@ Every fragment appears once:
 A doubtful rim is drawn alone:
 - The reason is `too few rim points` exactly when there aren't five different ones.
 - A diameter is never accepted if the fit's figures miss the 5%, 2% or 10% limit above or put more than half of the arc in one gap. A gap is the reason only when the figures give no other. Fitting the circle, and working out those figures and gaps, is only tested.
+- The ± of an accepted diameter, which is the one held to 10%, is two standard errors of the fit to its different points, widened as above if there are over a dozen. Working out the standard error, and printing the ±, are only tested.
 - A drawing has reconstructed lines exactly when its diameter was accepted.
 - A lone section's drawing depends on nothing but its wall. A plate is at the scale that you asked for, or is reduced no further than a drawing of its own shape needs. So a rejected diameter never changes a scale.
 

@@ -16,9 +16,13 @@ const max_gap = 0.5
 // Points that happen to fit perfectly still weren't measured more finely than this.
 const least_error_mm = 0.2
 
+// A rim that isn't round is out in the same way at neighboring points, so beyond this many, more
+// of them don't make its diameter any surer.
+const max_credited_points = 12
+
 // `share` is a fraction of the whole rim. `scatter` is how far the points typically are from the
-// circle and `margin` is two standard errors of the radius, both as fractions of the radius.
-// `gap` is the widest gap within the points' arc, as a fraction of that arc.
+// circle and `margin` is the radius's ±, both as fractions of the radius. `gap` is the widest gap
+// within the points' arc, as a fraction of that arc.
 data Fit { radius: F64, share: F64, scatter: F64, margin: F64, gap: F64 }
 
 // The part of a circle that points lie along, and the widest gap between neighbors within it. Both
@@ -139,12 +143,13 @@ fn judge(fit: Fit, inward_reach: F64) -> Verdict {
 fn measure(points: [Point], returns_to_start: Bool) -> Fit? {
   best = try circle.fit(points)
   error_mm = try radius_error(best, points)
+  widening = (F64(max(points.size, max_credited_points)) / F64(max_credited_points)).sqrt()
   arc = spanned_arc(points, best.center)
   Fit {
     radius: best.radius,
     share: if returns_to_start and arc.goes_round() { 1 } else { arc.angle / tau },
     scatter: scatter_mm(best, points) / best.radius,
-    margin: 2 * error_mm / best.radius,
+    margin: 2 * error_mm * widening / best.radius,
     gap: arc.widest_gap / arc.angle,
   }
 }
