@@ -39,7 +39,7 @@ test "the index says which plate has each fragment" with scenarios {
 test "a shape that doesn't fit at the chosen scale is reduced, with a warning" with scenarios {
   with_tool(() => {
     expect run_command("two.csv out --scale 1").stderr
-      == "plates: bowl is drawn at 1:2 to fit the page\n"
+      == "plates: bowl is drawn at 1:2 to fit A9 on the page\n"
     expect saved_plates()[0].contains(">1:2<") and saved_plates()[1].contains(">1:1<")
     expect run_command("two.csv out --scale 0").exit_code == 2
   })
@@ -269,9 +269,9 @@ test "more points don't turn a corner into a round pot" with scenarios {
   with_tool(() => expect_index([typed_rows("208", corner(5)), typed_rows("209", corner(1))], index))
 }
 
-// Even points on a 200 mm pot, to a tenth of a millimeter.
-fn scan(degrees: F64, count: Int) -> Text {
-  arc(100, degrees, count).map(p => "{p.x.to_fixed(1)},{p.y.to_fixed(1)}").join(" ")
+// Even points on a round pot, to a tenth of a millimeter.
+fn scan(degrees: F64, count: Int, radius: F64 = 100) -> Text {
+  arc(radius, degrees, count).map(p => "{p.x.to_fixed(1)},{p.y.to_fixed(1)}").join(" ")
 }
 
 test "a scan gets credit for a dozen points, and a repeated point counts once" with scenarios {
@@ -292,6 +292,45 @@ test "a scan gets credit for a dozen points, and a repeated point counts once" w
     typed_rows("214", scan(25, 48)),
   ]
   with_tool(() => expect_index(rows, index))
+}
+
+test "the warning names the fragment whose mistyped depth shrank its shape" with scenarios {
+  with_tool(() => {
+    stdout = """
+      catalog  shape  plate  diameter (mm)  rim  note
+      B6       bowl       1        200 ± 3  25%
+      B7       bowl       1        200 ± 3  25%
+      J1       jar        2        200 ± 3  25%
+
+      """
+    stderr = "plates: bowl is drawn at 1:15 to fit B7 on the page\n"
+    quarter = scan(90, 7)
+    mistyped = typed_rows("B7", quarter).replace(",20\n", ",3000\n")
+    write_file(
+      "finds.csv",
+      header + typed_rows("B6", quarter) + mistyped + typed_rows("J1", quarter, "jar"),
+    )
+    expect run_command("finds.csv out") == CommandResult { stdout, stderr }
+  })
+}
+
+test "of the fragments that need a scale, the warning names the first in the index" with scenarios {
+  with_tool(() => {
+    stdout = """
+      catalog  shape  plate  diameter (mm)  rim  note
+      B2       bowl       1        120 ± 3  25%
+      B8       bowl       1        300 ± 3  25%
+      B9       bowl       1        400 ± 3  25%
+      B10      bowl       1        530 ± 3  25%
+
+      """
+    stderr = "plates: bowl is drawn at 1:3 to fit B9 on the page\n"
+    rows = [("B10", 265.0), ("B9", 200.0), ("B8", 150.0), ("B2", 60.0)].map(
+      ((catalog, radius)) => typed_rows(catalog, scan(90, 7, radius))
+    )
+    write_file("finds.csv", header + rows.join(""))
+    expect run_command("finds.csv out --scale 1") == CommandResult { stdout, stderr }
+  })
 }
 
 fn expect_drawn_or_refused(input: [u8]) {
