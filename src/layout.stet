@@ -82,6 +82,14 @@ spec fn needs_reduction(drawing: Drawing, wanted: Int, chosen: Int) -> Bool {
   }
 }
 
+// The drawing has to be reduced, and `chosen` is the first scale at which it fits a page.
+pub spec fn needs_scale(drawing: Drawing, wanted: Int, chosen: Int) -> Bool {
+  chosen > wanted
+    and needs_reduction(drawing, wanted, chosen)
+    and drawing.width <= 184 * chosen
+    and drawing.height <= 227 * chosen
+}
+
 spec fn is_scale_for(chosen: Int, shape: Str, figures: [Figure], wanted: Int) -> Bool {
   chosen == wanted
     or (chosen > wanted and is_customary(chosen) and any figure in figures {

@@ -59,7 +59,7 @@ fn run(options: Options) {
   plates = lay_out(measured, options.scale)
   pages = render_all(plates)
   folder.replace_plates(options.folder.path(), pages)
-  warn_of_reductions(plates, options.scale)
+  for warning in report.warnings(plates, options.scale) { tell(warning) }
   io.with_stdout(add => add(report.index(plates)))
 }
 
@@ -98,15 +98,6 @@ fn render_all(plates: [Plate]) -> List<Text> {
     and every at, page in result { page == svg.render(plates[at], at + 1) }
 
   List.filled_by(plates.size, at => svg.render(plates[at], at + 1))
-}
-
-fn warn_of_reductions(plates: [Plate], wanted: Scale) {
-  for group in plates.chunks_by(plate => plate.shape) {
-    first = group[0]
-    if first.scale != wanted {
-      tell("{first.shape} is drawn at 1:{first.scale} to fit the page")
-    }
-  }
 }
 
 fn tell(message: Str) { Log.line("plates: {system.unquoted_line(message)}") }

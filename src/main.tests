@@ -333,6 +333,15 @@ test "of the fragments that need a scale, the warning names the first in the ind
   })
 }
 
+test "a warning gives a catalog number as it was written" with scenarios {
+  with_tool(() => {
+    catalog = each("ב\u{200f}12-3", "Π 12/β", "陶".repeat(400))
+    write_file("finds.csv", header + fragment_rows(catalog, "bowl", 300, 90))
+    expect run_command("finds.csv out").stderr
+      == "plates: bowl is drawn at 1:4 to fit {catalog} on the page\n"
+  })
+}
+
 fn expect_drawn_or_refused(input: [u8]) {
   measured = fragments.parse(input.utf8_lossy()) catch _ { return }
   pages = layout.arrange(finds.examine(measured), 3).map(plate => svg.render(plate, 1))

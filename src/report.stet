@@ -1,7 +1,8 @@
-// The index that the command prints, with a line for each fragment in catalog order.
+// What the command prints: an index with a line for each fragment in catalog order, and a warning
+// for each shape that had to be reduced.
 import unicode
 import ./finds { Find, natural_key }
-import ./layout { Plate }
+import ./layout { Plate, Scale }
 
 const headings: List<Text> = ["catalog", "shape", "plate", "diameter (mm)", "rim", "note"]
 
@@ -81,4 +82,28 @@ fn row(find: Find, plate_number: Int) -> List<Text> {
   }
 
   [find.catalog, find.shape, "{plate_number}"] + estimate
+}
+
+pub fn warnings(plates: [Plate], wanted: Scale) -> List<Text> {
+  // Each gives the scale of a shape's plate, and a fragment of that shape which by itself needs it.
+  claim every warning in result {
+    any plate in plates {
+      any figure in layout.figures_on(plates) {
+        figure.find.shape == plate.shape
+          and layout.needs_scale(figure.drawing, wanted, plate.scale)
+          and warning
+            == "{plate.shape} is drawn at 1:{plate.scale} to fit {figure.find.catalog} on the page"
+      }
+    }
+  }
+
+  var found = List<Text>()
+  for group in plates.chunks_by(plate => plate.shape) {
+    first = group[0]
+    if first.scale != wanted {
+      found.push("{first.shape} is drawn at 1:{first.scale} to fit the page")
+    }
+  }
+
+  found
 }

@@ -1,5 +1,5 @@
 import ./fragments
-import ./samples { fragment_rows, header, wall_rows }
+import ./samples { cylinder, fragment_rows, header, wall_rows }
 import ./svg
 
 // The index's line for a fragment with this number, or none if the number is refused.
@@ -47,4 +47,60 @@ test "a caption gives the same diameter and share as the index" {
     [_, _, _, mm, _, _, share] = index(plates).lines()[1].words().list() else panic("it's reliable")
     expect svg.render(plates[0], 1).contains(">Ø {mm[..2]}.{mm[2..]} cm · {share}<")
   }
+}
+
+type Shape = bowl | jar
+type Prefix = upper | lower | padded
+type Number = Int where 8 <= it <= 12
+type Length = Int where 1 <= it <= 2500
+type Wanted = Int where 1 <= it <= 9
+
+data Pot {
+  prefix: Prefix,
+  number: Number,
+  shape: Shape,
+  width: Length,
+  depth: Length,
+  is_lone: Bool,
+}
+
+// B9, b9 and B09 are different numbers that sort alike.
+fn Pot.catalog(self) -> Text {
+  match @prefix {
+    :upper => "B{@number}"
+    :lower => "b{@number}"
+    :padded => "B0{@number}"
+  }
+}
+
+fn Pot.diameter(self) -> Int { 200 + @width }
+
+fn Pot.scale_alone(self, wanted: Int) -> Int {
+  [wanted, 2, 3, 4, 5, 6, 8, 10, 15].first_where(scale => {
+    scale >= wanted and @depth <= 227 * scale and (@is_lone or @diameter() <= 184 * scale)
+  }) else panic("each of these pots fits at 1:15")
+}
+
+test "each reduced shape has one warning, for the first in the index that needs its scale" (
+  drawn: List<Pot>,
+  wanted: Wanted,
+) {
+  pots = Map.of(drawn, pot => (pot.catalog(), pot))
+  found = pots.map((catalog, pot) => {
+    cylinder(catalog, pot.shape.name, pot.diameter(), pot.depth, if pot.is_lone { 5 } else { 90 })
+  })
+
+  plates = layout.arrange(found, wanted)
+  in_order = index(plates).lines()[1..].map(line => copy pots[line.cut(' ').0])
+  var expected = List<Text>()
+  for shape in Shape.all {
+    of_shape = in_order.filter(pot => pot.shape == shape)
+    scale = of_shape.map(pot => pot.scale_alone(wanted)).max() else continue
+    if scale > wanted
+        and of_shape.first_where(pot => pot.scale_alone(wanted) == scale) is some(pot) {
+      expected.push("{shape.name} is drawn at 1:{scale} to fit {pot.catalog()} on the page")
+    }
+  }
+
+  expect warnings(plates, wanted) == expected
 }
