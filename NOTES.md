@@ -2,10 +2,9 @@
 
 ## Open questions
 1. Should the order of rim points count toward the share? Today the widest gap is taken to be the lost part, so five even points over 92% of a rim give 77%. Going by the first and last points would mend that, but only if they're the breaks.
-2. Should a suspect wall point be flagged? Today it's drawn as typed, unless the faces cross. A depth of 3000 for 30.00 takes its whole shape to 1:15, and the warning names only the shape. It could name the fragment, or a wall could have a largest size.
-3. Are catalog numbers that look the same one number? Today `A1` and `A1` with a no-break space after it are two fragments, and so are two ways of encoding `é`. They could be refused as a number that was used twice.
-4. Should an interrupted run leave all of the old plates or all of the new? Today it can leave some of each, with a fragment on none or on two, until it's run again. The alternative needs a hidden journal in the folder.
-5. Do very small drawings need finer lines? A flange that's under 0.35 mm thick on paper, or level lines beyond 1:20, can run together and hide their gaps. The lines could get thinner with the scale, or such detail could be left out.
+2. Are catalog numbers that look the same one number? Today `A1` and `A1` with a no-break space after it are two fragments, and so are two ways of encoding `é`. They could be refused as a number that was used twice.
+3. Should an interrupted run leave all of the old plates or all of the new? Today it can leave some of each, with a fragment on none or on two, until it's run again. The alternative needs a hidden journal in the folder.
+4. Do very small drawings need finer lines? A flange that's under 0.35 mm thick on paper, or level lines beyond 1:20, can run together and hide their gaps. The lines could get thinner with the scale, or such detail could be left out.
 
 ## Rules that must always hold
 1. Every fragment appears exactly once, under its unchanged catalog number.
@@ -18,6 +17,7 @@
 8. A rim with more than half of its arc in one gap never gets a diameter, a share or a reconstructed line, and a rejected diameter never changes a plate's scale.
 9. A rim whose widest gap is over twice the next widest never counts as complete because its first point was repeated.
 10. No rim gets a diameter if its unrounded ±, with credit for a dozen points at most, is over 10% of it.
+11. Every warning of a reduced scale names a fragment that needs that scale.
 
 ## Other rules
 - Spaces around a cell aren't part of it. Otherwise catalog numbers are compared exactly, so `7`, `007`, `a1` and `A1` are four fragments.

@@ -14,7 +14,11 @@ That writes plate-001.svg and so on in the folder, and prints an index. Print th
     …
     27/031a  Bowls      1              -    -  section only: rim too short
 
-The scale is 1:3 unless you choose another. If a pot won't fit the page, all the plates of its shape are drawn smaller, with a warning.
+The scale is 1:3 unless you choose another. If a pot won't fit the page, all the plates of its shape are drawn smaller, with one warning for the shape.
+
+    plates: bowl is drawn at 1:15 to fit B7 on the page
+
+It names the first fragment in the index that by itself would need that scale. A wall is drawn as typed, whatever its size, so look there for a slip such as 3000 for 30.00.
 
 Running again replaces the folder's plates, and removes any that are left over. If you've edited one, even while the run is under way, the run stops until you move or rename it.
 
@@ -80,6 +84,7 @@ Half a rim isn't called whole:
 Dashes and scale:
 - Every reconstructed line is written with a pattern of dashes and gaps. Only tested are that the pattern is short enough to show, that nothing else in a figure draws a line, and that a level line stops short of an outline that would fill its gaps, at scales down to 1:10.
 - The scale that's printed on a plate is the one that its points are divided by, and the one that its scale bar is made for. Writing those points as decimals, and the bar's length, are only tested.
+- Each warning gives the scale of a reduced plate of its shape, and names a fragment of that shape which fits a page at that scale and at no earlier one. That there's one warning for each reduced shape, that it names the first such fragment in the index, and printing it, are only tested.
 
 Layout:
 - A plate holds one shape. The spaces set aside for its figures are on the page and don't overlap.

@@ -146,8 +146,7 @@ fn arrange_shape(shape: Str, figures: [Figure], wanted: Scale) -> List<Plate> {
   plates
 }
 
-// The wanted scale if every figure fits a page at it, and otherwise the next customary one that
-// does.
+// The scale of the figure that has to be reduced the most.
 fn common_scale(figures: [Figure], wanted: Scale) -> Scale {
   claim every figure in figures {
     figure.width(result) <= area_width and figure.height(result) <= area_height
@@ -158,22 +157,16 @@ fn common_scale(figures: [Figure], wanted: Scale) -> Scale {
       and is_customary(result)
       and any figure in figures { needs_reduction(figure.drawing, wanted, result) })
 
-  var needed = 1
-  for at, figure in figures {
-    invariant needed == 1 or any seen in figures[..at] {
-      seen.drawing.width > (needed - 1) * max_drawing_width
-        or seen.drawing.height > (needed - 1) * max_drawing_height
-    }
+  figures.map(figure => figure.scale_alone(wanted)).max() else wanted
+}
 
-    invariant every seen in figures[..at] {
-      seen.drawing.width <= needed * max_drawing_width
-        and seen.drawing.height <= needed * max_drawing_height
-    }
+// The wanted scale if the figure fits a page at it, and otherwise the next customary one that does.
+pub fn Figure.scale_alone(self, wanted: Scale) -> Scale {
+  claim @drawing.width <= 184 * result and @drawing.height <= 227 * result
+  claim result == wanted or (is_customary(result) and needs_scale(@drawing, wanted, result))
 
-    needed = max(needed, figure.drawing.width.ceil_div(max_drawing_width))
-    needed = max(needed, figure.drawing.height.ceil_div(max_drawing_height))
-  }
-
+  needed =
+    max(@drawing.width.ceil_div(max_drawing_width), @drawing.height.ceil_div(max_drawing_height))
   if needed <= wanted { return wanted }
   if needed <= 6 { needed } else if needed <= 10 { needed.round_up(2) } else { needed.round_up(5) }
 }

@@ -59,7 +59,7 @@ fn run(options: Options) {
   plates = lay_out(measured, options.scale)
   pages = render_all(plates)
   folder.replace_plates(options.folder.path(), pages)
-  for warning in report.warnings(plates, options.scale) { tell(warning) }
+  for warning in report.warnings(plates, options.scale) { warn(warning) }
   io.with_stdout(add => add(report.index(plates)))
 }
 
@@ -101,6 +101,10 @@ fn render_all(plates: [Plate]) -> List<Text> {
 }
 
 fn tell(message: Str) { Log.line("plates: {system.unquoted_line(message)}") }
+
+// Unlike `tell`, this leaves the direction marks in a catalog number, so that it can be searched
+// for. A warning needs no escaping, since a label with a control character has been refused.
+fn warn(warning: Str) { _ = Stderr.write("plates: {warning}\n") }
 
 fn main() -> u8 {
   options = cli.read<Options>("plates") catch e { return cli.report(e) }

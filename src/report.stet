@@ -101,9 +101,26 @@ pub fn warnings(plates: [Plate], wanted: Scale) -> List<Text> {
   for group in plates.chunks_by(plate => plate.shape) {
     first = group[0]
     if first.scale != wanted {
-      found.push("{first.shape} is drawn at 1:{first.scale} to fit the page")
+      catalog = first_to_need(first.scale, group, wanted)
+      found.push("{first.shape} is drawn at 1:{first.scale} to fit {catalog} on the page")
     }
   }
 
   found
+}
+
+// The catalog number of the first fragment, in the index's order, that by itself gets this scale.
+fn first_to_need(scale: Scale, plates: [Plate], wanted: Scale) -> Text {
+  claim any figure in layout.figures_on(plates) {
+    figure.find.catalog == result and figure.scale_alone(wanted) == scale
+  }
+
+  catalogs = plates.flat_map(plate => {
+    plate.cells
+      .filter(cell => cell.figure.scale_alone(wanted) == scale)
+      .map(cell => cell.figure.find.catalog)
+  })
+
+  catalogs.min_by(catalog => natural_key(catalog))
+    else panic("a shape is reduced for one of its fragments")
 }

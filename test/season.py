@@ -103,8 +103,8 @@ def real_section(pot):
     return [(-(lip + x), y - top) for x, y in surface]
 
 
-def expected_scale(shape, wanted):
-    drawn = [p for pot in pots.values() if pot.shape == shape for p in real_section(pot)]
+def expected_scale(group, wanted):
+    drawn = [p for pot in group for p in real_section(pot)]
     return next(
         scale
         for scale in [wanted] + [smaller for smaller in [2, 3, 4, 5, 6, 8, 10] if smaller > wanted]
@@ -199,12 +199,10 @@ def check_plate(plate, scale):
 def check_run(wanted, options):
     command = [os.environ["PROGRAM"], "finds.csv", "out", *options]
     run = subprocess.run(command, check=True, capture_output=True, encoding="utf-8")
-    scales = {shape: expected_scale(shape, wanted) for shape in {p.shape for p in pots.values()}}
-    assert sorted(run.stderr.splitlines()) == sorted(
-        f"plates: {shape} is drawn at 1:{scale} to fit the page"
-        for shape, scale in scales.items()
-        if scale != wanted
-    )
+    scales = {
+        shape: expected_scale([pot for pot in pots.values() if pot.shape == shape], wanted)
+        for shape in {pot.shape for pot in pots.values()}
+    }
 
     drawn = []
     for path in glob.glob("out/*.svg"):
@@ -223,6 +221,15 @@ def check_run(wanted, options):
     for catalog, _, _, diameter in listed:
         pot = pots[catalog]
         assert diameter == ("-" if is_alone(pot) else str(round(2 * pot.radius)))
+
+    # Each reduced shape's warning names the first in the index that needs its scale.
+    warnings = {}
+    for catalog, shape, _, _ in listed:
+        scale = expected_scale([pots[catalog]], wanted)
+        if scale == scales[shape] != wanted:
+            warning = f"plates: {shape} is drawn at 1:{scale} to fit {catalog} on the page"
+            warnings.setdefault(shape, warning)
+    assert sorted(run.stderr.splitlines()) == sorted(warnings.values())
     return scales
 
 
