@@ -1,10 +1,7 @@
 # Notes
 
 ## Open questions
-1. Should the order of rim points count toward the share? Today the widest gap is taken to be the lost part, so five even points over 92% of a rim give 77%. Going by the first and last points would mend that, but only if they're the breaks.
-2. Are catalog numbers that look the same one number? Today `A1` and `A1` with a no-break space after it are two fragments, and so are two ways of encoding `é`. They could be refused as a number that was used twice.
-3. Should an interrupted run leave all of the old plates or all of the new? Today it can leave some of each, with a fragment on none or on two, until it's run again. The alternative needs a hidden journal in the folder.
-4. Do very small drawings need finer lines? A flange that's under 0.35 mm thick on paper, or level lines beyond 1:20, can run together and hide their gaps. The lines could get thinner with the scale, or such detail could be left out.
+None.
 
 ## Rules that must always hold
 1. Every fragment appears exactly once, under its unchanged catalog number.
@@ -20,7 +17,7 @@
 11. Every warning of a reduced scale names a fragment that needs that scale.
 
 ## Other rules
-- Spaces around a cell aren't part of it. Otherwise catalog numbers are compared exactly, so `7`, `007`, `a1` and `A1` are four fragments.
+- Spaces around a cell aren't part of it.
 - Shapes that differ only in case are one shape, under its first spelling.
 - A catalog number or shape can't be blank or hold control characters, which include line separators and those that override, embed or isolate the direction of text. The invisible left-to-right and right-to-left marks are allowed. A very long one is set smaller, and never cut.
 - The rows for one part of a fragment have to be together. A second batch is refused as a number that was used twice.
@@ -34,4 +31,3 @@
 - Everything but the measured section is dashed, including the whole rim line, however much of it survives.
 - A turn of 30° or more in a wall is carried to the axis as a level line. Where the outline runs along such a line, only the outline is drawn. The bottom is left open unless the base survives.
 - A plate that's edited during a run stops it when that plate's turn comes, and is left as it is. So does a file such as Plate-001.svg, on a disk that ignores case.
-- Each plate is saved whole, but a run that's interrupted may leave old and new plates together. Running it again mends that.

@@ -61,7 +61,14 @@ The ± assumes a round pot: a short piece of an oval one can't be told from a pi
 
 The first reason that applies is given. The points are taken in order round the fitted circle, however they were listed, and their arc is the circle less its widest gap, even for a complete rim.
 
-If you see `gap in rim points`, look for a mistyped point, such as 940 for 94.0 or a wrong sign. One stray point can fit a very different pot, and the command doesn't guess which it is. If they're all right, measure points that are spread along the rim. A slip that lands near the other points can still pass, and along the rim, near can be as far off as the sherd is long.
+If you see `gap in rim points`, look for a mistyped point, such as 940 for 94.0 or a wrong sign. One stray point can fit a very different pot, and the command doesn't guess which it is. If they're all right, measure points that are spread along the rim.
+
+## Limits
+- The widest gap is taken to be the lost part, in whatever order the points are listed. So five even points over 92% of a rim give 77%.
+- Catalog numbers are compared exactly, even if they look alike. `7`, `007`, `a1` and `A1` are four fragments. A no-break space after a number, or another way of encoding `é`, makes another.
+- An interrupted run is mended by running it again. Each plate is saved whole, but until then old and new plates may be mixed, with a fragment on none or on two.
+- Lines keep their widths at every scale, so very fine detail can run together and hide its dashes. That can happen to a flange that's under 0.35 mm thick on paper, or to level lines beyond 1:20.
+- There's no stricter rule for a slip that lands near the other points, so one can still pass. Along the rim, near can be as far off as the sherd is long.
 
 ## What's proved, and what's tested
 **Proved**
