@@ -9,7 +9,9 @@ const max_coordinate_mm = 1_000_000.0
 
 const cell_ends = ascii_set(",;\t|\n")
 
-pub data Fragment { catalog: Text, shape: Text, rim: List<Point>, wall: Wall }
+const optional_column = "vessel"
+
+pub data Fragment { catalog: Text, vessel: Text?, shape: Text, rim: List<Point>, wall: Wall }
 
 pub data Mistake { line: Int, message: Text }
 pub data Mistakes { all: List<Mistake> }
@@ -21,15 +23,29 @@ type Coordinate = F64
 
 type Label = Text where is_label(it), "can't be blank or hold control characters"
 
-data Row { catalog: Label, shape: Label, part: Part, x: Coordinate, y: Coordinate }
+type VesselCell = Text where is_label(it) or shows_nothing(it), "can't hold control characters"
+
+data Row {
+  catalog: Label,
+  vessel: VesselCell? = none,
+  shape: Label,
+  part: Part,
+  x: Coordinate,
+  y: Coordinate,
+}
+
 Row is csv.Csv
 
 // The rows that have been read so far for one catalog number, the first of them on `line`.
-data Draft { line: Int, shape: Text, parts: Map<Part, List<Point>> = Map() }
+data Draft { line: Int, vessel: Text?, shape: Text, parts: Map<Part, List<Point>> = Map() }
+
+// The first row that named a vessel.
+data FirstMention { line: Int, shape: Text }
 
 type Sheet {
   drafts: Map<Text, Draft> = Map(),
   shape_spellings: Map<Text, Text> = Map(),
+  vessels: Map<Text, FirstMention> = Map(),
   previous: Row? = none,
   rows: ProofOnly<List<Row>> = proof_only([]),
 }
@@ -74,7 +90,13 @@ pub fn parse(text: Str) -> List<Fragment> {
       continue
     }
 
-    fragments.push(Fragment { catalog, shape: draft.shape, rim: draft.points(:rim), wall })
+    fragments.push(Fragment {
+      catalog,
+      vessel: draft.vessel,
+      shape: draft.shape,
+      rim: draft.points(:rim),
+      wall,
+    })
   }
 
   if not mistakes.is_empty() { fail Mistakes { all: mistakes } }
@@ -83,7 +105,7 @@ pub fn parse(text: Str) -> List<Fragment> {
 
 fn read_drafts(take reader: csv.Reader) -> Map<Text, Draft> {
   claim if succeeds { are_drafts_of(result, decoded_rows()) }
-  claim if succeeds { have_their_shapes(result, decoded_rows()) }
+  claim if succeeds { have_their_labels(result, decoded_rows()) }
 
   // The file was read to its end, and every row that isn't blank was accepted.
   claim if succeeds { last csv.Reader.next returned false and no_row_was_skipped() }
@@ -94,7 +116,7 @@ fn read_drafts(take reader: csv.Reader) -> Map<Text, Draft> {
     invariant identical(sheet.rows, decoded_rows())
     invariant if mistakes.is_empty() { decode_row never failed and Sheet.add never failed }
     invariant if mistakes.is_empty() { no_row_was_skipped() }
-    invariant if mistakes.is_empty() { have_their_shapes(sheet.drafts, sheet.rows) }
+    invariant if mistakes.is_empty() { have_their_labels(sheet.drafts, sheet.rows) }
 
     has_row = reader.next() catch e {
       mistakes.push(mistake_of(e))
@@ -117,7 +139,7 @@ fn read_drafts(take reader: csv.Reader) -> Map<Text, Draft> {
 fn open_reader(text: Str) -> csv.Reader {
   var reader = csv.named_reader(text, csv.guess_separator(text))
   reader.rename_columns(name => name.trim().lower_ascii())
-  columns = csv.column_names<Row>()
+  columns = csv.column_names<Row>().filter(name => name != optional_column)
   if not columns.all(name => reader.names.has(name)) {
     message = "the first row must name the columns {columns.join(", ")}"
     fail Mistakes { all: [Mistake { line: reader.line, message }] }
@@ -138,7 +160,8 @@ fn decode_row(reader: csv.Reader) -> Row {
 
   has_comma = ["x", "y"].any(column => reader.get(column) is some(cell) and cell.has(','))
   decimal_mark: csv.DecimalMark = if has_comma { :comma } else { :point }
-  reader.decode<Row>(csv.RecordOptions { trim_cells: true, decimal_mark }) catch e {
+  options = csv.RecordOptions { allow_missing: [optional_column], trim_cells: true, decimal_mark }
+  reader.decode<Row>(options) catch e {
     rule: Text = if e.column == "part" { "must be rim, outer or inner" } else { "{e.message}" }
     fail Mistake { line: e.line, message: "{e.column} {rule}" }
   }
@@ -154,8 +177,8 @@ fn holds_a_row(cell: Str, columns: Int) -> Bool {
 
 fn Sheet.add(edit self, row: Row, line: Int) {
   claim identical(@rows, old @rows + [row])
-  claim if succeeds and have_their_shapes(old @drafts, old @rows) {
-    have_their_shapes(@drafts, @rows)
+  claim if succeeds and have_their_labels(old @drafts, old @rows) {
+    have_their_labels(@drafts, @rows)
   }
 
   is_continued = @previous is some(last) and last.catalog == row.catalog and last.part == row.part
@@ -163,7 +186,8 @@ fn Sheet.add(edit self, row: Row, line: Int) {
   @rows = proof_only(@rows + [row])
 
   shape = @shape_spellings.get_or_insert(unicode.name_key(row.shape), row.shape)
-  edit draft = @drafts.get_or_insert(row.catalog, Draft { line, shape })
+  vessel = row.vessel_name()
+  edit draft = @drafts.get_or_insert(row.catalog, Draft { line, vessel, shape })
   edit points = draft.parts.get_or_insert(row.part, [])
   points.push(point(row.x, row.y))
 
@@ -177,18 +201,46 @@ fn Sheet.add(edit self, row: Row, line: Int) {
     message = "{row.catalog} is {row.shape} here, but {draft.shape} on line {draft.line}"
     fail Mistake { line, message }
   }
+
+  if draft.vessel != vessel {
+    (here, there) = (membership(vessel), membership(draft.vessel))
+    message = "{row.catalog} is {here} here, but {there} on line {draft.line}"
+    fail Mistake { line, message }
+  }
+
+  name = vessel else return
+  first = @vessels.get_or_insert(name, FirstMention { line, shape })
+  if first.shape != shape {
+    message = "vessel {name} is {row.shape} here, but {first.shape} on line {first.line}"
+    fail Mistake { line, message }
+  }
+}
+
+fn Row.vessel_name(self) -> Text? {
+  cell = try @vessel
+  if shows_nothing(cell) { none } else { cell }
+}
+
+fn membership(vessel: Text?) -> Text {
+  if vessel is some(name) { "in vessel {name}" } else { "in no vessel" }
 }
 
 fn Draft.points(self, part: Part) -> List<Point> { @parts.get(part) else [] }
 
+fn is_label(text: Str) -> Bool {
+  unicode.display_width(unicode.trim(text)) > 0 and not has_controls(text)
+}
+
+fn shows_nothing(text: Str) -> Bool {
+  trimmed = unicode.trim(text)
+  unicode.display_width(trimmed) == 0 and not has_controls(trimmed)
+}
+
 // SVG can't hold control characters, U+FFFE or U+FFFF, so they'd change a label when it's drawn.
 // The index can't show line separators, or the controls that would put a number in another order.
-fn is_label(text: Str) -> Bool {
-  unicode.display_width(unicode.trim(text)) > 0
-    and not text.chars.any(
-      c => c is '\0'..='\u{1f}' | '\u{7f}'..='\u{9f}' | '\u{fffe}' | '\u{ffff}'
-    )
-    and not text.chars.any(c => c is '\u{2028}'..='\u{202e}' | '\u{2066}'..='\u{2069}')
+fn has_controls(text: Str) -> Bool {
+  text.chars.any(c => c is '\0'..='\u{1f}' | '\u{7f}'..='\u{9f}' | '\u{fffe}' | '\u{ffff}')
+    or text.chars.any(c => c is '\u{2028}'..='\u{202e}' | '\u{2066}'..='\u{2069}')
 }
 
 // The rows that have been decoded so far, in the file's order.
@@ -201,11 +253,13 @@ spec fn no_row_was_skipped() -> Bool {
   }
 }
 
-// The fragment has the number and shape of its rows, and all of their points and no others.
+// The fragment has the number, vessel and shape of its rows, and all of their points and no others.
 spec fn is_made_of(fragment: Fragment, rows: [Row]) -> Bool {
   (any row in rows { row.catalog == fragment.catalog })
     and (every row in rows {
-      if row.catalog == fragment.catalog { is_same_shape(fragment.shape, row.shape) }
+      if row.catalog == fragment.catalog {
+        fragment.vessel == row.vessel_name() and is_same_shape(fragment.shape, row.shape)
+      }
     })
     and identical(fragment.rim, points_in(rows, fragment.catalog, :rim))
     and any Wall.new(outer, inner) returned wall {
@@ -224,9 +278,11 @@ spec fn are_drafts_of(drafts: Map<Text, Draft>, rows: [Row]) -> Bool {
   }
 }
 
-spec fn have_their_shapes(drafts: Map<Text, Draft>, rows: [Row]) -> Bool {
+spec fn have_their_labels(drafts: Map<Text, Draft>, rows: [Row]) -> Bool {
   every row in rows {
-    drafts.get(row.catalog) is some(draft) and is_same_shape(draft.shape, row.shape)
+    drafts.get(row.catalog) is some(draft)
+      and draft.vessel == row.vessel_name()
+      and is_same_shape(draft.shape, row.shape)
   }
 }
 

@@ -1,5 +1,5 @@
 import random
-import ./samples { header, path, wall_rows }
+import ./samples { header, in_vessel, path, vessel_header, wall_rows }
 
 fn mistakes_in(text: Str) -> List<Text> {
   _ = parse(text) catch e {
@@ -75,6 +75,35 @@ test "ditto marks in a column of notes don't hide a fragment" {
   noted = (header + wall_rows("A") + wall_rows("B")).replace("\n", ",\n")
   expect mistakes_in(noted.replace("-5,30,", `-5,30,"`))
     == ["5: a quoted cell takes in the rows below it; is there a stray quote?"]
+}
+
+test "a vessel's name is kept as written, and a blank or missing one is none" {
+  cells: List<Text> = [" V1 ", "v1", "007", "", "  ", "\u{a0}", "\u{200b}"]
+  rows = List.filled_by(cells.size, at => in_vessel(cells[at], wall_rows("{at}")))
+  expect parse(vessel_header + rows.join("")).map(fragment => fragment.vessel)
+    == ["V1", "v1", "007", none, none, none, none]
+  expect parse(header + wall_rows("A"))[0].vessel is none
+}
+
+test "a vessel's name can't hold what a catalog number can't" {
+  name = each("\u{1}", "V\u{7f}1", "\u{202e}12")
+  expect mistakes_in(vessel_header + "{name},A,jar,rim,0,0\n")
+    == ["2: vessel can't hold control characters"]
+}
+
+test "every row of a fragment has to give the vessel that its first does" {
+  rows = "V1,A,jar,rim,0,0\n,A,jar,rim,1,0\nv1,A,jar,rim,2,0\nV1,A,jar,rim,3,0\n"
+    + ",B,jar,rim,0,0\nV2,B,jar,rim,1,0\nV2,C,cup,rim,0,0\n"
+  expect mistakes_in(vessel_header + rows) == [
+    "3: A is in no vessel here, but in vessel V1 on line 2",
+    "4: A is in vessel v1 here, but in vessel V1 on line 2",
+    "7: B is in vessel V2 here, but in no vessel on line 6",
+  ]
+}
+
+test "a vessel has one shape, in capitals or not" {
+  rows = "V1,A,jar,rim,0,0\nV1,B,JAR,rim,0,0\nV1,C,cup,rim,0,0\nv1,D,cup,rim,0,0\n"
+  expect mistakes_in(vessel_header + rows) == ["4: vessel V1 is cup here, but jar on line 2"]
 }
 
 table Number | text: Str {

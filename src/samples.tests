@@ -41,3 +41,10 @@ pub fn cylinder(catalog: Str, shape: Str, diameter: Int, depth: Int, degrees: F6
   wall = Wall(path([(0, 0), (0, F64(depth))]), path([(-5, 0), (-5, F64(depth))]))
   Find { catalog, shape, wall, verdict: rim.assess(arc(F64(diameter) / 2 - 0.001, degrees), 5) }
 }
+
+pub const vessel_header = "vessel," + header
+
+// Puts a cell for the vessel before each of the rows.
+pub fn in_vessel(vessel: Str, rows: Str) -> Text {
+  rows.lines().map(row => "{vessel},{row}\n").join("")
+}
