@@ -7,7 +7,7 @@ import ./geometry { Point }
 const min_points = 5
 const min_share = 0.05
 const max_scatter = 0.02
-const max_margin = 0.1
+pub const max_margin = 0.1
 
 // A circle can pass close to both a stray point and the cluster of good ones, and then the other
 // figures all look sound. What gives it away is the empty arc between them.
@@ -36,6 +36,11 @@ pub type Rim { fit: Fit }
   // No more than half of its arc is in one gap.
   claim @fit.gap <= 0.5
 
+// A sherd that can be joined to others, since nothing is wrong with it but perhaps its ±.
+pub type Usable { fit: Fit, pub readonly inward_reach: F64 }
+  claim @fit.share >= 0.05 and @fit.scatter <= 0.02 and @fit.gap <= 0.5
+  claim @inward_reach <= @fit.radius * (1 + @fit.margin)
+
 pub table Doubt     | reason: Str {
   too_few_points    | "too few rim points"
   too_short         | "rim too short"
@@ -54,6 +59,10 @@ pub fn Rim.percent(self) -> F64 { 100 * @fit.share }
 
 // In whole millimeters. It's rounded here, so that a plate and the index can't disagree.
 pub fn Rim.stated_diameter(self) -> F64 { @diameter().round() }
+
+pub fn Usable.diameter(self) -> F64 { 2 * @fit.radius }
+pub fn Usable.diameter_margin(self) -> F64 { @diameter() * @fit.margin }
+pub fn Usable.share(self) -> F64 { @fit.share }
 
 // `inward_reach` is how far the fragment's wall reaches from the lip toward the axis.
 pub fn assess(points: [Point], inward_reach: F64) -> Verdict {
@@ -95,6 +104,25 @@ pub fn assess(points: [Point], inward_reach: F64) -> Verdict {
   judge(fit, inward_reach)
 }
 
+// A verdict can't tell this, since `uncertain` hides the reasons that come after it.
+pub fn usable(points: [Point], inward_reach: F64) -> Usable? {
+  // A reliable rim is usable, with the same figures. Of the doubtful, only an uncertain one can be.
+  claim match assess(points, inward_reach) {
+    :reliable(rim) => result is some(sherd) and identical(sherd.fit, rim.fit)
+    :doubtful(doubt) => result is none or doubt is :uncertain
+  }
+
+  claim if result is some(sherd) { identical(sherd.inward_reach, inward_reach) }
+
+  distinct = without_repeats(points)
+  if distinct.size < min_points { return none }
+
+  fit = try measure(distinct, points.first() == points.last())
+  is_sound =
+    fit.is_long_enough() and fit.is_round() and fit.has_room_for(inward_reach) and fit.has_no_gap()
+  if is_sound { Usable { fit, inward_reach } } else { none }
+}
+
 // A point that holds a NaN isn't equal to itself. The CSV reader refuses those.
 spec fn are_numbers(points: [Point]) -> Bool {
   every p in points { p == p }
@@ -131,13 +159,18 @@ fn judge(fit: Fit, inward_reach: F64) -> Verdict {
   claim (result is :reliable(_)) == (is_otherwise_sound and fit.gap <= 0.5)
   claim (result is :doubtful(:gap_in_points)) == (is_otherwise_sound and not (fit.gap <= 0.5))
 
-  if not (fit.share >= min_share) { return :doubtful(:too_short) }
-  if not (fit.scatter <= max_scatter) { return :doubtful(:irregular) }
+  if not fit.is_long_enough() { return :doubtful(:too_short) }
+  if not fit.is_round() { return :doubtful(:irregular) }
   if not (fit.margin <= max_margin) { return :doubtful(:uncertain) }
-  if not (inward_reach <= fit.radius * (1 + fit.margin)) { return :doubtful(:wall_crosses_axis) }
-  if not (fit.gap <= max_gap) { return :doubtful(:gap_in_points) }
+  if not fit.has_room_for(inward_reach) { return :doubtful(:wall_crosses_axis) }
+  if not fit.has_no_gap() { return :doubtful(:gap_in_points) }
   :reliable(Rim { fit })
 }
+
+fn Fit.is_long_enough(self) -> Bool { @share >= min_share }
+fn Fit.is_round(self) -> Bool { @scatter <= max_scatter }
+fn Fit.has_room_for(self, inward_reach: F64) -> Bool { inward_reach <= @radius * (1 + @margin) }
+fn Fit.has_no_gap(self) -> Bool { @gap <= max_gap }
 
 // Returns none if the points show no curve.
 fn measure(points: [Point], returns_to_start: Bool) -> Fit? {

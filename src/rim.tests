@@ -231,3 +231,19 @@ test "a lost decimal point that throws a point far from the rest never gives a d
 
   expect tried > 1500
 }
+
+test "a sherd is usable if its only fault is its ±" {
+  short = arc(30, 30)
+  expect assess(short, 0) is :doubtful(:uncertain)
+  expect usable(each(short, arc(80, 90)), 0) is not none
+
+  oval = arc(80, 270).map(p => point(p.x * 1.15, p.y))
+  expect usable(each([], arc(80, 120, 4), arc(400, 17.9), oval), 0) is none
+}
+
+test "an uncertain sherd isn't usable if it also has a gap, or its wall crosses the axis" {
+  gapped = at_bearings([0, 2, 4, 6, 30]).map(p => p.scale(0.005))
+  (points, reach) = each((gapped, 0.0), (arc(30, 30), 60.0))
+  expect assess(points, reach) is :doubtful(:uncertain)
+  expect usable(points, reach) is none
+}
