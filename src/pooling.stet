@@ -1,0 +1,79 @@
+// Estimates a vessel's diameter from its usable sherds, and decides whether they can be one pot.
+import ./rim { Usable, max_margin }
+
+// As a fraction of the vessel's diameter.
+const max_difference = 0.1
+
+// The shares are estimates, so those of a complete rim can add up to a little over the whole.
+const max_share = 1.05
+
+// `margin` is the diameter's ± in millimeters, and `share` is a fraction of the whole rim.
+pub type Estimate { diameter: F64, margin: F64, share: F64 }
+
+pub table Obstacle  | reason: Str {
+  uncertain         | "diameter uncertain"
+  diameters_differ  | "diameters differ"
+  too_much_rim      | "too much rim"
+  wall_crosses_axis | "wall crosses axis"
+}
+
+pub fn Estimate.new(sherds: [Usable]) -> Estimate {
+  total_weight = sherds.sum(sherd => weight(sherd))
+  diameter = total_weight / sherds.sum(sherd => weight(sherd) / sherd.diameter())
+  Estimate {
+    diameter,
+    margin: diameter.powi(2) / total_weight.sqrt(),
+    share: sherds.sum(sherd => share_of(sherd, diameter)),
+  }
+}
+
+// A sherd really measures its curvature, 1/d, whose ± is m/d². This is one over the square of that.
+fn weight(sherd: Usable) -> F64 { sherd.diameter().powi(4) / sherd.diameter_margin().powi(2) }
+
+fn share_of(sherd: Usable, diameter: F64) -> F64 { sherd.share() * sherd.diameter() / diameter }
+
+// The first reason not to join the sherds, if there is one. Each test is negated so that a value
+// that isn't a number fails it.
+pub fn Estimate.obstacle(self, sherds: [Usable]) -> Obstacle? {
+  claim (result is none) == can_be_one_pot(sherds, self)
+
+  if not (@margin <= max_margin * @diameter) { return :uncertain }
+  if not sherds.all(sherd => @agrees_with(sherd)) { return :diameters_differ }
+  if not (@share <= max_share) { return :too_much_rim }
+  if not sherds.all(sherd => @has_room_for(sherd)) { return :wall_crosses_axis }
+  none
+}
+
+pub spec fn can_be_one_pot(sherds: [Usable], pot: Estimate) -> Bool {
+  pot.margin <= 0.1 * pot.diameter and pot.share <= 1.05 and every sherd in sherds {
+    difference = (sherd.diameter() - pot.diameter).abs()
+    (difference <= 2 * sherd.diameter_margin() or difference <= 0.1 * pot.diameter)
+      and sherd.inward_reach <= (pot.diameter + pot.margin) / 2
+  }
+}
+
+fn Estimate.agrees_with(self, sherd: Usable) -> Bool {
+  difference = (sherd.diameter() - @diameter).abs()
+  difference <= 2 * sherd.diameter_margin() or difference <= max_difference * @diameter
+}
+
+fn Estimate.has_room_for(self, sherd: Usable) -> Bool {
+  sherd.inward_reach <= (@diameter + @margin) / 2
+}
+
+pub fn Estimate.radius(self) -> F64 { @diameter / 2 }
+
+// These are rounded here, so that a plate and the index can't disagree.
+pub fn Estimate.stated_diameter(self) -> F64 { @diameter.round() }
+pub fn Estimate.stated_margin(self) -> F64 { @margin.ceil() }
+pub fn Estimate.stated_percent(self) -> F64 { whole_percent(@share) }
+
+pub fn Estimate.stated_percent_of(self, sherd: Usable) -> F64 {
+  whole_percent(share_of(sherd, @diameter))
+}
+
+fn whole_percent(share: F64) -> F64 {
+  claim not (result > 100)
+
+  min((100 * share).round(), 100)
+}
