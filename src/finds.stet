@@ -1,16 +1,27 @@
 // A fragment together with what its rim shows, in catalog order.
 import unicode
 import ./fragments { Fragment }
-import ./rim { Verdict }
+import ./rim { Usable, Verdict }
 import ./wall { Wall }
 
-pub data Find { catalog: Text, shape: Text, wall: Wall, verdict: Verdict }
+pub data Find {
+  catalog: Text,
+  shape: Text,
+  wall: Wall,
+  verdict: Verdict,
+  vessel: Text? = none,
+  usable: Usable? = none,  // It's only worked out for a fragment that has a vessel.
+  place: Int = 0,          // in catalog order, and in the file's among numbers that sort alike
+}
 
 pub spec fn is_find_of(find: Find, fragment: Fragment) -> Bool {
   find.catalog == fragment.catalog
     and find.shape == fragment.shape
     and identical(find.wall, fragment.wall)
     and identical(find.verdict, rim.assess(fragment.rim, fragment.wall.inward_reach()))
+    and find.vessel == fragment.vessel
+    and (find.vessel is none
+      or identical(find.usable, rim.usable(fragment.rim, fragment.wall.inward_reach())))
 }
 
 pub fn examine(fragments: [Fragment]) -> List<Find> {
@@ -20,17 +31,36 @@ pub fn examine(fragments: [Fragment]) -> List<Find> {
     fragments.map(fragment => fragment.catalog),
   )
 
-  // Each keeps its own shape and wall, and is judged by its own rim.
+  // Each keeps its own vessel, shape and wall, and is judged by its own rim.
   claim every find in result {
     any fragment in fragments { is_find_of(find, fragment) }
   }
 
-  fragments.sorted_by(fragment => natural_key(fragment.catalog)).map(fragment => Find {
+  sorted = fragments.sorted_by(fragment => natural_key(fragment.catalog))
+  List.filled_by(sorted.size, place => find_of(sorted[place], place))
+}
+
+fn find_of(fragment: Fragment, place: Int) -> Find {
+  claim is_find_of(result, fragment)
+
+  reach = fragment.wall.inward_reach()
+  Find {
     catalog: fragment.catalog,
     shape: fragment.shape,
     wall: fragment.wall,
-    verdict: rim.assess(fragment.rim, fragment.wall.inward_reach()),
-  })
+    verdict: rim.assess(fragment.rim, reach),
+    vessel: fragment.vessel,
+    usable: if fragment.vessel is none { none } else { rim.usable(fragment.rim, reach) },
+    place,
+  }
+}
+
+pub type IndexKey = (Text, Text, Text, Bool, Int)
+
+// The index's order. Numbers that sort alike, such as 7 and 007, come as they would on the plates
+// if no sherds were joined.
+pub fn Find.index_key(self) -> IndexKey {
+  (natural_key(@catalog), natural_key(@shape), @shape, @verdict is :doubtful(_), @place)
 }
 
 // A sort key that ignores case, and puts "A9" before "A10" by giving each number its length.

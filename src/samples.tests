@@ -48,3 +48,15 @@ pub const vessel_header = "vessel," + header
 pub fn in_vessel(vessel: Str, rows: Str) -> Text {
   rows.lines().map(row => "{vessel},{row}\n").join("")
 }
+
+// A sherd of such a pot, in a vessel.
+pub fn sherd_of(
+  vessel: Str,
+  catalog: Str,
+  diameter: Int = 200,
+  depth: Int = 30,
+  degrees: F64 = 90,
+) -> Find {
+  usable = rim.usable(arc(F64(diameter) / 2 - 0.001, degrees), 5)
+  Find { ..cylinder(catalog, "jar", diameter, depth, degrees), vessel, usable }
+}

@@ -26,6 +26,12 @@ pub fn Wall.surface(self) -> List<Point> { @inner.reversed() + @outer }
 // How far the wall reaches from the lip toward the pot's axis.
 pub fn Wall.inward_reach(self) -> F64 { -bounds(@surface()).low.x }
 
+// In whole millionths of a millimeter, so that equal heights are equal from any origin.
+pub fn Wall.rounded_height(self) -> F64 {
+  box = bounds(@surface())
+  ((box.high.y - box.low.y) * 1e6).round()
+}
+
 pub fn Flaw.message(self) -> Text {
   match self {
     :too_few_points => "it needs at least two outer and two inner points"
