@@ -44,7 +44,9 @@ pub fn Drawing.new(wall: Wall, verdict: Verdict) -> Drawing {
   }
 }
 
-fn whole_pot(wall: Wall, radius: F64) -> Drawing {
+pub fn whole_pot(wall: Wall, radius: F64) -> Drawing {
+  claim not result.reconstructed.is_empty()
+
   lip = point(radius, -bounds(wall.surface()).low.y)
   framed(cut_open(wall, lip), reconstruct(wall, lip))
 }

@@ -1,9 +1,10 @@
 // Groups the drawings by shape, chooses their scale and places them on plates. Lengths on paper are
 // whole millimeters.
-import unicode
+import ./captions { Caption }
 import ./drawing { Drawing }
 import ./finds { Find, natural_key }
 import ./packing { runs, spread }
+import ./vessels { Group }
 
 // The part of a page that holds figures.
 pub const area_width = 190
@@ -11,24 +12,34 @@ pub const area_height = 243
 
 // A figure is its drawing with a caption below, and padding around both.
 pub const padding = 3
-const caption_height = 10
-const min_caption_width = 28
 const max_row_gap = 8
 const max_drawing_width = area_width - 2 * padding
-const max_drawing_height = area_height - 2 * padding - caption_height
-
-// Catalog numbers are set in a fixed-width font.
-pub const catalog_column_width = 2
 
 // The N of 1:N.
 pub type Scale = Int where 1 <= it <= 10_000_000
 
-pub type Figure { pub readonly find: Find, pub readonly drawing: Drawing }
-  // A section stands alone exactly when its rim is in doubt.
-  claim @drawing.reconstructed.is_empty() == (@find.verdict is :doubtful(_))
-  // It's drawn from its own find, and if the rim is in doubt, from the wall and nothing else.
-  claim identical(@drawing, Drawing(@find.wall, @find.verdict))
-  claim if @find.verdict is :doubtful(_) { identical(@drawing, drawing.section_alone(@find.wall)) }
+pub type Figure {
+  pub readonly group: Group,
+  pub readonly drawing: Drawing,
+  pub readonly caption: Caption,
+}
+  // A section stands alone exactly when its rim is in doubt, and it isn't joined to others.
+  claim @drawing.reconstructed.is_empty() == @group.is_lone_section()
+  // It's drawn from its lead's wall, and if that stands alone, from nothing else.
+  claim if @group.standing is :joined(_, pot) {
+    identical(@drawing, drawing.whole_pot(@group.lead().wall, pot.radius()))
+  } else {
+    identical(@drawing, Drawing(@group.lead().wall, @group.lead().verdict))
+  }
+  claim if @group.is_lone_section() {
+    identical(@drawing, drawing.section_alone(@group.lead().wall))
+  }
+  // Its caption has the number of each of its sherds once, and only grows for a joined pot.
+  claim identical(
+    @caption.numbers.flat_map(line => line),
+    @group.sherds.map(sherd => sherd.catalog),
+  )
+  claim @group.standing is :joined(_, _) or @caption.height() == 10
 
 pub data Cell { figure: Figure, left: Int, top: Int, width: Int, height: Int }
 
@@ -37,7 +48,7 @@ pub type Plate {
   pub readonly scale: Scale,
   pub readonly cells: List<Cell>,
 }
-  claim every cell in @cells { cell.figure.find.shape == @shape }
+  claim every cell in @cells { cell.figure.shape() == @shape }
   claim every cell in @cells { is_on_page(cell) and holds_its_figure(cell, @scale) }
   claim are_apart(@cells)
 
@@ -49,11 +60,9 @@ pub spec fn is_on_page(cell: Cell) -> Bool {
 pub spec fn holds_its_figure(cell: Cell, scale: Int) -> Bool {
   width = cell.width - 2 * padding
   height = cell.height - 2 * padding
-  catalog_width = unicode.display_width(cell.figure.find.catalog) * catalog_column_width
   cell.figure.drawing.width <= width * scale
-    and cell.figure.drawing.height <= (height - caption_height) * scale
-    and width >= min_caption_width
-    and width >= min(catalog_width, max_drawing_width)
+    and cell.figure.drawing.height <= (height - cell.figure.caption.height()) * scale
+    and width >= cell.figure.caption.width
 }
 
 // Each cell is to the left of every later one, or above it.
@@ -70,64 +79,85 @@ pub spec fn figures_on(plates: [Plate]) -> [Figure] {
   plates.flat_map(plate => plate.cells.map(cell => cell.figure))
 }
 
+pub spec fn finds_on(plates: [Plate]) -> [Find] {
+  vessels.sherds_in(figures_on(plates).map(figure => figure.group))
+}
+
 spec fn is_customary(scale: Int) -> Bool { scale <= 6 or scale == 8 or scale % 5 == 0 }
 
-// The drawing is too large for a page at the wanted scale, and at each customary one before
+pub spec fn fits_a_page(figure: Figure, scale: Int) -> Bool {
+  figure.drawing.width <= 184 * scale
+    and figure.drawing.height <= (237 - figure.caption.height()) * scale
+}
+
+// The figure is too large for a page at the wanted scale, and at each customary one before
 // `chosen`.
-spec fn needs_reduction(drawing: Drawing, wanted: Int, chosen: Int) -> Bool {
+spec fn needs_reduction(figure: Figure, wanted: Int, chosen: Int) -> Bool {
   every scale in wanted..chosen {
-    if scale == wanted or is_customary(scale) {
-      drawing.width > 184 * scale or drawing.height > 227 * scale
-    }
+    if scale == wanted or is_customary(scale) { not fits_a_page(figure, scale) }
   }
 }
 
-// The drawing has to be reduced, and `chosen` is the first scale at which it fits a page.
-pub spec fn needs_scale(drawing: Drawing, wanted: Int, chosen: Int) -> Bool {
-  chosen > wanted
-    and needs_reduction(drawing, wanted, chosen)
-    and drawing.width <= 184 * chosen
-    and drawing.height <= 227 * chosen
+// The figure has to be reduced, and `chosen` is the first scale at which it fits a page.
+pub spec fn needs_scale(figure: Figure, wanted: Int, chosen: Int) -> Bool {
+  chosen > wanted and needs_reduction(figure, wanted, chosen) and fits_a_page(figure, chosen)
 }
 
 spec fn is_scale_for(chosen: Int, shape: Str, figures: [Figure], wanted: Int) -> Bool {
   chosen == wanted
     or (chosen > wanted and is_customary(chosen) and any figure in figures {
-      figure.find.shape == shape and needs_reduction(figure.drawing, wanted, chosen)
+      figure.shape() == shape and needs_reduction(figure, wanted, chosen)
     })
 }
 
 pub fn arrange(finds: [Find], wanted: Scale) -> List<Plate> {
   // Every find is on the plates exactly once, unchanged.
-  claim is_permutation(figures_on(result).map(figure => figure.find), finds)
+  claim is_permutation(finds_on(result), finds)
+
+  // Finds share a figure only if they're the usable sherds of a vessel that can be joined.
+  claim every figure in figures_on(result) { vessels.is_group_of(figure.group, finds) }
 
   // A plate is at the wanted scale, or reduced no further than a drawing of its own shape needs.
   claim every plate in result {
     is_scale_for(plate.scale, plate.shape, figures_on(result), wanted)
   }
 
-  figures = finds.map(find => Figure { find, drawing: Drawing(find.wall, find.verdict) })
-  spec unsorted = figures
-  prove identical(unsorted.map(figure => figure.find), finds)
+  figures = vessels.gather(finds).map(group => Figure(group))
 
   // Within a shape, the whole pots come before the lone sections.
   sorted = figures.sorted_by(figure => {
-    (natural_key(figure.find.shape), figure.find.shape, figure.find.verdict is :doubtful(_))
+    (natural_key(figure.shape()), figure.shape(), figure.group.is_lone_section())
   })
 
-  groups = sorted.chunks_by(figure => figure.find.shape)
+  shapes = sorted.chunks_by(figure => figure.shape())
   var plates = List<Plate>()
-  for at, group in groups {
-    invariant identical(figures_on(plates), groups[..at].flat_map(done => done))
+  for at, of_shape in shapes {
+    invariant identical(figures_on(plates), shapes[..at].flat_map(done => done))
 
-    plates.append(arrange_shape(group[0].find.shape, group, wanted))
+    plates.append(arrange_shape(of_shape[0].shape(), of_shape, wanted))
   }
 
   plates
 }
 
+fn Figure.new(take group: Group) -> Figure {
+  claim identical(result.group, group)
+
+  catalogs = group.sherds.map(sherd => sherd.catalog)
+  lead = group.lead()
+  (drawn, caption) = match group.standing {
+    :joined(vessel, pot) => (drawing.whole_pot(lead.wall, pot.radius()), Caption(catalogs, vessel))
+    :unrelated | :apart(_, _) => (Drawing(lead.wall, lead.verdict), Caption(catalogs, none))
+  }
+
+  Figure { group, drawing: drawn, caption }
+}
+
+pub fn Figure.shape(self) -> Str { @group.lead().shape }
+pub fn Figure.catalog(self) -> Str { @group.lead().catalog }
+
 fn arrange_shape(shape: Str, figures: [Figure], wanted: Scale) -> List<Plate> {
-  proved require every figure in figures { figure.find.shape == shape }
+  proved require every figure in figures { figure.shape() == shape }
   claim identical(figures_on(result), figures)
   claim every plate in result {
     plate.shape == shape and is_scale_for(plate.scale, shape, figures, wanted)
@@ -155,16 +185,17 @@ fn common_scale(figures: [Figure], wanted: Scale) -> Scale {
   claim result == wanted
     or (result > wanted
       and is_customary(result)
-      and any figure in figures { needs_reduction(figure.drawing, wanted, result) })
+      and any figure in figures { needs_reduction(figure, wanted, result) })
 
   figures.map(figure => figure.scale_alone(wanted)).max() else wanted
 }
 
 // The wanted scale if the figure fits a page at it, and otherwise the next customary one that does.
 pub fn Figure.scale_alone(self, wanted: Scale) -> Scale {
-  claim @drawing.width <= 184 * result and @drawing.height <= 227 * result
-  claim result == wanted or (is_customary(result) and needs_scale(@drawing, wanted, result))
+  claim fits_a_page(self, result)
+  claim result == wanted or (is_customary(result) and needs_scale(self, wanted, result))
 
+  max_drawing_height = area_height - 2 * padding - @caption.height()
   needed =
     max(@drawing.width.ceil_div(max_drawing_width), @drawing.height.ceil_div(max_drawing_height))
   if needed <= wanted { return wanted }
@@ -173,7 +204,7 @@ pub fn Figure.scale_alone(self, wanted: Scale) -> Scale {
 
 fn place(shape: Str, scale: Scale, rows: [List<Figure>]) -> Plate {
   proved require every row in rows {
-    every figure in row { figure.find.shape == shape }
+    every figure in row { figure.shape() == shape }
   }
 
   claim result.shape == shape and result.scale == scale
@@ -226,16 +257,9 @@ fn row_height(row: [Figure], scale: Scale) -> Int {
 }
 
 fn Figure.width(self, scale: Scale) -> Int {
-  max(@drawing.width.ceil_div(scale), caption_width(@find.catalog)) + 2 * padding
+  max(@drawing.width.ceil_div(scale), @caption.width) + 2 * padding
 }
 
 fn Figure.height(self, scale: Scale) -> Int {
-  @drawing.height.ceil_div(scale) + caption_height + 2 * padding
-}
-
-// A catalog number that's wider than the page is set smaller, and never cut short.
-fn caption_width(catalog: Str) -> Int {
-  (unicode.display_width(catalog) * catalog_column_width).clamp(
-    min_caption_width, max_drawing_width,
-  )
+  @drawing.height.ceil_div(scale) + @caption.height() + 2 * padding
 }

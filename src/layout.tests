@@ -1,8 +1,9 @@
-import ./samples { cylinder }
+import ./samples { cylinder, in_order, path, sherd_of }
+import ./wall { Wall }
 
 fn contents(plates: [Plate]) -> List<Text> {
   plates.map(plate => {
-    catalogs = plate.cells.map(cell => cell.figure.find.catalog).join(" ")
+    catalogs = plate.cells.map(cell => cell.figure.catalog()).join(" ")
     "{plate.shape} 1:{plate.scale} {catalogs}"
   })
 }
@@ -33,6 +34,20 @@ test "a pot that's too large reduces its own shape, to a customary scale" {
   expect contents(arrange(finds, 3)) == ["cup 1:3 1", "vat 1:{scale} 2 3"]
 }
 
+test "a joined pot comes with the whole ones, though each of its sherds is uncertain" {
+  chips = ["2", "3", "4"].map(catalog => sherd_of("V", catalog, degrees: 28))
+  expect chips[0].verdict is :doubtful(:uncertain)
+  finds = [cylinder("1", "jar", 100, 30, degrees: 5)] + chips + [cylinder("5", "jar", 100, 30)]
+  expect contents(arrange(in_order(finds), 3)) == ["jar 1:3 2 5 1"]
+}
+
+test "a joined pot's scale depends on its caption, but not on a wall that isn't drawn" {
+  flange = Wall(path([(0, 0), (900, 30)]), path([(-5, 0), (-5, 30)]))
+  (depth, scale) = each((669, 3), (670, 4))
+  finds = [Find { ..sherd_of("V", "1"), wall: flange }, sherd_of("V", "2", 200, depth)]
+  expect contents(arrange(finds, 3)) == ["jar 1:{scale} 2"]
+}
+
 type Shape = bowl | jar
 type Length = Int where 1 <= it <= 900
 type SmallScale = Int where 1 <= it <= 5
@@ -50,8 +65,8 @@ test "every find is placed once, on the page and clear of the others" (
   for plate in arrange(finds, wanted) {
     expect not plate.cells.is_empty()
     for at, cell in plate.cells {
-      placed.push(cell.figure.find.catalog)
-      expect cell.figure.find.shape == plate.shape
+      placed.push(cell.figure.catalog())
+      expect cell.figure.shape() == plate.shape
       expect cell.figure.drawing.width <= cell.width * plate.scale
       expect 0 <= cell.left <= 190 - cell.width and 0 <= cell.top <= 243 - cell.height
       expect plate.cells[..at].all(earlier => {

@@ -65,7 +65,7 @@ fn run(options: Options) {
 
 // Each fragment is placed once, under a number that no other has, with its own shape, wall and rim.
 spec fn shows_each_once(plates: [Plate], measured: [Fragment]) -> Bool {
-  placed = layout.figures_on(plates).map(figure => figure.find)
+  placed = layout.finds_on(plates)
   is_permutation(placed.map(find => find.catalog), measured.map(fragment => fragment.catalog))
     and placed.all_distinct(find => find.catalog)
     and every find in placed {
@@ -78,7 +78,7 @@ fn lay_out(measured: [Fragment], scale: Scale) -> List<Plate> {
 
   found = finds.examine(measured)
   plates = layout.arrange(found, scale)
-  spec placed = layout.figures_on(plates).map(figure => figure.find)
+  spec placed = layout.finds_on(plates)
   proof permutation_map(placed, found, find => find.catalog)
   prove is_permutation(placed.map(find => find.catalog), measured.map(fragment => fragment.catalog))
   proof permutation_distinct(

@@ -342,6 +342,159 @@ test "a warning gives a catalog number as it was written" with scenarios {
   })
 }
 
+fn sherd_rows(
+  catalog: Str,
+  vessel: Str,
+  rim_points: Str,
+  depth: Int = 30,
+  lean: Int = 5,
+  shape: Str = "bowl",
+) -> Text {
+  wall: List<Text> = [
+    "outer,0,0",
+    "outer,{-lean},{depth}",
+    "inner,-6,0",
+    "inner,{-lean - 6},{depth}",
+  ]
+  rows = rim_points.words().map(pair => "rim,{pair}") + wall
+  rows.map(rest => "{catalog},{vessel},{shape},{rest}\n").join("")
+}
+
+fn write_sherds(rows: [Text]) {
+  write_file("finds.csv", "catalog,vessel,shape,part,x,y\n" + rows.join(""))
+}
+
+test "the sherds of a vessel are drawn as one pot, with the tallest wall" with scenarios {
+  with_tool(() => {
+    stdout = """
+      catalog  shape  plate  diameter (mm)  rim  note
+      301      bowl       1        202 ± 4  20%  vessel V1
+      302      bowl       1        202 ± 4  15%  vessel V1
+      303      bowl       1        160 ± 3  25%
+      304      bowl       1        120 ± 3  25%
+      305      bowl       1        180 ± 3  25%
+
+      """
+    write_sherds([
+      sherd_rows(
+        "301",
+        "V1",
+        "100,0 97.81,20.79 91.35,40.67 80.9,58.78 66.91,74.31 50,86.6 30.9,95.11",
+      ),
+      sherd_rows("303", "", "80,0 77.27,20.71 69.28,40 56.57,56.57 40,69.28 20.71,77.27 0,80"),
+      sherd_rows(
+        "302",
+        "V1",
+        "21.94,32.42 6.14,28.33 -8.83,21.83 -22.59,13.06 -34.81,2.24 -45.19,-10.35 -53.47,-24.41",
+        depth: 45,
+      ),
+      sherd_rows("304", "", "60,0 57.96,15.53 51.96,30 42.43,42.43 30,51.96 15.53,57.96 0,60"),
+      sherd_rows("305", "v1", "90,0 86.93,23.29 77.94,45 63.64,63.64 45,77.94 23.29,86.93 0,90"),
+    ])
+    expect run_command("finds.csv out") == CommandResult { stdout }
+    [page] = saved_plates() else panic("there's one plate")
+    expect page.count(`class="fragment"`) == 4 and page.count(">vessel ") == 1
+    expect page.contains(">Ø 20.2 cm · 35%<") and page.contains(`"33.68,0.00 32.01,15.00"`)
+  })
+}
+
+test "only usable sherds are joined, and it takes two" with scenarios {
+  with_tool(() => {
+    stdout = """
+      catalog  shape  plate  diameter (mm)  rim  note
+      321      bowl       1        200 ± 3  25%  vessel V4
+      322      bowl       1        200 ± 3   8%  vessel V4
+      323      bowl       1              -    -  section only: rim too short; apart from vessel V4
+      324      bowl       1              -    -  section only: diameter uncertain; apart from vessel V4
+      325      bowl       1        160 ± 3  25%  apart from vessel V5
+      326      bowl       1              -    -  section only: too few rim points; apart from vessel V5
+
+      """
+    write_sherds([
+      sherd_rows("321", "V4", "100,0 96.59,25.88 86.6,50 70.71,70.71 50,86.6 25.88,96.59 0,100"),
+      sherd_rows(
+        "322",
+        "V4",
+        "103.92,60 99.48,67.1 94.56,73.88 89.18,80.3 83.36,86.32 77.13,91.93 70.53,97.08",
+      ),
+      sherd_rows(
+        "323",
+        "V4",
+        "50,86.6 46.95,88.29 43.84,89.88 40.67,91.35 37.46,92.72 34.2,93.97 30.9,95.11",
+        depth: 60,
+      ),
+      sherd_rows("324", "V4", "100,0 99.94,3.49 99.76,6.98 99.45,10.45 91.35,40.67"),
+      sherd_rows("325", "V5", "80,0 77.27,20.71 69.28,40 56.57,56.57 40,69.28 20.71,77.27 0,80"),
+      sherd_rows("326", "V5", "80,0 75.18,27.36 61.28,51.42"),
+    ])
+    expect run_command("finds.csv out") == CommandResult { stdout }
+  })
+}
+
+test "a scale warning names a joined pot by its tallest sherd" with scenarios {
+  with_tool(() => {
+    stdout = """
+      catalog  shape  plate  diameter (mm)  rim  note
+      B9       bowl       1        200 ± 2  25%  vessel V10
+      B10      bowl       1        200 ± 2  15%  vessel V10
+      B11      bowl       1        200 ± 2  20%  vessel V10
+      C1       cup        2         90 ± 3  25%
+
+      """
+    stderr = """
+      plates: bowl is drawn at 1:2 to fit B10 on the page
+
+      """
+    write_sherds([
+      sherd_rows(
+        "B9",
+        "V10",
+        "100,0 96.59,25.88 86.6,50 70.71,70.71 50,86.6 25.88,96.59 0,100",
+        depth: 280,
+      ),
+      sherd_rows(
+        "B11",
+        "V10",
+        "0,100 -20.79,97.81 -40.67,91.35 -58.78,80.9 -74.31,66.91 -86.6,50 -95.11,30.9",
+        depth: 300,
+      ),
+      sherd_rows(
+        "B10",
+        "V10",
+        "-100,0 -98.77,-15.64 -95.11,-30.9 -89.1,-45.4 -80.9,-58.78 -70.71,-70.71 -58.78,-80.9",
+        depth: 300,
+      ),
+      sherd_rows(
+        "C1",
+        "",
+        "45,0 43.47,11.65 38.97,22.5 31.82,31.82 22.5,38.97 11.65,43.47 0,45",
+        shape: "cup",
+      ),
+    ])
+    expect run_command("finds.csv out --scale 1") == CommandResult { stdout, stderr }
+  })
+}
+
+test "a row that disagrees about a vessel, or about its shape, is refused" with scenarios {
+  with_tool(() => {
+    quarter = "100,0 96.59,25.88 86.6,50 70.71,70.71 50,86.6 25.88,96.59 0,100"
+    write_sherds([
+      sherd_rows("351", "V11", quarter),
+      sherd_rows("352", "V11", quarter, shape: "jar"),
+    ])
+    lines = List.filled_by(
+      11,
+      at => "plates: line {13 + at}: vessel V11 is jar here, but bowl on line 2\n",
+    )
+    expect run_command("finds.csv out") == CommandResult { exit_code: 1, stderr: lines.join("") }
+
+    write_sherds([sherd_rows("361", "V12", quarter).replace("V12,bowl,outer,0", ",bowl,outer,0")])
+    stderr = "plates: line 9: 361 is in no vessel here, but in vessel V12 on line 2\n"
+    expect run_command("finds.csv out") == CommandResult { exit_code: 1, stderr }
+    expect saved_plates().is_empty()
+  })
+}
+
 fn expect_drawn_or_refused(input: [u8]) {
   measured = fragments.parse(input.utf8_lossy()) catch _ { return }
   pages = layout.arrange(finds.examine(measured), 3).map(plate => svg.render(plate, 1))

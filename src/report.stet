@@ -1,10 +1,13 @@
 // What the command prints: an index with a line for each fragment in catalog order, and a warning
 // for each shape that had to be reduced.
 import unicode
-import ./finds { Find, natural_key }
+import ./finds { Find, IndexKey }
 import ./layout { Plate, Scale }
+import ./vessels { Standing }
 
 const headings: List<Text> = ["catalog", "shape", "plate", "diameter (mm)", "rim", "note"]
+
+data Entry { key: IndexKey, cells: List<Text> }
 
 pub fn index(plates: [Plate]) -> Text {
   // Every cell of every row is in the text, unchanged.
@@ -12,23 +15,36 @@ pub fn index(plates: [Plate]) -> Text {
     every cell in cells { result.contains(cell) }
   }
 
-  // The table that's returned has a row for each figure on the plates, and no others.
+  // The table that's returned has a row for each sherd of each figure on the plates, and no others.
   claim before tabulated(table_rows) {
     table_rows.size > 0 and is_permutation(table_rows[1..], rows_of(plates))
   }
 
   claim last tabulated returned result
 
-  var rows = List<List<Text>>()
+  var entries = List<Entry>()
   for at, plate in plates {
-    invariant identical(rows, rows_of(plates[..at]))
+    invariant identical(entries.map(entry => entry.cells), rows_of(plates[..at]))
 
-    rows.append(plate.cells.map(cell => row(cell.figure.find, at + 1)))
+    entries.append(entries_on(plate, at + 1))
   }
 
-  rows.sort_by(cells => natural_key(cells[0]))
+  entries.sort_with((a, b) => a.key < b.key)
+  var rows = entries.map(entry => entry.cells)
   rows.insert(0, headings)
   tabulated(rows)
+}
+
+fn entries_on(plate: Plate, number: Int) -> List<Entry> {
+  claim identical(result.map(entry => entry.cells), rows_on(plate, number))
+
+  plate.cells.flat_map(cell => {
+    group = cell.figure.group
+    group.sherds.map(sherd => Entry {
+      key: sherd.index_key(),
+      cells: row(sherd, group.standing, number),
+    })
+  })
 }
 
 // unicode.format_table would leave the direction marks out of a catalog number.
@@ -59,40 +75,63 @@ fn line(cells: [Text], widths: [Int]) -> Text {
   if note.is_empty() { "{labels}  {numbers}\n" } else { "{labels}  {numbers}  {note}\n" }
 }
 
-// A row for each cell, with the number of the plate that it's on.
+// A row for each sherd, with the number of the plate that it's on.
 spec fn rows_of(plates: [Plate]) -> [List<Text>] {
   last = plates.last() else return []
-  rows_of(plates[..plates.size - 1]) + last.cells.map(cell => row(cell.figure.find, plates.size))
+  rows_of(plates[..plates.size - 1]) + rows_on(last, plates.size)
 }
 
-fn row(find: Find, plate_number: Int) -> List<Text> {
+spec fn rows_on(plate: Plate, number: Int) -> [List<Text>] {
+  plate.cells.flat_map(cell => {
+    cell.figure.group.sherds.map(sherd => row(sherd, cell.figure.group.standing, number))
+  })
+}
+
+fn row(find: Find, standing: Standing, plate_number: Int) -> List<Text> {
   claim result.size == headings.size
   claim result[0] == find.catalog and result[1] == find.shape and result[2] == "{plate_number}"
 
-  // A doubtful rim is listed with no diameter and no share.
-  claim if find.verdict is :doubtful(_) { result[3] == "-" and result[4] == "-" }
-
-  estimate: List<Text> = match find.verdict {
-    :reliable(rim) => [
-      "{rim.stated_diameter()} ± {rim.diameter_margin().ceil()}",
-      "{rim.percent().round()}%",
-      "",
-    ]
-    :doubtful(doubt) => ["-", "-", "section only: {doubt.reason}"]
+  // A doubtful rim that isn't joined is listed with no diameter and no share.
+  claim if find.verdict is :doubtful(_) and standing is not :joined(_, _) {
+    result[3] == "-" and result[4] == "-"
   }
 
-  [find.catalog, find.shape, "{plate_number}"] + estimate
+  var (diameter, share, note) = own_estimate(find)
+  match standing {
+    :unrelated => {}
+    :apart(vessel, _) => {
+      if not note.is_empty() { note.add("; ") }
+      note.add("apart from vessel {vessel}")
+    }
+    :joined(vessel, pot) => {
+      sherd = find.usable else panic("only usable sherds are joined")
+      diameter = "{pot.stated_diameter()} ± {pot.stated_margin()}"
+      share = "{pot.stated_percent_of(sherd)}%"
+      note = "vessel {vessel}"
+    }
+  }
+
+  [find.catalog, find.shape, "{plate_number}", diameter, share, note]
+}
+
+// The diameter, share and note that a fragment has by itself.
+fn own_estimate(find: Find) -> (Text, Text, Text) {
+  match find.verdict {
+    :reliable(rim) =>
+      ("{rim.stated_diameter()} ± {rim.diameter_margin().ceil()}", "{rim.percent().round()}%", "")
+    :doubtful(doubt) => ("-", "-", "section only: {doubt.reason}")
+  }
 }
 
 pub fn warnings(plates: [Plate], wanted: Scale) -> List<Text> {
-  // Each gives the scale of a shape's plate, and a fragment of that shape which by itself needs it.
+  // Each gives the scale of a shape's plate, and a figure of that shape which by itself needs it.
   claim every warning in result {
     any plate in plates {
       any figure in layout.figures_on(plates) {
-        figure.find.shape == plate.shape
-          and layout.needs_scale(figure.drawing, wanted, plate.scale)
+        figure.shape() == plate.shape
+          and layout.needs_scale(figure, wanted, plate.scale)
           and warning
-            == "{plate.shape} is drawn at 1:{plate.scale} to fit {figure.find.catalog} on the page"
+            == "{plate.shape} is drawn at 1:{plate.scale} to fit {figure.catalog()} on the page"
       }
     }
   }
@@ -109,18 +148,19 @@ pub fn warnings(plates: [Plate], wanted: Scale) -> List<Text> {
   found
 }
 
-// The catalog number of the first fragment, in the index's order, that by itself gets this scale.
+// The catalog number of the first figure, in the index's order, that by itself gets this scale.
 fn first_to_need(scale: Scale, plates: [Plate], wanted: Scale) -> Text {
   claim any figure in layout.figures_on(plates) {
-    figure.find.catalog == result and figure.scale_alone(wanted) == scale
+    figure.catalog() == result and figure.scale_alone(wanted) == scale
   }
 
-  catalogs = plates.flat_map(plate => {
+  leads = plates.flat_map(plate => {
     plate.cells
       .filter(cell => cell.figure.scale_alone(wanted) == scale)
-      .map(cell => cell.figure.find.catalog)
+      .map(cell => copy cell.figure.group.lead())
   })
 
-  catalogs.min_by(catalog => natural_key(catalog))
-    else panic("a shape is reduced for one of its fragments")
+  first =
+    leads.min_by(lead => lead.index_key()) else panic("a shape is reduced for one of its figures")
+  first.catalog
 }

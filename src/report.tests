@@ -1,5 +1,5 @@
 import ./fragments
-import ./samples { cylinder, fragment_rows, header, wall_rows }
+import ./samples { arc, cylinder, fragment_rows, header, in_vessel, vessel_header, wall_rows }
 import ./svg
 
 // The index's line for a fragment with this number, or none if the number is refused.
@@ -47,6 +47,27 @@ test "a caption gives the same diameter and share as the index" {
     [_, _, _, mm, _, _, share] = index(plates).lines()[1].words().list() else panic("it's reliable")
     expect svg.render(plates[0], 1).contains(">Ø {mm[..2]}.{mm[2..]} cm · {share}<")
   }
+}
+
+fn plates_of_vessel(rows: Str) -> List<Plate> {
+  layout.arrange(finds.examine(fragments.parse(vessel_header + in_vessel("V", rows))), 3)
+}
+
+test "joining doesn't change the order of numbers that sort alike" {
+  tallest = fragment_rows("007", "jar", 100, 90).replace(",30\n", ",40\n")
+  plates = plates_of_vessel(
+    fragment_rows("07", "jar", 100, 22) + fragment_rows("7", "jar", 100, 90) + tallest
+  )
+  expect index(plates).lines()[1..].map(line => line.cut(' ').0) == ["7", "007", "07"]
+  expect plates[0].cells[0].figure.caption.numbers == [["007", "7", "07"]]
+}
+
+test "no share is over 100%, even if a sherd is joined to a complete rim" {
+  round = arc(100, 315, 8)
+  complete = (round + [round[0]]).map(p => "1,jar,rim,{p.x},{p.y}\n").join("")
+  plates = plates_of_vessel(complete + wall_rows("1") + fragment_rows("2", "jar", 85, 19))
+  expect index(plates).lines()[1].ends_with(" 100%  vessel V")
+  expect svg.render(plates[0], 1).contains("· 100%<")
 }
 
 type Shape = bowl | jar

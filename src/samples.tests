@@ -60,3 +60,8 @@ pub fn sherd_of(
   usable = rim.usable(arc(F64(diameter) / 2 - 0.001, degrees), 5)
   Find { ..cylinder(catalog, "jar", diameter, depth, degrees), vessel, usable }
 }
+
+// Gives each find its place in the catalog.
+pub fn in_order(finds: [Find]) -> List<Find> {
+  List.filled_by(finds.size, place => Find { ..finds[place], place })
+}

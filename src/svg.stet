@@ -1,10 +1,12 @@
 // Writes a plate as an A4 page of SVG, whose unit is a millimeter on paper.
 import markup
 import unicode
+import ./captions { column_width, columns_of, gap_columns, line_height }
 import ./drawing { Drawing, Line }
 import ./geometry { Point, distance, point, segments, thinned }
-import ./layout { Cell, Plate, Scale, area_height, area_width, catalog_column_width, padding }
+import ./layout { Cell, Plate, Scale, area_height, area_width, padding }
 import ./silhouette { least_level_x }
+import ./vessels { Group }
 
 const page_width = 210
 const page_height = 297
@@ -24,8 +26,9 @@ const min_dashed_step = 0.3
 // Two dashed lines that run closer than this fill each other's gaps.
 const min_line_spacing = 0.4
 
-const line_height = 4
-const full_catalog_size = 328  // in hundredths of a millimeter
+// In hundredths of a millimeter.
+const full_catalog_size = 328
+const full_vessel_size = 270
 
 // The width of a fixed-width character, in thousandths of the font size.
 const monospace_advance = 609
@@ -78,7 +81,10 @@ fn joined(parts: [Html]) -> Html {
 }
 
 fn figure(cell: Cell, scale: Scale) -> Html {
-  claim result.text().contains(label_text(cell.figure.find.catalog))
+  claim every sherd in cell.figure.group.sherds {
+    result.text().contains(label_text(sherd.catalog))
+  }
+
   claim result.text().contains(section_points(cell.figure.drawing.section, scale))
 
   // Every reconstructed line is drawn, and drawn dashed.
@@ -197,30 +203,103 @@ spec fn dash_pattern(dash: F64) -> [u8] {
 }
 
 fn caption(cell: Cell, scale: Scale) -> Html {
-  claim result.text().contains(label_text(cell.figure.find.catalog))
+  claim every sherd in cell.figure.group.sherds {
+    result.text().contains(label_text(sherd.catalog))
+  }
 
-  find = cell.figure.find
-  baseline = catalog_baseline(cell, scale)
-  size = catalog_size(unicode.display_width(find.catalog), cell.width - 2 * padding)
-  note: Html = match find.verdict {
-    :reliable(rim) => "Ø {(rim.stated_diameter() / 10).to_fixed(1)} cm · {rim.percent().round()}%"
-    :doubtful(doubt) => "<tspan font-style='italic'>{doubt.reason}</tspan>"
+  text = cell.figure.caption
+  room = cell.width - 2 * padding
+  top = caption_top(cell, scale)
+  last_baseline = top + text.height() - 2
+
+  // From one line of numbers to the next, in hundredths of a millimeter.
+  pitch = 100 * text.numbers_height() / text.numbers.size
+  max_size = full_catalog_size * pitch / (100 * line_height)
+  numbers = joined(List.filled_by(text.numbers.size, at => {
+    line = text.numbers[at]
+    size = min(catalog_size(columns_of(line), room), max_size)
+    number_line(line, F64(100 * top + (at + 1) * pitch) / 100, F64(size) / 100)
+  }))
+
+  vessel: Html = if text.vessel_line is some(line) {
+    vessel_label(line, last_baseline - line_height, room)
+  } else {
+    ""
   }
 
   """
-    <text class="catalog" y="{baseline}" text-anchor="middle" font-family="monospace"
-      font-weight="bold" font-size="{mm(F64(size) / 100)}"
-      xml:space="preserve">{find.catalog}</text>
-    <text class="note" y="{baseline + line_height}" text-anchor="middle">{note}</text>
+    {numbers}{vessel}<text class="note" y="{last_baseline}" text-anchor="middle">{note(cell.figure.group)}</text>
     """
 }
 
-fn catalog_baseline(cell: Cell, scale: Scale) -> Int {
-  // Both lines of the caption are below the drawing, and clear of the cell's bottom padding.
-  claim (result - line_height) * scale >= cell.figure.drawing.height
-  claim if layout.holds_its_figure(cell, scale) { result + line_height < cell.height - 2 * padding }
+fn caption_top(cell: Cell, scale: Scale) -> Int {
+  // The caption is below the drawing, and its last line is clear of the cell's bottom padding.
+  claim result * scale >= cell.figure.drawing.height
+  claim if layout.holds_its_figure(cell, scale) {
+    result + cell.figure.caption.height() - 2 < cell.height - 2 * padding
+  }
 
-  cell.figure.drawing.height.ceil_div(scale) + line_height + 1
+  cell.figure.drawing.height.ceil_div(scale) + 1
+}
+
+// A number may hold any character, so the sign between two is set apart, and in a lighter font.
+fn number_line(catalogs: [Text], baseline: F64, size: F64) -> Html {
+  claim every catalog in catalogs { result.text().contains(label_text(catalog)) }
+
+  advance = size * F64(monospace_advance) / 1000
+  gap = F64(gap_columns) * advance
+  var parts = List<Html>(), left = -F64(columns_of(catalogs)) * advance / 2
+  for at, catalog in catalogs {
+    width = F64(unicode.display_width(catalog)) * advance
+    x: Text? = if catalogs.size == 1 { none } else { mm(left + width / 2) }
+    if at > 0 { parts.push(plus_sign(left - gap / 2, baseline, size)) }
+    parts.push(catalog_label(catalog, x, baseline, size))
+    left += width + gap
+  }
+
+  joined(parts)
+}
+
+fn catalog_label(catalog: Str, x: Text?, baseline: F64, size: F64) -> Html {
+  claim result.text().contains(label_text(catalog))
+
+  """
+    <text class="catalog" x="{x}" y="{baseline}" text-anchor="middle" font-family="monospace"
+      font-weight="bold" font-size="{mm(size)}"
+      xml:space="preserve">{catalog}</text>
+
+    """
+}
+
+fn plus_sign(x: F64, baseline: F64, size: F64) -> Html {
+  """
+    <text class="plus" x="{mm(x)}" y="{baseline}" text-anchor="middle" font-size="{mm(size)}">+</text>
+
+    """
+}
+
+fn vessel_label(line: Str, baseline: Int, room: Int) -> Html {
+  size = min(catalog_size(unicode.display_width(line), room), full_vessel_size)
+  """
+    <text class="vessel" y="{baseline}" text-anchor="middle" font-family="monospace"
+      font-size="{mm(F64(size) / 100)}" xml:space="preserve">{line}</text>
+
+    """
+}
+
+fn note(group: Group) -> Html {
+  if group.standing is :joined(_, pot) {
+    return measures(pot.stated_diameter(), pot.stated_percent())
+  }
+
+  match group.lead().verdict {
+    :reliable(rim) => measures(rim.stated_diameter(), rim.percent().round())
+    :doubtful(doubt) => "<tspan font-style='italic'>{doubt.reason}</tspan>"
+  }
+}
+
+fn measures(diameter: F64, percent: F64) -> Html {
+  "Ø {(diameter / 10).to_fixed(1)} cm · {percent}%"
 }
 
 // The font size in hundredths of a millimeter, which is as finely as it's written. It's rounded
@@ -228,7 +307,7 @@ fn catalog_baseline(cell: Cell, scale: Scale) -> Int {
 fn catalog_size(columns: Int, room: Int) -> Int {
   require columns >= 0, room >= 0
   claim result * columns * 609 <= room * 100_000
-  claim if columns * catalog_column_width <= room { result == full_catalog_size }
+  claim if columns * column_width <= room { result == full_catalog_size }
 
   if columns == 0 { return full_catalog_size }
   min(full_catalog_size, room * 100_000 / (columns * monospace_advance))

@@ -1,4 +1,4 @@
-import ./samples { arc, cylinder, path }
+import ./samples { arc, cylinder, path, sherd_of }
 import ./finds { Find }
 import ./rim
 import ./wall { Wall }
@@ -17,6 +17,13 @@ test "a lone section has no other line and no diameter" {
   page = plate_of(cylinder("A1", "jar", 200, 40, degrees: 9), 4)
   expect page.count("<poly") == 1
   expect page.contains(">rim too short<") and not page.contains("Ø 2")
+}
+
+test "a joined pot's caption has its numbers, then its vessel, then its size" {
+  finds = [sherd_of("<V>", "1"), sherd_of("<V>", "2", depth: 40), sherd_of("<V>", "3 + 4")]
+  page = render(layout.arrange(finds, 3)[0], 7)
+  texts = page.split_text("</text>").map(piece => piece.cut_last('>').1 else "")
+  expect texts[2..9] == ["2", "+", "1", "+", "3 + 4", "vessel &lt;V&gt;", "Ø 20.0 cm · 75%"]
 }
 
 test "markup in a label is shown as text" {

@@ -1,8 +1,8 @@
-import ./samples { cylinder, path, sherd_of }
+import ./samples { cylinder, in_order, path, sherd_of }
 import ./wall { Wall }
 
 fn described(finds: [Find]) -> List<Text> {
-  gather(List.filled_by(finds.size, place => Find { ..finds[place], place })).map(group => {
+  gather(in_order(finds)).map(group => {
     catalogs = group.sherds.map(sherd => sherd.catalog).join("+")
     match group.standing {
       :unrelated => catalogs
