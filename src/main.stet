@@ -59,7 +59,8 @@ fn run(options: Options) {
   plates = lay_out(measured, options.scale)
   pages = render_all(plates)
   folder.replace_plates(options.folder.path(), pages)
-  for warning in report.warnings(plates, options.scale) { warn(warning) }
+  for warning in report.vessel_warnings(plates) { warn(warning) }
+  for warning in report.scale_warnings(plates, options.scale) { warn(warning) }
   io.with_stdout(add => add(report.index(plates)))
 }
 

@@ -495,6 +495,140 @@ test "a row that disagrees about a vessel, or about its shape, is refused" with 
   })
 }
 
+test "uncertain sherds make a pot, unless together they're still uncertain" with scenarios {
+  with_tool(() => {
+    stdout = """
+      catalog  shape  plate  diameter (mm)  rim  note
+      311      bowl       1       202 ± 15   8%  vessel V2
+      312      bowl       1       202 ± 15   8%  vessel V2
+      313      bowl       1       202 ± 15   8%  vessel V2
+      314      bowl       1              -    -  section only: diameter uncertain; apart from vessel V3
+      315      bowl       1              -    -  section only: diameter uncertain; apart from vessel V3
+
+      """
+    stderr = """
+      plates: vessel V3 is not joined: diameter uncertain
+
+      """
+    write_sherds([
+      sherd_rows(
+        "311",
+        "V2",
+        "100,0 99.64,8.43 98.58,16.79 96.81,25.04 94.36,33.11 91.24,40.94 87.46,48.48",
+      ),
+      sherd_rows(
+        "312",
+        "V2",
+        "10,115 1.15,114.63 -7.63,113.51 -16.29,111.66 -24.76,109.08 -32.99,105.8 -40.91,101.84",
+      ),
+      sherd_rows(
+        "313",
+        "V2",
+        "-91.15,-33.18 -88.03,-40.74 -84.29,-48.01 -79.94,-54.94 -75.03,-61.48 -69.58,-67.58 -63.64,-73.21",
+      ),
+      sherd_rows(
+        "314",
+        "V3",
+        "100,0 99.8,6.4 99.18,12.76 98.16,19.08 96.74,25.32 94.92,31.45 92.72,37.46",
+      ),
+      sherd_rows(
+        "315",
+        "V3",
+        "72.12,72.12 67.36,76.59 62.33,80.74 57.04,84.56 51.51,88.04 45.78,91.15 39.85,93.89",
+      ),
+    ])
+    expect run_command("finds.csv out") == CommandResult { stdout, stderr }
+  })
+}
+
+test "sherds stay apart if their diameters differ, or a wall crosses the axis" with scenarios {
+  with_tool(() => {
+    stdout = """
+      catalog  shape  plate  diameter (mm)  rim  note
+      331      bowl       1        160 ± 3  25%  apart from vessel V6
+      332      bowl       1        220 ± 3  25%  apart from vessel V6
+      333      bowl       1        120 ± 3  25%  apart from vessel V7
+      334      bowl       1              -    -  section only: diameter uncertain; apart from vessel V7
+
+      """
+    stderr = """
+      plates: vessel V6 is not joined: diameters differ
+      plates: vessel V7 is not joined: wall crosses axis
+
+      """
+    write_sherds([
+      sherd_rows("331", "V6", "80,0 77.27,20.71 69.28,40 56.57,56.57 40,69.28 20.71,77.27 0,80"),
+      sherd_rows(
+        "332",
+        "V6",
+        "70.71,84.26 46.49,99.69 19.1,108.33 -9.59,109.58 -37.62,103.37 -63.09,90.11 -84.26,70.71",
+      ),
+      sherd_rows("333", "V7", "60,0 57.96,15.53 51.96,30 42.43,42.43 30,51.96 15.53,57.96 0,60"),
+      sherd_rows(
+        "334",
+        "V7",
+        "78.78,13.89 77.73,18.9 76.37,23.83 74.69,28.67 72.7,33.39 70.42,37.97 67.84,42.39",
+        depth: 50,
+        lean: 64,
+      ),
+    ])
+    expect run_command("finds.csv out") == CommandResult { stdout, stderr }
+  })
+}
+
+test "a little over a whole rim is joined as 100%, but more is too much" with scenarios {
+  with_tool(() => {
+    stdout = """
+      catalog  shape  plate  diameter (mm)  rim  note
+      341      bowl       1        160 ± 1  60%  vessel V8
+      342      bowl       1        160 ± 1  43%  vessel V8
+      343      bowl       1        160 ± 1  60%  apart from vessel V9
+      344      bowl       1        160 ± 1  50%  apart from vessel V9
+
+      """
+    stderr = """
+      plates: vessel V9 is not joined: too much rim
+
+      """
+    write_sherds([
+      sherd_rows(
+        "341",
+        "V8",
+        "80,0 64.72,47.02 24.72,76.08 -24.72,76.08 -64.72,47.02 -80,0 -64.72,-47.02",
+      ),
+      sherd_rows(
+        "342",
+        "V8",
+        "75.18,27.36 55.74,57.39 25.16,75.94 -10.44,79.32 -43.96,66.84 -68.69,41 -79.7,6.97",
+      ),
+      sherd_rows(
+        "343",
+        "V9",
+        "80,0 64.72,47.02 24.72,76.08 -24.72,76.08 -64.72,47.02 -80,0 -64.72,-47.02",
+      ),
+      sherd_rows(
+        "344",
+        "V9",
+        "75.18,27.36 51.42,61.28 13.89,78.78 -27.36,75.18 -61.28,51.42 -78.78,13.89 -75.18,-27.36",
+      ),
+    ])
+    expect run_command("finds.csv out") == CommandResult { stdout, stderr }
+    expect saved_plates()[0].contains(">Ø 16.0 cm · 100%<")
+  })
+}
+
+test "vessels are warned of as people count, by their own names, before any scale" with scenarios {
+  with_tool(() => {
+    names: List<Text> = ["ב\u{200f}1", "V10", "v9"]
+    write_sherds(
+      List.filled_by(6, at => sherd_rows("{at}", names[at % 3], scan(90, 7, F64(100 + 10 * at))))
+    )
+    lines = names.reversed().map(name => "plates: vessel {name} is not joined: diameters differ\n")
+    expect run_command("finds.csv out --scale 1").stderr
+      == lines.join("") + "plates: bowl is drawn at 1:2 to fit 0 on the page\n"
+  })
+}
+
 fn expect_drawn_or_refused(input: [u8]) {
   measured = fragments.parse(input.utf8_lossy()) catch _ { return }
   pages = layout.arrange(finds.examine(measured), 3).map(plate => svg.render(plate, 1))

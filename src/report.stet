@@ -1,8 +1,9 @@
 // What the command prints: an index with a line for each fragment in catalog order, and a warning
-// for each shape that had to be reduced.
+// for each vessel that couldn't be joined and each shape that had to be reduced.
 import unicode
-import ./finds { Find, IndexKey }
+import ./finds { Find, IndexKey, natural_key }
 import ./layout { Plate, Scale }
+import ./pooling { Obstacle }
 import ./vessels { Standing }
 
 const headings: List<Text> = ["catalog", "shape", "plate", "diameter (mm)", "rim", "note"]
@@ -123,7 +124,22 @@ fn own_estimate(find: Find) -> (Text, Text, Text) {
   }
 }
 
-pub fn warnings(plates: [Plate], wanted: Scale) -> List<Text> {
+pub fn vessel_warnings(plates: [Plate]) -> List<Text> {
+  var obstacles = Map<Text, Obstacle>()
+  for plate in plates {
+    for cell in plate.cells {
+      if cell.figure.group.standing is :apart(vessel, some(obstacle)) {
+        obstacles[vessel] = obstacle
+      }
+    }
+  }
+
+  obstacles.entry_list()
+    .sorted_by(entry => natural_key(entry.key))
+    .map(entry => "vessel {entry.key} is not joined: {entry.value.reason}")
+}
+
+pub fn scale_warnings(plates: [Plate], wanted: Scale) -> List<Text> {
   // Each gives the scale of a shape's plate, and a figure of that shape which by itself needs it.
   claim every warning in result {
     any plate in plates {

@@ -123,5 +123,5 @@ test "each reduced shape has one warning, for the first in the index that needs 
     }
   }
 
-  expect warnings(plates, wanted) == expected
+  expect scale_warnings(plates, wanted) == expected
 }
