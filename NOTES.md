@@ -32,7 +32,7 @@ None.
 - Shapes and catalog numbers are sorted as people count, so A9 is before A10. Within a shape, lone sections come last.
 - Numbers that sort alike, such as 7 and 007, are listed by shape, then with those whose own rim is in doubt last, and then in the file's order. Joining never changes that. Vessels whose names sort alike are warned of in the order of their figures.
 - Sections are compared for height over both faces, to a millionth of a millimeter, so that the choice of origin can't break a tie.
-- A joined caption's numbers have a + between neighbors, and take the fewest lines that the page's width allows. Beyond 25 lines they're set smaller, in the same space. The extra lines count toward whether the figure fits the page.
+- A joined caption's numbers have a dot between neighbors, and take the fewest lines that the page's width allows. Beyond 25 lines they're set smaller, in the same space. The extra lines count toward whether the figure fits the page.
 - A shape that has to be reduced gets the first of 1:2, 3, 4, 5, 6, 8, 10, 15, 20 and so on at which it fits.
 - Everything but the measured section is dashed, including the whole rim line, however much of it survives.
 - A turn of 30° or more in a wall is carried to the axis as a level line. Where the outline runs along such a line, only the outline is drawn. The bottom is left open unless the base survives.

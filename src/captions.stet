@@ -4,7 +4,7 @@ import ./packing { runs }
 
 pub const line_height = 4
 
-// Labels are set in a fixed-width font, with room for a sign between two catalog numbers.
+// Labels are set in a fixed-width font, with room for a dot between two catalog numbers.
 pub const column_width = 2
 pub const gap_columns = 3
 

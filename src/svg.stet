@@ -242,7 +242,7 @@ fn caption_top(cell: Cell, scale: Scale) -> Int {
   cell.figure.drawing.height.ceil_div(scale) + 1
 }
 
-// A number may hold any character, so the sign between two is set apart, and in a lighter font.
+// A number may hold spaces, commas or a plus, so neighbors are parted by a wide gap with a dot.
 fn number_line(catalogs: [Text], baseline: F64, size: F64) -> Html {
   claim every catalog in catalogs { result.text().contains(label_text(catalog)) }
 
@@ -252,7 +252,7 @@ fn number_line(catalogs: [Text], baseline: F64, size: F64) -> Html {
   for at, catalog in catalogs {
     width = F64(unicode.display_width(catalog)) * advance
     x: Text? = if catalogs.size == 1 { none } else { mm(left + width / 2) }
-    if at > 0 { parts.push(plus_sign(left - gap / 2, baseline, size)) }
+    if at > 0 { parts.push(separator(left - gap / 2, baseline, size)) }
     parts.push(catalog_label(catalog, x, baseline, size))
     left += width + gap
   }
@@ -271,9 +271,9 @@ fn catalog_label(catalog: Str, x: Text?, baseline: F64, size: F64) -> Html {
     """
 }
 
-fn plus_sign(x: F64, baseline: F64, size: F64) -> Html {
+fn separator(x: F64, baseline: F64, size: F64) -> Html {
   """
-    <text class="plus" x="{mm(x)}" y="{baseline}" text-anchor="middle" font-size="{mm(size)}">+</text>
+    <text class="dot" x="{mm(x)}" y="{baseline}" text-anchor="middle" font-size="{mm(size)}">·</text>
 
     """
 }

@@ -23,7 +23,7 @@ test "a joined pot's caption has its numbers, then its vessel, then its size" {
   finds = [sherd_of("<V>", "1"), sherd_of("<V>", "2", depth: 40), sherd_of("<V>", "3 + 4")]
   page = render(layout.arrange(finds, 3)[0], 7)
   texts = page.split_text("</text>").map(piece => piece.cut_last('>').1 else "")
-  expect texts[2..9] == ["2", "+", "1", "+", "3 + 4", "vessel &lt;V&gt;", "Ø 20.0 cm · 75%"]
+  expect texts[2..9] == ["2", "·", "1", "·", "3 + 4", "vessel &lt;V&gt;", "Ø 20.0 cm · 75%"]
 }
 
 test "markup in a label is shown as text" {

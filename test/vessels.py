@@ -152,7 +152,7 @@ def box(figure):
 def check_joined(figure, pot, scale):
     lead = max(pot.sherds, key=lambda sherd: sherd.depth)
     share = min(100, round(percent(pot.sherds, pot.diameter)))
-    assert [text.text for text in figure.findall(SVG + "text") if text.get("class") != "plus"] == [
+    assert [text.text for text in figure.findall(SVG + "text") if text.get("class") != "dot"] == [
         lead.catalog,
         *(sherd.catalog for sherd in pot.sherds if sherd is not lead),
         f"vessel {lead.vessel}",
