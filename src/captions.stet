@@ -32,6 +32,7 @@ pub type Width = Int where min_width <= it <= max_width
 pub fn Caption.new(catalogs: [Text], vessel: Str?) -> Caption {
   // Each number is on one line, whole and in its turn.
   claim identical(result.numbers.flat_map(line => line), catalogs)
+  claim if catalogs.size == 1 and vessel is none { result.height() == 10 }
 
   numbers = balanced(catalogs, columns_for(catalogs))
   vessel_line: Text? = vessel.map(name => "vessel {name}")
@@ -68,6 +69,7 @@ fn columns_for(catalogs: [Text]) -> Int {
 // The lines are made as short as they can be without adding to them.
 fn balanced(catalogs: [Text], max_columns: Int) -> List<List<Text>> {
   claim identical(result.flat_map(line => line), catalogs)
+  claim if catalogs.size == 1 { result.size == 1 }
 
   var lines = wrapped(catalogs, max_columns)
   if lines.size == 1 or lines.size == catalogs.size { return lines }
@@ -83,6 +85,7 @@ fn balanced(catalogs: [Text], max_columns: Int) -> List<List<Text>> {
 // A number that's too long for a line gets one to itself.
 fn wrapped(catalogs: [Text], columns: Int) -> List<List<Text>> {
   claim identical(result.flat_map(line => line), catalogs)
+  claim if catalogs.size == 1 { result.size == 1 }
 
   runs(
     catalogs,

@@ -37,7 +37,10 @@ pub fn examine(fragments: [Fragment]) -> List<Find> {
   }
 
   sorted = fragments.sorted_by(fragment => natural_key(fragment.catalog))
-  List.filled_by(sorted.size, place => find_of(sorted[place], place))
+  found = List.filled_by(sorted.size, place => find_of(sorted[place], place))
+  prove identical(found.map(find => find.catalog), sorted.map(fragment => fragment.catalog))
+  proof permutation_map(sorted, fragments, fragment => fragment.catalog)
+  found
 }
 
 fn find_of(fragment: Fragment, place: Int) -> Find {

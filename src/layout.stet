@@ -122,12 +122,21 @@ pub fn arrange(finds: [Find], wanted: Scale) -> List<Plate> {
     is_scale_for(plate.scale, plate.shape, figures_on(result), wanted)
   }
 
-  figures = vessels.gather(finds).map(group => Figure(group))
+  groups = vessels.gather(finds)
+  spec gathered = groups
+  figures = groups.map(group => Figure(group))
+  spec unsorted = figures
+  prove identical(unsorted.map(figure => figure.group), gathered)
 
   // Within a shape, the whole pots come before the lone sections.
   sorted = figures.sorted_by(figure => {
     (natural_key(figure.shape()), figure.shape(), figure.group.is_lone_section())
   })
+
+  proof permutation_map(sorted, unsorted, figure => figure.group)
+  proof vessels.reordering_keeps_sherds(sorted.map(figure => figure.group), gathered)
+  prove is_permutation(vessels.sherds_in(sorted.map(figure => figure.group)), finds)
+  prove every figure in sorted { vessels.is_group_of(figure.group, finds) }
 
   shapes = sorted.chunks_by(figure => figure.shape())
   var plates = List<Plate>()
@@ -141,6 +150,7 @@ pub fn arrange(finds: [Find], wanted: Scale) -> List<Plate> {
 }
 
 fn Figure.new(take group: Group) -> Figure {
+  proved require group.standing is :joined(_, _) or group.sherds.size == 1
   claim identical(result.group, group)
 
   catalogs = group.sherds.map(sherd => sherd.catalog)

@@ -8,6 +8,7 @@ import ./fragments { Fragment, Mistakes }
 import ./layout { Plate, Scale }
 import ./report
 import ./svg
+import ./vessels
 
 const exit_bad_measurements: u8 = 1
 const exit_file_error: u8 = 2
@@ -43,6 +44,7 @@ fn run(options: Options) {
     identical(path, options.folder.path()) and any fragments.parse(_) returned measured {
       any layout.arrange(_, _) returned plates {
         shows_each_once(plates, measured)
+          and joins_by_vessel(plates, measured)
           and pages.size == plates.size
           and every at, page in pages { page == svg.render(plates[at], at + 1) }
       }
@@ -74,8 +76,15 @@ spec fn shows_each_once(plates: [Plate], measured: [Fragment]) -> Bool {
     }
 }
 
+spec fn joins_by_vessel(plates: [Plate], measured: [Fragment]) -> Bool {
+  every figure in layout.figures_on(plates) {
+    vessels.is_group_of(figure.group, finds.examine(measured))
+  }
+}
+
 fn lay_out(measured: [Fragment], scale: Scale) -> List<Plate> {
   claim if measured.all_distinct(fragment => fragment.catalog) { shows_each_once(result, measured) }
+  claim joins_by_vessel(result, measured)
 
   found = finds.examine(measured)
   plates = layout.arrange(found, scale)

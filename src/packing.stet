@@ -4,10 +4,12 @@
 pub fn runs<T: Copy>(items: [T], room: Int, size: fn(T) -> Int) -> List<List<T>> {
   require items.all(item => 0 <= size(item) <= room)
   claim identical(result.flat_map(run => run), items)
+  claim result.size <= items.size
   claim every run in result { not run.is_empty() and run.sum(size) <= room }
 
   var done = List<List<T>>(), current = List<T>(), used = 0
-  for item in items {
+  for at, item in items {
+    invariant done.size + current.size <= at
     invariant used == current.sum(size) and (current.is_empty() or used <= room)
 
     if size(item) > room - used {

@@ -157,6 +157,14 @@ pub fn scale_warnings(plates: [Plate], wanted: Scale) -> List<Text> {
     first = group[0]
     if first.scale != wanted {
       catalog = first_to_need(first.scale, group, wanted)
+      prove every plate in group { plate.shape == first.shape }
+      prove every figure in layout.figures_on(group) { figure.shape() == first.shape }
+      prove any figure in layout.figures_on(plates) {
+        figure.shape() == first.shape
+          and figure.catalog() == catalog
+          and layout.needs_scale(figure, wanted, first.scale)
+      }
+
       found.push("{first.shape} is drawn at 1:{first.scale} to fit {catalog} on the page")
     }
   }

@@ -1,7 +1,7 @@
 // Writes a plate as an A4 page of SVG, whose unit is a millimeter on paper.
 import markup
 import unicode
-import ./captions { column_width, columns_of, gap_columns, line_height }
+import ./captions { Caption, column_width, columns_of, gap_columns, line_height }
 import ./drawing { Drawing, Line }
 import ./geometry { Point, distance, point, segments, thinned }
 import ./layout { Cell, Plate, Scale, area_height, area_width, padding }
@@ -74,6 +74,11 @@ proof fn shows_through(whole: Html, middle: Html, part: Html) {
   claim if shows(whole, middle) and shows(middle, part) { shows(whole, part) }
 }
 
+proof fn labels_show_through(whole: Html, part: Html, catalog: Str) {
+  about shows(whole, part), has_label(part, catalog)
+  claim if shows(whole, part) and has_label(part, catalog) { has_label(whole, catalog) }
+}
+
 fn joined(parts: [Html]) -> Html {
   claim every part in parts { shows(result, part) }
 
@@ -81,9 +86,7 @@ fn joined(parts: [Html]) -> Html {
 }
 
 fn figure(cell: Cell, scale: Scale) -> Html {
-  claim every sherd in cell.figure.group.sherds {
-    result.text().contains(label_text(sherd.catalog))
-  }
+  claim every sherd in cell.figure.group.sherds { has_label(result, sherd.catalog) }
 
   claim result.text().contains(section_points(cell.figure.drawing.section, scale))
 
@@ -113,7 +116,9 @@ spec fn section_points(section: [Point], scale: Scale) -> [u8] {
     + `"/>`.bytes
 }
 
-spec fn label_text(catalog: Str) -> [u8] { ">".bytes + catalog.html_escaped() + "</text>".bytes }
+spec fn has_label(whole: Html, catalog: Str) -> Bool {
+  whole.text().contains(">".bytes + catalog.html_escaped() + "</text>".bytes)
+}
 
 // Where the middle of the drawing's top edge goes on the page.
 fn origin(cell: Cell) -> Point {
@@ -203,24 +208,13 @@ spec fn dash_pattern(dash: F64) -> [u8] {
 }
 
 fn caption(cell: Cell, scale: Scale) -> Html {
-  claim every sherd in cell.figure.group.sherds {
-    result.text().contains(label_text(sherd.catalog))
-  }
+  claim every sherd in cell.figure.group.sherds { has_label(result, sherd.catalog) }
 
   text = cell.figure.caption
   room = cell.width - 2 * padding
   top = caption_top(cell, scale)
   last_baseline = top + text.height() - 2
-
-  // From one line of numbers to the next, in hundredths of a millimeter.
-  pitch = 100 * text.numbers_height() / text.numbers.size
-  max_size = full_catalog_size * pitch / (100 * line_height)
-  numbers = joined(List.filled_by(text.numbers.size, at => {
-    line = text.numbers[at]
-    size = min(catalog_size(columns_of(line), room), max_size)
-    number_line(line, F64(100 * top + (at + 1) * pitch) / 100, F64(size) / 100)
-  }))
-
+  numbers = number_lines(text, top, room)
   vessel: Html = if text.vessel_line is some(line) {
     vessel_label(line, last_baseline - line_height, room)
   } else {
@@ -242,14 +236,39 @@ fn caption_top(cell: Cell, scale: Scale) -> Int {
   cell.figure.drawing.height.ceil_div(scale) + 1
 }
 
+fn number_lines(text: Caption, top: Int, room: Int) -> Html {
+  claim every line in text.numbers {
+    every catalog in line { has_label(result, catalog) }
+  }
+
+  // From one line of numbers to the next, in hundredths of a millimeter.
+  pitch = 100 * text.numbers_height() / text.numbers.size
+  max_size = full_catalog_size * pitch / (100 * line_height)
+  lines = List.filled_by(text.numbers.size, at => {
+    line = text.numbers[at]
+    size = min(catalog_size(columns_of(line), room), max_size)
+    number_line(line, F64(100 * top + (at + 1) * pitch) / 100, F64(size) / 100)
+  })
+
+  prove every at, line in text.numbers {
+    every catalog in line { has_label(lines[at], catalog) }
+  }
+
+  joined(lines)
+}
+
 // A number may hold spaces, commas or a plus, so neighbors are parted by a wide gap with a dot.
 fn number_line(catalogs: [Text], baseline: F64, size: F64) -> Html {
-  claim every catalog in catalogs { result.text().contains(label_text(catalog)) }
+  claim every catalog in catalogs { has_label(result, catalog) }
 
   advance = size * F64(monospace_advance) / 1000
   gap = F64(gap_columns) * advance
   var parts = List<Html>(), left = -F64(columns_of(catalogs)) * advance / 2
   for at, catalog in catalogs {
+    invariant every done in catalogs[..at] {
+      any part in parts { has_label(part, done) }
+    }
+
     width = F64(unicode.display_width(catalog)) * advance
     x: Text? = if catalogs.size == 1 { none } else { mm(left + width / 2) }
     if at > 0 { parts.push(separator(left - gap / 2, baseline, size)) }
@@ -261,7 +280,7 @@ fn number_line(catalogs: [Text], baseline: F64, size: F64) -> Html {
 }
 
 fn catalog_label(catalog: Str, x: Text?, baseline: F64, size: F64) -> Html {
-  claim result.text().contains(label_text(catalog))
+  claim has_label(result, catalog)
 
   """
     <text class="catalog" x="{x}" y="{baseline}" text-anchor="middle" font-family="monospace"

@@ -1,7 +1,6 @@
 // Decides which finds share a figure: the usable sherds of a vessel do, if they can be one pot.
 import ./finds { Find }
 import ./pooling { Estimate, Obstacle }
-import ./rim { Usable }
 
 pub type Standing =
   | unrelated                                 // It's in no vessel, or is the only sherd of one.
@@ -22,18 +21,41 @@ pub fn Group.is_lone_section(self) -> Bool {
 
 pub spec fn sherds_in(groups: [Group]) -> [Find] { groups.flat_map(group => group.sherds) }
 
-// A joined group has all the usable sherds of one vessel and no others. Its estimate comes from
-// them alone, and nothing stands in the way of joining them. Any other group is a single sherd.
-pub spec fn is_group_of(group: Group, finds: [Find]) -> Bool {
-  :joined(vessel, pot) = group.standing else return group.sherds.size == 1
-  usable = finds.filter(find => find.vessel == vessel and find.usable is not none)
-  usable.size >= 2
-    and is_permutation(group.sherds, usable)
-    and is_pot_of(pot, usable.filter_map(find => find.usable))
+pub proof fn reordering_keeps_sherds(a: [Group], b: [Group]) {
+  require is_permutation(a, b)
+  claim is_permutation(sherds_in(a), sherds_in(b))
+
+  prove every find: Find { sherds_in(a).count_of(find) == sherds_in(b).count_of(find) } by {
+    count_by_groups(a, find)
+    count_by_groups(b, find)
+    permutation_sum(a, b, group => group.sherds.count_of(find))
+  }
 }
 
-spec fn is_pot_of(pot: Estimate, rims: [Usable]) -> Bool {
-  identical(pot, Estimate(rims)) and pooling.can_be_one_pot(rims, pot)
+proof fn count_by_groups(groups: [Group], find: Find) {
+  claim sherds_in(groups).count_of(find) == groups.sum(group => group.sherds.count_of(find))
+}
+
+pub spec fn is_group_of(group: Group, finds: [Find]) -> Bool {
+  vessel = group.lead().vessel
+  is_group_in(group, vessel, finds.filter(find => find.vessel == vessel))
+}
+
+// A joined group has all the usable sherds of its vessel and no others, and its estimate comes from
+// them alone. Any other group is a single sherd that couldn't be joined.
+spec fn is_group_in(group: Group, vessel: Text?, sherds: [Find]) -> Bool {
+  usable = sherds.filter(sherd => sherd.usable is not none)
+  rims = usable.filter_map(sherd => sherd.usable)
+  can_join =
+    vessel is not none and usable.size >= 2 and pooling.can_be_one_pot(rims, Estimate(rims))
+  if group.standing is :joined(name, pot) {
+    can_join
+      and vessel == name
+      and is_permutation(group.sherds, usable)
+      and identical(pot, Estimate(rims))
+  } else {
+    group.sherds.size == 1 and (group.lead().usable is none or not can_join)
+  }
 }
 
 // The groups are in the catalog order of their leads.
@@ -42,8 +64,20 @@ pub fn gather(finds: [Find]) -> List<Group> {
   claim is_permutation(sherds_in(result), finds)
   claim every group in result { is_group_of(group, finds) }
 
+  by_vessel = finds.group_by(find => find.vessel)
   var groups = List<Group>()
-  for vessel, sherds in finds.group_by(find => find.vessel) {
+  for vessel, sherds in by_vessel {
+    invariant every group in groups { is_group_of(group, finds) }
+    invariant every find: Find {
+      sherds_in(groups).count_of(find)
+        == if _rest.has(find.vessel) { 0 } else { finds.count_of(find) }
+    }
+
+    prove identical(sherds, finds.filter(find => find.vessel == vessel))
+    prove every find: Find {
+      sherds.count_of(find) == if find.vessel == vessel { finds.count_of(find) } else { 0 }
+    }
+
     groups.append(
       if vessel is some(name) and sherds.size > 1 {
         join(name, sherds)
@@ -53,11 +87,26 @@ pub fn gather(finds: [Find]) -> List<Group> {
     )
   }
 
+  spec unsorted = groups
+  prove is_permutation(sherds_in(unsorted), finds)
   groups.sort_by(group => group.lead().place)
+  proof reordering_keeps_sherds(groups, unsorted)
+  proof permutation_transitive(sherds_in(groups), sherds_in(unsorted), finds)
   groups
 }
 
 fn join(vessel: Str, sherds: [Find]) -> List<Group> {
+  proved require every sherd in sherds { sherd.vessel == vessel }
+  claim is_permutation(sherds_in(result), sherds)
+  claim every group in result {
+    is_group_in(group, vessel, sherds) and group.lead().vessel == vessel
+  }
+
+  proof permutation_partition(
+    sherds,
+    sherd => sherd.usable is none,
+    sherd => sherd.usable is not none,
+  )
   usable = sherds.filter(sherd => sherd.usable is not none)
   if usable.size < 2 { return singly(sherds, :apart(vessel, none)) }
 
@@ -71,11 +120,18 @@ fn join(vessel: Str, sherds: [Find]) -> List<Group> {
 }
 
 fn singly(sherds: [Find], standing: Standing) -> List<Group> {
+  claim identical(sherds_in(result), sherds)
+  claim every group in result {
+    group.sherds.size == 1 and identical(group.standing, standing)
+  }
+
   sherds.map(sherd => Group { sherds: [sherd], standing })
 }
 
 // The rest follow in the index's order, which also settles a tie.
 fn tallest_first(sherds: [Find]) -> Sherds {
+  claim is_permutation(result, sherds)
+
   var listed = sherds.sorted_by(sherd => sherd.index_key())
   at = listed.find_max_by(sherd => sherd.wall.rounded_height())
     else panic("a joined pot has sherds")
