@@ -46,6 +46,14 @@ pub fn Caption.new(catalogs: [Text], vessel: Str?) -> Caption {
 
 pub fn Caption.numbers_height(self) -> Int { min(@numbers.size, max_full_lines) * line_height }
 
+// From one line of numbers to the next, in hundredths of a millimeter.
+pub fn Caption.pitch(self) -> Int {
+  claim result * @numbers.size <= 100 * @numbers_height()
+  claim if @numbers.size <= 25 { result == 100 * line_height }
+
+  100 * @numbers_height() / @numbers.size
+}
+
 // There's a millimeter to spare above the lines, and one below.
 pub fn Caption.height(self) -> Int {
   other_lines = if @vessel_line is none { 1 } else { 2 }
@@ -53,6 +61,8 @@ pub fn Caption.height(self) -> Int {
 }
 
 pub fn columns_of(line: [Text]) -> Int {
+  claim line.is_empty() or result >= line.sum(catalog => unicode.display_width(catalog))
+
   line.sum(catalog => unicode.display_width(catalog) + gap_columns) - gap_columns
 }
 

@@ -241,8 +241,7 @@ fn number_lines(text: Caption, top: Int, room: Int) -> Html {
     every catalog in line { has_label(result, catalog) }
   }
 
-  // From one line of numbers to the next, in hundredths of a millimeter.
-  pitch = 100 * text.numbers_height() / text.numbers.size
+  pitch = text.pitch()
   max_size = full_catalog_size * pitch / (100 * line_height)
   lines = List.filled_by(text.numbers.size, at => {
     line = text.numbers[at]

@@ -1,6 +1,8 @@
 // Decides which finds share a figure: the usable sherds of a vessel do, if they can be one pot.
-import ./finds { Find }
+import ./finds { Find, is_find_of }
+import ./fragments { Fragment }
 import ./pooling { Estimate, Obstacle }
+import ./rim
 
 pub type Standing =
   | unrelated                                 // It's in no vessel, or is the only sherd of one.
@@ -56,6 +58,14 @@ spec fn is_group_in(group: Group, vessel: Text?, sherds: [Find]) -> Bool {
   } else {
     group.sherds.size == 1 and (group.lead().usable is none or not can_join)
   }
+}
+
+// Whatever else is in its vessel, a sherd that isn't usable is a lone section.
+pub proof fn unusable_stays_alone(fragment: Fragment, group: Group, finds: [Find]) {
+  require rim.usable(fragment.rim, fragment.wall.inward_reach()) is none
+  require is_group_of(group, finds), any sherd in group.sherds { is_find_of(sherd, fragment) }
+
+  claim group.sherds.size == 1 and group.is_lone_section()
 }
 
 // The groups are in the catalog order of their leads.
