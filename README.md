@@ -18,7 +18,7 @@ The scale is 1:3 unless you choose another. If a pot won't fit the page, all the
 
     plates: bowl is drawn at 1:15 to fit B7 on the page
 
-It names the first fragment in the index that by itself would need that scale. A wall is drawn as typed, whatever its size, so look there for a slip such as 3000 for 30.00.
+It names the first figure in the index that by itself, with its caption, would need that scale. A wall is drawn as typed, whatever its size, so look there for a slip such as 3000 for 30.00.
 
 Running again replaces the folder's plates, and removes any that are left over. If you've edited one, even while the run is under way, the run stops until you move or rename it.
 
@@ -39,6 +39,7 @@ The input is a UTF-8 CSV file with a row for each point, in millimeters.
 - **rim** points follow the outer edge of the lip from break to break, as seen from above, from any origin. Spread them evenly along the rim, closer together than the lost part is long. For a complete rim, go all the way round and repeat the first point.
 - **outer** and **inner** points run down each face from the lip to the break, with the fragment held as the pot stood. x grows outward and y downward, from any origin that both faces share.
 - The first outer point is on the edge that the rim points follow, which is where the diameter is taken. Give the top of a rounded lip as the first inner points. Points are joined by straight lines.
+- An optional **vessel** column joins the sherds of one pot. See "Vessels" below.
 
 A file with mistakes is refused whole, with their line numbers, and the exit code is 1. It's 2 for a wrong option or a file that can't be read or written.
 
@@ -63,7 +64,33 @@ The first reason that applies is given. The points are taken in order round the 
 
 If you see `gap in rim points`, look for a mistyped point, such as 940 for 94.0 or a wrong sign. One stray point can fit a very different pot, and the command doesn't guess which it is. If they're all right, measure points that are spread along the rim.
 
+## Vessels
+To draw several sherds as one pot, give them the same name in the `vessel` column, on every one of their rows. Leave it blank for the other fragments. Names follow the rules for catalog numbers, so `V1` and `v1` are two vessels. A vessel has one shape, and each sherd keeps its own origin. A fragment that's alone in its vessel is treated as if it had none.
+
+    catalog  shape  plate  diameter (mm)  rim  note
+    321      bowl       1        200 ± 3  25%  vessel V4
+    322      bowl       1        200 ± 3   8%  vessel V4
+    323      bowl       1              -    -  section only: rim too short; apart from vessel V4
+
+Only *usable* sherds are joined, and it takes at least two. A sherd is usable if nothing in the table above applies to it, apart from `diameter uncertain`. So sherds that are each uncertain can make a pot together. But that reason comes before a wall that crosses the axis, and before a gap, so look for those if an uncertain sherd is left out with no warning.
+
+A usable sherd of diameter d ± m has the weight w = d⁴/m². The vessel's diameter is D = Σw / Σ(w/d), and its ± is M = D² / √Σw. Each sherd's share becomes its own times d/D. Nothing is rounded until it's printed, and no share is printed as over 100%.
+
+| None is joined, and the warning says | If, of the usable sherds |
+|-|-|
+| diameter uncertain | M is over 10% of D. |
+| diameters differ | Some d differs from D by more than both 2m and 10% of D. |
+| too much rim | The shares add up to over 105%. |
+| wall crosses axis | Some wall reaches further in than (D + M)/2. |
+
+The first reason that applies is given, and the exit code stays 0. A sherd that isn't joined is drawn by itself, and listed as `apart from` its vessel.
+
+    plates: vessel V6 is not joined: diameters differ
+
+Joined sherds make one figure, with the wall of the one whose section is tallest, or the first in the index if they tie. The figure goes by that sherd's number. Its caption gives that number, the others in the index's order, the vessel's name, and then D and the sum of the shares. It takes more lines as it needs them.
+
 ## Limits
+- A sherd of another pot can be joined unnoticed if its diameter is similar or uncertain.
 - The widest gap is taken to be the lost part, in whatever order the points are listed. So five even points over 92% of a rim give 77%.
 - Catalog numbers are compared exactly, even if they look alike. `7`, `007`, `a1` and `A1` are four fragments. A no-break space after a number, or another way of encoding `é`, makes another.
 - An interrupted run is mended by running it again. Each plate is saved whole, but until then old and new plates may be mixed, with a fragment on none or on two.
@@ -74,16 +101,22 @@ If you see `gap in rim points`, look for a mistyped point, such as 940 for 94.0 
 **Proved**
 
 Every fragment appears once:
-- If a file is accepted, it was read to its end and only blank rows were skipped. There's one fragment for each catalog number in it, made from all the points of that number's rows and no others. Turning a row's cells into labels and numbers is only tested.
-- The plates that are saved place each of those fragments exactly once, with its own number, shape and wall, and the verdict on its own rim. Each plate's markup has a figure for each fragment on it, with its section and its catalog number.
-- The index has one row for each of them, with its number, shape and plate, and with no diameter or share if the rim is in doubt. The text of each cell occurs unchanged in what's printed. Setting each row on one line, in its columns, is only tested.
+- If a file is accepted, it was read to its end and only blank rows were skipped. There's one fragment for each catalog number in it, with the vessel that all of that number's rows give, and all their points and no others. Turning a row's cells into labels and numbers is only tested, as is refusing a vessel of two shapes.
+- The plates that are saved place each of those fragments exactly once, with its own number, vessel, shape and wall, and the verdict on its own rim. Each plate's markup has each of its figures, with its section and the catalog number of each of its sherds. That the markup doesn't repeat a number is only tested.
+- The index has one row for each of them, with its number, shape and plate, and with no diameter or share if the rim is in doubt and isn't joined. The text of each cell occurs unchanged in what's printed. Setting each row on one line, in its columns, is only tested.
 
 A doubtful rim is drawn alone:
 - The reason is `too few rim points` exactly when there aren't five different ones.
-- A diameter is never accepted if the fit's figures miss the 5%, 2% or 10% limit above or put more than half of the arc in one gap. A gap is the reason only when the figures give no other. Fitting the circle, and working out those figures and gaps, is only tested.
+- A sherd's own diameter is never accepted if the fit's figures miss the 5%, 2% or 10% limit above or put more than half of the arc in one gap. A gap is the reason only when the figures give no other. Fitting the circle, and working out those figures and gaps, is only tested.
 - The ± of an accepted diameter, which is the one held to 10%, is two standard errors of the fit to its different points, widened as above if there are over a dozen. Working out the standard error, and printing the ±, are only tested.
-- A drawing has reconstructed lines exactly when its diameter was accepted.
-- A lone section's drawing depends on nothing but its wall. A plate is at the scale that you asked for, or is reduced no further than a drawing of its own shape needs. So a rejected diameter never changes a scale.
+- A drawing has reconstructed lines exactly when its sherd's diameter was accepted, or it's of joined sherds.
+- A lone section's drawing depends on nothing but its wall. A plate is at the scale that you asked for, or is reduced no further than a figure of its own shape needs. So a rejected diameter never changes a scale.
+
+Vessels:
+- A joined figure has all the usable sherds of one vessel and no others. There are at least two, and none of the four reasons applies to them. Sherds that meet those conditions are always joined.
+- Its diameter, ± and share come from those sherds alone, and it's drawn from that diameter and just one of their walls.
+- A usable sherd's figures pass every test but the one on its ±, and a sherd with a diameter of its own is always usable. A sherd that isn't usable is always a lone section.
+- Only tested are that an uncertain sherd with no other fault is usable, the formulas for D, M and the shares, the choice of the tallest wall, the order of the caption, which reason is given, and the notes and warnings.
 
 Half a rim isn't called whole:
 - A rim's share is the arc of its own different points, unless its first point is repeated, that arc is over half of the circle, and the rest of the circle is at most twice the widest gap within it. Then it's 100%. Finding the arc and its gaps, printing the share, and that the repeat never puts a rim in doubt, are only tested.
@@ -91,11 +124,11 @@ Half a rim isn't called whole:
 Dashes and scale:
 - Every reconstructed line is written with a pattern of dashes and gaps. Only tested are that the pattern is short enough to show, that nothing else in a figure draws a line, and that a level line stops short of an outline that would fill its gaps, at scales down to 1:10.
 - The scale that's printed on a plate is the one that its points are divided by, and the one that its scale bar is made for. Writing those points as decimals, and the bar's length, are only tested.
-- Each warning gives the scale of a reduced plate of its shape, and names a fragment of that shape which fits a page at that scale and at no earlier one. That there's one warning for each reduced shape, that it names the first such fragment in the index, and printing it, are only tested.
+- Each scale warning gives the scale of a reduced plate of its shape, and names a figure of that shape which, with its caption, fits a page at that scale and at no earlier one. That there's one warning for each reduced shape, that it names the first such figure in the index, and printing it, are only tested.
 
 Layout:
-- A plate holds one shape. The spaces set aside for its figures are on the page and don't overlap.
-- Every point of a drawing is within the drawing's width and height, and at the plate's scale it falls at least 2 mm inside its space. The caption's two lines are below it, and the catalog number's font size is small enough for the space, if a character is at most 0.609 of that size wide, or twice that for a wide one such as 陶. That the SVG puts each figure and caption at those positions and sizes, and the width of the caption's second line, are only tested.
+- A plate holds one shape, going by the sherd that's drawn in each figure. The spaces set aside for its figures are on the page and don't overlap.
+- Every point of a drawing is within the drawing's width and height, and at the plate's scale it falls at least 2 mm inside its space. There's room for the caption's lines below it, and the font size for a line of catalog numbers is small enough for the space, if a character is at most 0.609 of that size wide, or twice that for a wide one such as 陶. That the SVG puts each figure and caption at those positions and sizes, the spacing of the numbers along a line, and the width of the caption's last line, are only tested.
 
 Your files:
 - Apart from the hidden leftovers of an interrupted save, a file is replaced or removed only if it's found, just beforehand, to be an untouched plate. Telling that, by its name and the checksum at its end, is only tested. An edit that's saved in the instant after that check can still be lost.
@@ -106,4 +139,4 @@ The proofs are about runs that don't crash, apart from those on which files may 
 
 **Tested**
 
-The tests cover those two things, all that's called only tested above, the last step from markup to the SVG file, and crashes, failing disks, two runs at once and an edit during a run. test/season.py measures the real plates and index of some 2,700 fragments at three scales, including hooked rims, bases, lids, very long catalog numbers and mistyped rim points. It estimates the width of text, which depends on your fonts. A long label of characters that your fixed-width font lacks, such as Ⅷ, can be wider than its space.
+The tests cover those two things, all that's called only tested above, the last step from markup to the SVG file, and crashes, failing disks, two runs at once and an edit during a run. test/season.py measures the real plates and index of some 2,700 fragments at three scales, including hooked rims, bases, lids, very long catalog numbers and mistyped rim points. test/vessels.py compares some 600 vessels with a plain model of the rules above, and measures their captions, which have up to 401 numbers. Both estimate the width of text, which depends on your fonts. A long label of characters that your fixed-width font lacks, such as Ⅷ, can be wider than its space.
