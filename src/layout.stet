@@ -133,7 +133,6 @@ pub fn arrange(finds: [Find], wanted: Scale) -> List<Plate> {
     (natural_key(figure.shape()), figure.shape(), figure.group.is_lone_section())
   })
 
-  proof permutation_map(sorted, unsorted, figure => figure.group)
   proof vessels.reordering_keeps_sherds(sorted.map(figure => figure.group), gathered)
   prove is_permutation(vessels.sherds_in(sorted.map(figure => figure.group)), finds)
   prove every figure in sorted { vessels.is_group_of(figure.group, finds) }

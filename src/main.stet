@@ -89,13 +89,7 @@ fn lay_out(measured: [Fragment], scale: Scale) -> List<Plate> {
   found = finds.examine(measured)
   plates = layout.arrange(found, scale)
   spec placed = layout.finds_on(plates)
-  proof permutation_map(placed, found, find => find.catalog)
   prove is_permutation(placed.map(find => find.catalog), measured.map(fragment => fragment.catalog))
-  proof permutation_distinct(
-    placed.map(find => find.catalog),
-    measured.map(fragment => fragment.catalog),
-    catalog => catalog,
-  )
   prove every find in placed {
     any fragment in measured { finds.is_find_of(find, fragment) }
   }

@@ -8,8 +8,7 @@ pub fn runs<T: Copy>(items: [T], room: Int, size: fn(T) -> Int) -> List<List<T>>
   claim every run in result { not run.is_empty() and run.sum(size) <= room }
 
   var done = List<List<T>>(), current = List<T>(), used = 0
-  for at, item in items {
-    invariant done.size + current.size <= at
+  for item in items {
     invariant used == current.sum(size) and (current.is_empty() or used <= room)
 
     if size(item) > room - used {

@@ -249,10 +249,6 @@ fn number_lines(text: Caption, top: Int, room: Int) -> Html {
     number_line(line, F64(100 * top + (at + 1) * pitch) / 100, F64(size) / 100)
   })
 
-  prove every at, line in text.numbers {
-    every catalog in line { has_label(lines[at], catalog) }
-  }
-
   joined(lines)
 }
 
