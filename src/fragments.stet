@@ -8,8 +8,7 @@ import ./wall { Wall }
 const max_coordinate_mm = 1_000_000.0
 
 const cell_ends = ascii_set(",;\t|\n")
-
-const optional_column = "vessel"
+const cell_padding = ascii_set(" \t")
 
 pub data Fragment { catalog: Text, vessel: Text?, shape: Text, rim: List<Point>, wall: Wall }
 
@@ -23,18 +22,17 @@ type Coordinate = F64
 
 type Label = Text where is_label(it), "can't be blank or hold control characters"
 
-type VesselCell = Text where is_label(it) or shows_nothing(it), "can't hold control characters"
-
 data Row {
   catalog: Label,
-  vessel: VesselCell? = none,
+  vessel: Text? = none,
   shape: Label,
   part: Part,
   x: Coordinate,
   y: Coordinate,
 }
 
-Row is csv.Csv
+// The vessel is read by hand, since a column that's allowed to be missing slows down every row.
+Row is csv.Csv { skip vessel }
 
 // The rows that have been read so far for one catalog number, the first of them on `line`.
 data Draft { line: Int, vessel: Text?, shape: Text, parts: Map<Part, List<Point>> = Map() }
@@ -139,7 +137,7 @@ fn read_drafts(take reader: csv.Reader) -> Map<Text, Draft> {
 fn open_reader(text: Str) -> csv.Reader {
   var reader = csv.named_reader(text, csv.guess_separator(text))
   reader.rename_columns(name => name.trim().lower_ascii())
-  columns = csv.column_names<Row>().filter(name => name != optional_column)
+  columns = csv.column_names<Row>()
   if not columns.all(name => reader.names.has(name)) {
     message = "the first row must name the columns {columns.join(", ")}"
     fail Mistakes { all: [Mistake { line: reader.line, message }] }
@@ -160,11 +158,21 @@ fn decode_row(reader: csv.Reader) -> Row {
 
   has_comma = ["x", "y"].any(column => reader.get(column) is some(cell) and cell.has(','))
   decimal_mark: csv.DecimalMark = if has_comma { :comma } else { :point }
-  options = csv.RecordOptions { allow_missing: [optional_column], trim_cells: true, decimal_mark }
-  reader.decode<Row>(options) catch e {
+  var row = reader.decode<Row>(csv.RecordOptions { trim_cells: true, decimal_mark }) catch e {
     rule: Text = if e.column == "part" { "must be rim, outer or inner" } else { "{e.message}" }
     fail Mistake { line: e.line, message: "{e.column} {rule}" }
   }
+
+  if reader.get("vessel") is some(cell) and not shows_nothing(cell) {
+    name = cell.trim_chars(cell_padding)
+    if not is_label(name) {
+      fail Mistake { line: reader.line, message: "vessel can't hold control characters" }
+    }
+
+    row.vessel = name
+  }
+
+  row
 }
 
 // Two stray quotes, such as ditto marks, make one valid cell of the rows between them. Unlike a
@@ -186,10 +194,12 @@ fn Sheet.add(edit self, row: Row, line: Int) {
   @rows = proof_only(@rows + [row])
 
   shape = @shape_spellings.get_or_insert(unicode.name_key(row.shape), row.shape)
-  vessel = row.vessel_name()
-  edit draft = @drafts.get_or_insert(row.catalog, Draft { line, vessel, shape })
+  edit draft = @drafts.get_or_insert(row.catalog, Draft { line, vessel: row.vessel, shape })
   edit points = draft.parts.get_or_insert(row.part, [])
   points.push(point(row.x, row.y))
+
+  // This is proved once here, and not at each of the exits below.
+  prove are_drafts_of(@drafts, @rows)
 
   // Without this, two fragments that were given the same number would merge into one.
   if points.size > 1 and not is_continued {
@@ -202,23 +212,18 @@ fn Sheet.add(edit self, row: Row, line: Int) {
     fail Mistake { line, message }
   }
 
-  if draft.vessel != vessel {
-    (here, there) = (membership(vessel), membership(draft.vessel))
+  if draft.vessel != row.vessel {
+    (here, there) = (membership(row.vessel), membership(draft.vessel))
     message = "{row.catalog} is {here} here, but {there} on line {draft.line}"
     fail Mistake { line, message }
   }
 
-  name = vessel else return
+  name = row.vessel else return
   first = @vessels.get_or_insert(name, FirstMention { line, shape })
   if first.shape != shape {
     message = "vessel {name} is {row.shape} here, but {first.shape} on line {first.line}"
     fail Mistake { line, message }
   }
-}
-
-fn Row.vessel_name(self) -> Text? {
-  cell = try @vessel
-  if shows_nothing(cell) { none } else { cell }
 }
 
 fn membership(vessel: Text?) -> Text {
@@ -258,7 +263,7 @@ spec fn is_made_of(fragment: Fragment, rows: [Row]) -> Bool {
   (any row in rows { row.catalog == fragment.catalog })
     and (every row in rows {
       if row.catalog == fragment.catalog {
-        fragment.vessel == row.vessel_name() and is_same_shape(fragment.shape, row.shape)
+        fragment.vessel == row.vessel and is_same_shape(fragment.shape, row.shape)
       }
     })
     and identical(fragment.rim, points_in(rows, fragment.catalog, :rim))
@@ -281,7 +286,7 @@ spec fn are_drafts_of(drafts: Map<Text, Draft>, rows: [Row]) -> Bool {
 spec fn have_their_labels(drafts: Map<Text, Draft>, rows: [Row]) -> Bool {
   every row in rows {
     drafts.get(row.catalog) is some(draft)
-      and draft.vessel == row.vessel_name()
+      and draft.vessel == row.vessel
       and is_same_shape(draft.shape, row.shape)
   }
 }
