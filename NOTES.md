@@ -4,11 +4,11 @@
 None.
 
 ## Rules that must always hold
-1. Every catalog number is in exactly one caption and one row of the index, unchanged.
+1. Every catalog number in a run's file is in exactly one caption of its plates and one row of its index, unchanged.
 2. A rim too short or irregular to give a reliable diameter, by itself or joined to others of its vessel, is drawn as a wall section alone, and no diameter is given for it.
 3. Reconstructed lines are always dashed.
 4. All drawings on a plate share one scale, which is the one printed on it.
-5. A plate holds pots of one shape.
+5. Every fragment on a plate has that plate's shape.
 6. No drawing overlaps another or runs off its plate.
 7. No file of mine is replaced or removed, apart from the plates of an earlier run.
 8. A rim with more than half of its arc in one gap never gets a diameter, a share or a reconstructed line, and a rejected diameter never changes a plate's scale.
@@ -17,6 +17,8 @@ None.
 11. Every warning of a reduced scale names a fragment whose figure needs that scale.
 12. A joined figure has all the usable sherds of one vessel and no others, and none of the four reasons against joining applies to it.
 13. A sherd that isn't usable stays a lone section, and never changes a vessel's diameter, ±, share or wall.
+14. A plate's file name, its heading and its rows in the index give the same number.
+15. A run never changes or removes a plate that's numbered below its first.
 
 ## Other rules
 - Spaces around a cell aren't part of it.
@@ -37,3 +39,4 @@ None.
 - Everything but the measured section is dashed, including the whole rim line, however much of it survives.
 - A turn of 30° or more in a wall is carried to the axis as a level line. Where the outline runs along such a line, only the outline is drawn. The bottom is left open unless the base survives.
 - A plate that's edited during a run stops it when that plate's turn comes, and is left as it is. So does a file such as Plate-001.svg, on a disk that ignores case.
+- A plate below `--first` is never opened, so one that can't be read doesn't stop the run either.
