@@ -7,8 +7,9 @@ import sha256
 // A file has a plate's name, but was edited or made by something else.
 pub data ForeignFile { name: Text }
 
-// Leftovers from a longer run are removed, since they'd show their fragments a second time.
-pub fn replace_plates(folder: Path, pages: [Text]) {
+// The pages are numbered from `first`, and the plates below that aren't even read. Leftovers from a
+// longer run are removed, since they'd show their fragments a second time.
+pub fn replace_plates(folder: Path, pages: [Text], first: Int) {
   claim if fails ForeignFile(_) {
     io.save_new never called
       and Snapshot.replace_if_unchanged never called
@@ -30,45 +31,45 @@ pub fn replace_plates(folder: Path, pages: [Text]) {
 
   // Every page is saved under its own number, and no plate beyond them is left.
   claim if succeeds {
-    every at, page in pages { was_saved(plate_path(folder, at + 1), page) }
+    every at, page in pages { was_saved(plate_path(folder, first + at), page) }
   }
 
   claim before Snapshot.remove_if_unchanged(_, path) {
     any number: Int {
-      number > pages.size and identical(path, plate_path(folder, number))
+      number >= first + pages.size and identical(path, plate_path(folder, number))
     }
   }
 
   claim if succeeds {
-    any earlier_plates(listed) returned numbers {
-      identical(listed, folder) and every number in numbers {
-        number <= pages.size or was_removed(plate_path(folder, number))
+    any plates_from(listed, lowest) returned numbers {
+      identical(listed, folder) and lowest == first and every number in numbers {
+        number < first + pages.size or was_removed(plate_path(folder, number))
       }
     }
   }
 
   io.make_folders(folder)
   _lock = io.lock("{folder}/")
-  earlier = earlier_plates(folder)
+  existing = plates_from(folder, first)
   _ = file_changes.remove_temps(folder)  // An interrupted save or removal leaves a hidden file.
   for at, page in pages {
-    path = plate_path(folder, at + 1)
+    path = plate_path(folder, first + at)
 
     // A name that wasn't listed may still be taken, as on a disk that ignores case.
-    if earlier.has(at + 1) {
+    if existing.has(first + at) {
       still_untouched(path).replace_if_unchanged(path, sealed(page))
     } else {
       io.save_new(path, sealed(page))
     }
   }
 
-  for at, number in earlier {
-    invariant every done in earlier[..at] {
-      done <= pages.size or was_removed(plate_path(folder, done))
+  for at, number in existing {
+    invariant every done in existing[..at] {
+      done < first + pages.size or was_removed(plate_path(folder, done))
     }
 
     path = plate_path(folder, number)
-    if number > pages.size { still_untouched(path).remove_if_unchanged(path) }
+    if number >= first + pages.size { still_untouched(path).remove_if_unchanged(path) }
   }
 }
 
@@ -85,14 +86,16 @@ spec fn was_saved(path: Path, page: Str) -> Bool {
     }
 }
 
-fn earlier_plates(folder: Path) -> List<Int> {
+fn plates_from(folder: Path, first: Int) -> List<Int> {
   claim if succeeds {
     any io.list_names(listed) returned names {
-      identical(listed, folder) and result == names.filter_map(name => plate_number(name))
+      identical(listed, folder)
+        and result == names.filter_map(name => plate_number(name)).filter(number => number >= first)
     }
   }
 
-  numbers = io.list_names(folder).filter_map(name => plate_number(name))
+  numbers =
+    io.list_names(folder).filter_map(name => plate_number(name)).filter(number => number >= first)
   for number in numbers {
     if not is_sealed(io.read(plate_path(folder, number))) {
       fail ForeignFile { name: plate_name(number) }

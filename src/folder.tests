@@ -25,6 +25,7 @@ table Name    | file: Str           | number: Int? {
 
 type Contents = untouched | edited | added_to | cut_short | seal_alone | empty | unrelated
 type PageCount = Int where 1 <= it <= 3
+type First = Int where 1 <= it <= 5
 
 fn Contents.text(self) -> Text {
   plate = sealed("earlier jar\n")
@@ -39,24 +40,35 @@ fn Contents.text(self) -> Text {
   }
 }
 
-test "a run changes the untouched plates and no other file, or else nothing" (
+test "a run changes the untouched plates from its first on and no other file, or else nothing" (
   files: List<(Name, Contents)>,
   count: PageCount,
+  first: First,
 ) {
   io.make_folders("out")
   present = Map.of_pairs(files)
   for name, contents in present { io.save("out/{name.file}", contents.text()) }
   var expected = files_in_folder()
+  at_stake = Name.all.filter(name => name.number is some(number) and number >= first)
 
-  if present.any((name, contents) => name.number is not none and contents is not :untouched) {
-    expect replace_plates("out", pages("new", count)) fails ForeignFile { .. }
+  if present.any((name, contents) => at_stake.has(name) and contents is not :untouched) {
+    expect replace_plates("out", pages("new", count), first) fails ForeignFile { .. }
   } else {
-    replace_plates("out", pages("new", count))
-    expected.retain((file, _) => Name.all.any(name => name.file == file and name.number is none))
-    for number in 1..=count { expected["plate-00{number}.svg"] = sealed("new {number}\n") }
+    replace_plates("out", pages("new", count), first)
+    expected.retain((file, _) => at_stake.all(name => name.file != file))
+    for at in 0..count {
+      expected["plate-00{first + at}.svg"] = sealed("new {at + 1}\n")
+    }
   }
 
   expect files_in_folder() == expected
+}
+
+test "a plate that can't be read stops the run, unless it's below the first" {
+  io.make_folders("out/plate-002.svg")
+  expect replace_plates("out", pages("new", 1), 2) fails io.Error { reason: :is_folder, .. }
+  replace_plates("out", pages("new", 1), 3)
+  expect io.list_names("out") == ["plate-002.svg", "plate-003.svg"]
 }
 
 test "an untouched plate is the only kind that's recognized" {
@@ -68,22 +80,27 @@ test "on a disk that ignores case, a file that differs from a plate only in case
   Fs.ignores_case = true
   io.make_folders("out")
   io.save("out/Plate-001.svg", "inked by hand")
-  expect replace_plates("out", pages("new", 1)) fails io.Error { reason: :exists, .. }
+  expect replace_plates("out", pages("new", 1), 1) fails io.Error { reason: :exists, .. }
   expect files_in_folder() == Map.of_pairs([("Plate-001.svg", "inked by hand")])
 }
 
 test "a crash or a failing disk leaves whole plates, and the next run mends the folder" {
   count = each(1, 3)
-  replace_plates("out", pages("old", 2))
+  first = each(1, 2)
+  replace_plates("out", pages("old", first + 1), 1)
   io.save("out/notes.txt", "mine")
 
   simulate(() => sim.with_crashes(() => {
-    replace_plates("out", pages("new", count)) catch io.Error(_) {}
+    replace_plates("out", pages("new", count), first) catch io.Error(_) {}
   }))
 
   Disk.restart(Sim.below(9))
-  replace_plates("out", pages("new", count))
+  replace_plates("out", pages("new", count), first)
   var expected: Map<Text, Text> = Map.of_pairs([("notes.txt", "mine")])
-  for number in 1..=count { expected["plate-00{number}.svg"] = sealed("new {number}\n") }
+  for number in 1..first { expected["plate-00{number}.svg"] = sealed("old {number}\n") }
+  for at in 0..count {
+    expected["plate-00{first + at}.svg"] = sealed("new {at + 1}\n")
+  }
+
   expect files_in_folder() == expected
 }

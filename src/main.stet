@@ -40,7 +40,7 @@ fn run(options: Options) {
   claim before layout.arrange(_, wanted) { wanted == options.scale }
 
   // The pages that are saved are all of its plates, in order.
-  claim before folder.replace_plates(path, pages) {
+  claim before folder.replace_plates(path, pages, _) {
     identical(path, options.folder.path()) and any fragments.parse(_) returned measured {
       any layout.arrange(_, _) returned plates {
         shows_each_once(plates, measured)
@@ -60,7 +60,7 @@ fn run(options: Options) {
   measured = fragments.parse(io.read_text(options.file.path()))
   plates = lay_out(measured, options.scale)
   pages = render_all(plates)
-  folder.replace_plates(options.folder.path(), pages)
+  folder.replace_plates(options.folder.path(), pages, 1)
   for warning in report.vessel_warnings(plates) { warn(warning) }
   for warning in report.scale_warnings(plates, options.scale) { warn(warning) }
   io.with_stdout(add => add(report.index(plates)))
