@@ -22,6 +22,16 @@ It names the first figure in the index that by itself, with its caption, would n
 
 Running again replaces the folder's plates, and removes any that are left over. If you've edited one, even while the run is under way, the run stops until you move or rename it.
 
+## Numbering a report's plates
+To number a report straight through in one folder, give each run its first plate with `--first N`, from 1 to 9999. It's 1 by default. If plates 1 to 11 are maps, and the first trench takes three plates:
+
+    tmp/plates trench-a.csv report --first 12
+    tmp/plates trench-b.csv report --first 15
+
+The first of those is saved as plate-012.svg, is headed "Plate 12", and is 12 in the index. The rest follow, past 9999 if need be. Each index lists only its own run's fragments.
+
+Plates below N stay as they are, even if they were edited or made elsewhere, and they needn't all be there. From N upward, untouched plates are replaced, and one that was edited or made elsewhere stops the run. All those beyond the run's last are removed, including another trench's. **So after redoing one trench, run the later ones again,** in order, each from the number after the last plate so far.
+
 ## The measurements
 The input is a UTF-8 CSV file with a row for each point, in millimeters.
 
@@ -93,6 +103,7 @@ Joined sherds make one figure, with the wall of the one whose section is tallest
 - A sherd of another pot can be joined unnoticed if its diameter is similar or uncertain.
 - The widest gap is taken to be the lost part, in whatever order the points are listed. So five even points over 92% of a rim give 77%.
 - Catalog numbers are compared exactly, even if they look alike. `7`, `007`, `a1` and `A1` are four fragments. A no-break space after a number, or another way of encoding `é`, makes another.
+- A run knows only its own file. It doesn't notice a catalog number that's also on a plate below its first, or join a vessel's sherds from two files.
 - An interrupted run is mended by running it again. Each plate is saved whole, but until then old and new plates may be mixed, with a fragment on none or on two.
 - Lines keep their widths at every scale, so very fine detail can run together and hide its dashes. That can happen to a flange that's under 0.35 mm thick on paper, or to level lines beyond 1:20.
 - There's no stricter rule for a slip that lands near the other points, so one can still pass. Along the rim, near can be as far off as the sherd is long.

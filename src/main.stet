@@ -1,4 +1,4 @@
-// plates FILE FOLDER [--scale N]
+// plates FILE FOLDER [--scale N] [--first N]
 import cli
 import io
 import system
@@ -13,11 +13,14 @@ import ./vessels
 const exit_bad_measurements: u8 = 1
 const exit_file_error: u8 = 2
 
+type FirstPlate = Int where 1 <= it <= 9999
+
 // Reconstructs pots from measurements of their rim fragments, and draws them on SVG plates.
 data Options {
-  file: cli.File,    // a CSV file with the columns catalog, shape, part, x and y
-  folder: cli.File,  // where to write the plates
-  scale: Scale = 3,  // draw at 1:N
+  file: cli.File,         // a CSV file with the columns catalog, shape, part, x and y
+  folder: cli.File,       // where to write the plates
+  scale: Scale = 3,       // draw at 1:N
+  first: FirstPlate = 1,  // number the plates from N, and leave those below it alone
 }
 
 Options is cli.Cli { file as "FILE", folder as "FOLDER" }
@@ -39,31 +42,35 @@ fn run(options: Options) {
   claim layout.arrange.calls.size <= 1
   claim before layout.arrange(_, wanted) { wanted == options.scale }
 
-  // The pages that are saved are all of its plates, in order.
-  claim before folder.replace_plates(path, pages, _) {
-    identical(path, options.folder.path()) and any fragments.parse(_) returned measured {
-      any layout.arrange(_, _) returned plates {
-        shows_each_once(plates, measured)
-          and joins_by_vessel(plates, measured)
-          and pages.size == plates.size
-          and every at, page in pages { page == svg.render(plates[at], at + 1) }
+  // The pages that are saved are all of its plates, numbered from the first that was asked for.
+  claim before folder.replace_plates(path, pages, first) {
+    identical(path, options.folder.path())
+      and first == options.first
+      and any fragments.parse(_) returned measured {
+        any layout.arrange(_, _) returned plates {
+          shows_each_once(plates, measured)
+            and joins_by_vessel(plates, measured)
+            and pages.size == plates.size
+            and every at, page in pages { page == svg.render(plates[at], first + at) }
+        }
       }
-    }
   }
 
-  // A run that succeeds has saved them, and printed their index.
+  // A run that succeeds has saved them, and printed their index with the same numbers.
   claim if succeeds { folder.replace_plates returned _ }
   claim if succeeds {
-    any layout.arrange(_, _) returned plates { io.printed() == report.index(plates).bytes }
+    any layout.arrange(_, _) returned plates {
+      io.printed() == report.index(plates, options.first).bytes
+    }
   }
 
   measured = fragments.parse(io.read_text(options.file.path()))
   plates = lay_out(measured, options.scale)
-  pages = render_all(plates)
-  folder.replace_plates(options.folder.path(), pages, 1)
+  pages = render_all(plates, options.first)
+  folder.replace_plates(options.folder.path(), pages, options.first)
   for warning in report.vessel_warnings(plates) { warn(warning) }
   for warning in report.scale_warnings(plates, options.scale) { warn(warning) }
-  io.with_stdout(add => add(report.index(plates)))
+  io.with_stdout(add => add(report.index(plates, options.first)))
 }
 
 // Each fragment is placed once, under a number that no other has, with its own shape, wall and rim.
@@ -97,11 +104,11 @@ fn lay_out(measured: [Fragment], scale: Scale) -> List<Plate> {
   plates
 }
 
-fn render_all(plates: [Plate]) -> List<Text> {
+fn render_all(plates: [Plate], first: Int) -> List<Text> {
   claim result.size == plates.size
-    and every at, page in result { page == svg.render(plates[at], at + 1) }
+    and every at, page in result { page == svg.render(plates[at], first + at) }
 
-  List.filled_by(plates.size, at => svg.render(plates[at], at + 1))
+  List.filled_by(plates.size, at => svg.render(plates[at], first + at))
 }
 
 fn tell(message: Str) { Log.line("plates: {system.unquoted_line(message)}") }

@@ -10,24 +10,24 @@ const headings: List<Text> = ["catalog", "shape", "plate", "diameter (mm)", "rim
 
 data Entry { key: IndexKey, cells: List<Text> }
 
-pub fn index(plates: [Plate]) -> Text {
+pub fn index(plates: [Plate], first: Int) -> Text {
   // Every cell of every row is in the text, unchanged.
-  claim every cells in rows_of(plates) {
+  claim every cells in rows_of(plates, first) {
     every cell in cells { result.contains(cell) }
   }
 
   // The table that's returned has a row for each sherd of each figure on the plates, and no others.
   claim before tabulated(table_rows) {
-    table_rows.size > 0 and is_permutation(table_rows[1..], rows_of(plates))
+    table_rows.size > 0 and is_permutation(table_rows[1..], rows_of(plates, first))
   }
 
   claim last tabulated returned result
 
   var entries = List<Entry>()
   for at, plate in plates {
-    invariant identical(entries.map(entry => entry.cells), rows_of(plates[..at]))
+    invariant identical(entries.map(entry => entry.cells), rows_of(plates[..at], first))
 
-    entries.append(entries_on(plate, at + 1))
+    entries.append(entries_on(plate, first + at))
   }
 
   entries.sort_with((a, b) => a.key < b.key)
@@ -76,10 +76,10 @@ fn line(cells: [Text], widths: [Int]) -> Text {
   if note.is_empty() { "{labels}  {numbers}\n" } else { "{labels}  {numbers}  {note}\n" }
 }
 
-// A row for each sherd, with the number of the plate that it's on.
-spec fn rows_of(plates: [Plate]) -> [List<Text>] {
+// A row for each sherd, with the number of the plate that it's on, counting from `first`.
+spec fn rows_of(plates: [Plate], first: Int) -> [List<Text>] {
   last = plates.last() else return []
-  rows_of(plates[..plates.size - 1]) + rows_on(last, plates.size)
+  rows_of(plates[..plates.size - 1], first) + rows_on(last, first + plates.size - 1)
 }
 
 spec fn rows_on(plate: Plate, number: Int) -> [List<Text>] {

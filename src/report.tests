@@ -8,7 +8,7 @@ fn listed(catalog: Str) -> Text? {
     return none
   }
 
-  index(layout.arrange(finds.examine(measured), 3)).lines()[1]
+  index(layout.arrange(finds.examine(measured), 3), 1).lines()[1]
 }
 
 test "a catalog number with any character in it is listed as it was written, or refused" {
@@ -32,7 +32,7 @@ test "a direction mark stays in its catalog number" {
 test "the columns line up, whatever the width of a character" {
   measured =
     fragments.parse(header + wall_rows("陶陶陶陶1") + wall_rows("e\u{301}\u{200e}2", "Πίθοι A"))
-  expect index(layout.arrange(finds.examine(measured), 3)).lines() == [
+  expect index(layout.arrange(finds.examine(measured), 3), 1).lines() == [
     "catalog    shape    plate  diameter (mm)  rim  note",
     "e\u{301}\u{200e}2         Πίθοι A      2              -    -  section only: too few rim points",
     "陶陶陶陶1  jar          1              -    -  section only: too few rim points",
@@ -44,7 +44,8 @@ test "a caption gives the same diameter and share as the index" {
     // Some shares are halfway between two percents, as some diameters are between millimeters.
     rows = fragment_rows("1", "jar", F64(quarters) / 8, 1.8 * F64(50 + quarters % 7))
     plates = layout.arrange(finds.examine(fragments.parse(header + rows)), 3)
-    [_, _, _, mm, _, _, share] = index(plates).lines()[1].words().list() else panic("it's reliable")
+    [_, _, _, mm, _, _, share] =
+      index(plates, 1).lines()[1].words().list() else panic("it's reliable")
     expect svg.render(plates[0], 1).contains(">Ø {mm[..2]}.{mm[2..]} cm · {share}<")
   }
 }
@@ -58,7 +59,7 @@ test "joining doesn't change the order of numbers that sort alike" {
   plates = plates_of_vessel(
     fragment_rows("07", "jar", 100, 22) + fragment_rows("7", "jar", 100, 90) + tallest
   )
-  expect index(plates).lines()[1..].map(line => line.cut(' ').0) == ["7", "007", "07"]
+  expect index(plates, 1).lines()[1..].map(line => line.cut(' ').0) == ["7", "007", "07"]
   expect plates[0].cells[0].figure.caption.numbers == [["007", "7", "07"]]
 }
 
@@ -66,7 +67,7 @@ test "no share is over 100%, even if a sherd is joined to a complete rim" {
   round = arc(100, 315, 8)
   complete = (round + [round[0]]).map(p => "1,jar,rim,{p.x},{p.y}\n").join("")
   plates = plates_of_vessel(complete + wall_rows("1") + fragment_rows("2", "jar", 85, 19))
-  expect index(plates).lines()[1].ends_with(" 100%  vessel V")
+  expect index(plates, 1).lines()[1].ends_with(" 100%  vessel V")
   expect svg.render(plates[0], 1).contains("· 100%<")
 }
 
@@ -112,7 +113,7 @@ test "each reduced shape has one warning, for the first in the index that needs 
   })
 
   plates = layout.arrange(found, wanted)
-  in_order = index(plates).lines()[1..].map(line => copy pots[line.cut(' ').0])
+  in_order = index(plates, 1).lines()[1..].map(line => copy pots[line.cut(' ').0])
   var expected = List<Text>()
   for shape in Shape.all {
     of_shape = in_order.filter(pot => pot.shape == shape)
