@@ -16,6 +16,10 @@ pub fn replace_plates(folder: Path, pages: [Text], first: Int) {
       and Snapshot.remove_if_unchanged never called
   }
 
+  claim if fails ForeignFile(file) {
+    any number: Int { number >= first and file.name == plate_name(number) }
+  }
+
   // A file is only replaced or removed by a call that checks that it's still an untouched plate.
   claim before Snapshot.replace_if_unchanged(seen, _, _, _) { is_untouched(seen) }
   claim before Snapshot.remove_if_unchanged(seen, _) { is_untouched(seen) }
@@ -29,15 +33,18 @@ pub fn replace_plates(folder: Path, pages: [Text], first: Int) {
     Snapshot.remove_if_unchanged,
   ]
 
+  // No plate below the first is saved, replaced or removed.
+  claim before io.save_new(path, _, _) { is_plate_from(path, folder, first) }
+  claim before Snapshot.replace_if_unchanged(_, path, _, _) { is_plate_from(path, folder, first) }
+  claim before Snapshot.remove_if_unchanged(_, path) { is_plate_from(path, folder, first) }
+
   // Every page is saved under its own number, and no plate beyond them is left.
   claim if succeeds {
     every at, page in pages { was_saved(plate_path(folder, first + at), page) }
   }
 
   claim before Snapshot.remove_if_unchanged(_, path) {
-    any number: Int {
-      number >= first + pages.size and identical(path, plate_path(folder, number))
-    }
+    is_plate_from(path, folder, first + pages.size)
   }
 
   claim if succeeds {
@@ -70,6 +77,12 @@ pub fn replace_plates(folder: Path, pages: [Text], first: Int) {
 
     path = plate_path(folder, number)
     if number >= first + pages.size { still_untouched(path).remove_if_unchanged(path) }
+  }
+}
+
+spec fn is_plate_from(path: Path, folder: Path, lowest: Int) -> Bool {
+  any number: Int {
+    number >= lowest and identical(path, plate_path(folder, number))
   }
 }
 
@@ -119,6 +132,12 @@ fn plate_name(number: Int) -> Text { "plate-{number.zero_pad(3)}.svg" }
 fn plate_number(name: Str) -> Int? {
   number = try name.trim_prefix("plate-").trim_suffix(".svg").to_int()
   if number >= 1 and name == plate_name(number) { number } else { none }
+}
+
+// A name gives its plate's number, so no two plates share one.
+pub proof fn name_gives_number(number: Int) {
+  require 1 <= number <= Int.max_value()
+  claim plate_number(plate_name(number)) == number
 }
 
 // A plate ends with its own checksum, so that one that was touched up by hand is never lost.

@@ -10,7 +10,7 @@ const headings: List<Text> = ["catalog", "shape", "plate", "diameter (mm)", "rim
 
 data Entry { key: IndexKey, cells: List<Text> }
 
-pub fn index(plates: [Plate], first: Int) -> Text {
+pub fn index(plates: [Plate], first: Size) -> Text {
   // Every cell of every row is in the text, unchanged.
   claim every cells in rows_of(plates, first) {
     every cell in cells { result.contains(cell) }
@@ -77,7 +77,7 @@ fn line(cells: [Text], widths: [Int]) -> Text {
 }
 
 // A row for each sherd, with the number of the plate that it's on, counting from `first`.
-spec fn rows_of(plates: [Plate], first: Int) -> [List<Text>] {
+spec fn rows_of(plates: [Plate], first: Size) -> [List<Text>] {
   last = plates.last() else return []
   rows_of(plates[..plates.size - 1], first) + rows_on(last, first + plates.size - 1)
 }

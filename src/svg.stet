@@ -43,6 +43,9 @@ fn page(plate: Plate, number: Int) -> Html {
   claim every cell in plate.cells { shows(result, figure(cell, plate.scale)) }
   claim figure.calls.size == plate.cells.size
 
+  // It's headed with its number.
+  claim result.text().contains(">Plate {number}</text>")
+
   // The scale that's printed is the one for every point, and for the scale bar.
   claim result.text().contains(">1:{plate.scale}</text>")
   claim before on_paper(_, scale) { scale == plate.scale }
@@ -328,11 +331,21 @@ fn catalog_size(columns: Int, room: Int) -> Int {
 }
 
 fn heading(shape: Str, number: Int) -> Html {
+  claim result.text().contains(">Plate {number}</text>")
+
   size = min(6.5, max_title_width / serif_advance / F64(unicode.display_width(shape)))
   """
     <text class="shape" x="{text_left}" y="{area_top - 6}" font-size="{mm(size)}">{shape}</text>
-    <text x="{text_right}" y="{area_top - 6}" font-size="4.2" text-anchor="end">Plate {number}</text>
+    {plate_label(number)}
     {rule(area_top - 3)}
+    """
+}
+
+fn plate_label(number: Int) -> Html {
+  claim result.text().contains(">Plate {number}</text>")
+
+  """
+    <text x="{text_right}" y="{area_top - 6}" font-size="4.2" text-anchor="end">Plate {number}</text>
     """
 }
 
