@@ -24,6 +24,14 @@ pub spec fn is_find_of(find: Find, fragment: Fragment) -> Bool {
       or identical(find.usable, rim.usable(fragment.rim, fragment.wall.inward_reach())))
 }
 
+pub spec fn has_one_shape_per_vessel(finds: [Find]) -> Bool {
+  every a in finds {
+    every b in finds {
+      if a.vessel is not none and a.vessel == b.vessel { a.shape == b.shape }
+    }
+  }
+}
+
 pub fn examine(fragments: [Fragment]) -> List<Find> {
   // No fragment is lost, repeated or renumbered.
   claim is_permutation(

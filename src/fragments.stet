@@ -62,6 +62,7 @@ pub fn parse(text: Str) -> List<Fragment> {
 
   claim if succeeds { read_drafts returned _ }
   claim if succeeds { result.all_distinct(fragment => fragment.catalog) }
+  claim if succeeds { has_one_shape_per_vessel(result) }
   claim if succeeds {
     every row in decoded_rows() {
       any fragment in result { fragment.catalog == row.catalog }
@@ -77,6 +78,12 @@ pub fn parse(text: Str) -> List<Fragment> {
   var fragments = List<Fragment>(), mistakes = List<Mistake>()
   for catalog, draft in drafts {
     invariant every fragment in fragments { not _rest.has(fragment.catalog) }
+    invariant every fragment in fragments {
+      drafts.get(fragment.catalog) is some(source)
+        and fragment.vessel == source.vessel
+        and fragment.shape == source.shape
+    }
+
     invariant if mistakes.is_empty() {
       every done, _ in drafts {
         _rest.has(done) or any fragment in fragments { fragment.catalog == done }
@@ -104,6 +111,13 @@ pub fn parse(text: Str) -> List<Fragment> {
 fn read_drafts(take reader: csv.Reader) -> Map<Text, Draft> {
   claim if succeeds { are_drafts_of(result, decoded_rows()) }
   claim if succeeds { have_their_labels(result, decoded_rows()) }
+  claim if succeeds {
+    every _, a in result {
+      every _, b in result {
+        if a.vessel is not none and a.vessel == b.vessel { a.shape == b.shape }
+      }
+    }
+  }
 
   // The file was read to its end, and every row that isn't blank was accepted.
   claim if succeeds { last csv.Reader.next returned false and no_row_was_skipped() }
@@ -115,6 +129,7 @@ fn read_drafts(take reader: csv.Reader) -> Map<Text, Draft> {
     invariant if mistakes.is_empty() { decode_row never failed and Sheet.add never failed }
     invariant if mistakes.is_empty() { no_row_was_skipped() }
     invariant if mistakes.is_empty() { have_their_labels(sheet.drafts, sheet.rows) }
+    invariant if mistakes.is_empty() { have_their_vessels_shapes(sheet.drafts, sheet.vessels) }
 
     has_row = reader.next() catch e {
       mistakes.push(mistake_of(e))
@@ -187,6 +202,10 @@ fn Sheet.add(edit self, row: Row, line: Int) {
   claim identical(@rows, old @rows + [row])
   claim if succeeds and have_their_labels(old @drafts, old @rows) {
     have_their_labels(@drafts, @rows)
+  }
+
+  claim if succeeds and have_their_vessels_shapes(old @drafts, old @vessels) {
+    have_their_vessels_shapes(@drafts, @vessels)
   }
 
   is_continued = @previous is some(last) and last.catalog == row.catalog and last.part == row.part
@@ -288,6 +307,25 @@ spec fn have_their_labels(drafts: Map<Text, Draft>, rows: [Row]) -> Bool {
     drafts.get(row.catalog) is some(draft)
       and draft.vessel == row.vessel
       and is_same_shape(draft.shape, row.shape)
+  }
+}
+
+spec fn have_their_vessels_shapes(
+  drafts: Map<Text, Draft>,
+  vessels: Map<Text, FirstMention>,
+) -> Bool {
+  every _, draft in drafts {
+    if draft.vessel is some(name) {
+      vessels.get(name) is some(first) and first.shape == draft.shape
+    }
+  }
+}
+
+pub spec fn has_one_shape_per_vessel(fragments: [Fragment]) -> Bool {
+  every a in fragments {
+    every b in fragments {
+      if a.vessel is not none and a.vessel == b.vessel { a.shape == b.shape }
+    }
   }
 }
 

@@ -2,7 +2,7 @@
 // whole millimeters.
 import ./captions { Caption }
 import ./drawing { Drawing }
-import ./finds { Find, natural_key }
+import ./finds { Find, has_one_shape_per_vessel, natural_key }
 import ./packing { runs, spread }
 import ./vessels { Group }
 
@@ -23,6 +23,7 @@ pub type Figure {
   pub readonly drawing: Drawing,
   pub readonly caption: Caption,
 }
+  claim vessels.has_one_shape(@group)
   // A section stands alone exactly when its rim is in doubt, and it isn't joined to others.
   claim @drawing.reconstructed.is_empty() == @group.is_lone_section()
   // It's drawn from its lead's wall, and if that stands alone, from nothing else.
@@ -48,7 +49,10 @@ pub type Plate {
   pub readonly scale: Scale,
   pub readonly cells: List<Cell>,
 }
-  claim every cell in @cells { cell.figure.shape() == @shape }
+  // Every fragment on it has its shape, whether or not that fragment's wall is drawn.
+  claim every cell in @cells {
+    every sherd in cell.figure.group.sherds { sherd.shape == @shape }
+  }
   claim every cell in @cells { is_on_page(cell) and holds_its_figure(cell, @scale) }
   claim are_apart(@cells)
 
@@ -111,6 +115,8 @@ spec fn is_scale_for(chosen: Int, shape: Str, figures: [Figure], wanted: Int) ->
 }
 
 pub fn arrange(finds: [Find], wanted: Scale) -> List<Plate> {
+  proved require has_one_shape_per_vessel(finds)
+
   // Every find is on the plates exactly once, unchanged.
   claim is_permutation(finds_on(result), finds)
 
@@ -150,6 +156,7 @@ pub fn arrange(finds: [Find], wanted: Scale) -> List<Plate> {
 
 fn Figure.new(take group: Group) -> Figure {
   proved require group.standing is :joined(_, _) or group.sherds.size == 1
+  proved require vessels.has_one_shape(group)
   claim identical(result.group, group)
 
   catalogs = group.sherds.map(sherd => sherd.catalog)

@@ -90,6 +90,7 @@ spec fn joins_by_vessel(plates: [Plate], measured: [Fragment]) -> Bool {
 }
 
 fn lay_out(measured: [Fragment], scale: Scale) -> List<Plate> {
+  proved require fragments.has_one_shape_per_vessel(measured)
   claim if measured.all_distinct(fragment => fragment.catalog) { shows_each_once(result, measured) }
   claim joins_by_vessel(result, measured)
 

@@ -1,5 +1,5 @@
 // Decides which finds share a figure: the usable sherds of a vessel do, if they can be one pot.
-import ./finds { Find, is_find_of }
+import ./finds { Find, has_one_shape_per_vessel, is_find_of }
 import ./fragments { Fragment }
 import ./pooling { Estimate, Obstacle }
 import ./rim
@@ -19,6 +19,10 @@ pub fn Group.lead(self) -> read Find { @sherds[0] }
 
 pub fn Group.is_lone_section(self) -> Bool {
   @standing is not :joined(_, _) and @lead().verdict is :doubtful(_)
+}
+
+pub spec fn has_one_shape(group: Group) -> Bool {
+  every sherd in group.sherds { sherd.shape == group.lead().shape }
 }
 
 pub spec fn sherds_in(groups: [Group]) -> [Find] { groups.flat_map(group => group.sherds) }
@@ -69,11 +73,18 @@ pub proof fn unusable_stays_alone(fragment: Fragment, group: Group, finds: [Find
   claim group.sherds.size == 1 and group.is_lone_section()
 }
 
+proof fn group_has_one_shape(group: Group, finds: [Find]) {
+  claim if has_one_shape_per_vessel(finds) and is_group_of(group, finds) { has_one_shape(group) }
+}
+
 // The groups are in the catalog order of their leads.
 pub fn gather(finds: [Find]) -> List<Group> {
   // Every find is in exactly one group, unchanged.
   claim is_permutation(sherds_in(result), finds)
   claim every group in result { is_group_of(group, finds) }
+  claim if has_one_shape_per_vessel(finds) {
+    every group in result { has_one_shape(group) }
+  }
 
   by_vessel = finds.group_by(find => find.vessel)
   var groups = List<Group>()
@@ -103,6 +114,12 @@ pub fn gather(finds: [Find]) -> List<Group> {
   groups.sort_by(group => group.lead().place)
   proof reordering_keeps_sherds(groups, unsorted)
   proof permutation_transitive(sherds_in(groups), sherds_in(unsorted), finds)
+  prove every group in groups {
+    if has_one_shape_per_vessel(finds) { has_one_shape(group) }
+  } by {
+    group_has_one_shape(group, finds)
+  }
+
   groups
 }
 
