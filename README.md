@@ -20,7 +20,7 @@ The scale is 1:3 unless you choose another. If a pot won't fit the page, all the
 
 It names the first figure in the index that by itself, with its caption, would need that scale. A wall is drawn as typed, whatever its size, so look there for a slip such as 3000 for 30.00.
 
-Running again replaces the folder's plates, and removes any that are left over. If you've edited one, even while the run is under way, the run stops until you move or rename it.
+Running again replaces the folder's plates from the run's first upward, and removes any that are left over. If you've edited one of those, even while the run is under way, the run stops until you move or rename it.
 
 ## Numbering a report's plates
 To number a report straight through in one folder, give each run its first plate with `--first N`, from 1 to 9999. It's 1 by default. If plates 1 to 11 are maps, and the first trench takes three plates:
@@ -28,7 +28,7 @@ To number a report straight through in one folder, give each run its first plate
     tmp/plates trench-a.csv report --first 12
     tmp/plates trench-b.csv report --first 15
 
-The first of those is saved as plate-012.svg, is headed "Plate 12", and is 12 in the index. The rest follow, past 9999 if need be. Each index lists only its own run's fragments.
+Trench A's first plate is saved as plate-012.svg, is headed "Plate 12", and is 12 in the index. The rest follow, past 9999 if need be. Each index lists only its own run's fragments.
 
 Plates below N stay as they are, even if they were edited or made elsewhere, and they needn't all be there. From N upward, untouched plates are replaced, and one that was edited or made elsewhere stops the run. All those beyond the run's last are removed, including another trench's. **So after redoing one trench, run the later ones again,** in order, each from the number after the last plate so far.
 
@@ -112,7 +112,7 @@ Joined sherds make one figure, with the wall of the one whose section is tallest
 **Proved**
 
 Every fragment appears once:
-- If a file is accepted, it was read to its end and only blank rows were skipped. There's one fragment for each catalog number in it, with the vessel that all of that number's rows give, and all their points and no others. Turning a row's cells into labels and numbers is only tested, as is refusing a vessel of two shapes.
+- If a file is accepted, it was read to its end and only blank rows were skipped. There's one fragment for each catalog number in it, with the vessel that all of that number's rows give, and all their points and no others. Turning a row's cells into labels and numbers is only tested.
 - The plates that are saved place each of those fragments exactly once, with its own number, vessel, shape and wall, and the verdict on its own rim. Each plate's markup has each of its figures, with its section and the catalog number of each of its sherds. That the markup doesn't repeat a number is only tested.
 - The index has one row for each of them, with its number, shape and plate, and with no diameter or share if the rim is in doubt and isn't joined. The text of each cell occurs unchanged in what's printed. Setting each row on one line, in its columns, is only tested.
 
@@ -124,6 +124,7 @@ A doubtful rim is drawn alone:
 - A lone section's drawing depends on nothing but its wall. A plate is at the scale that you asked for, or is reduced no further than a figure of its own shape needs. So a rejected diameter never changes a scale.
 
 Vessels:
+- In a file that's accepted, all the sherds of a vessel have one shape.
 - A joined figure has all the usable sherds of one vessel and no others. There are at least two, and none of the four reasons applies to them. Sherds that meet those conditions are always joined.
 - Its diameter, ± and share come from those sherds alone, and it's drawn from that diameter and just one of their walls.
 - A usable sherd's figures pass every test but the one on its ±, and a sherd with a diameter of its own is always usable. A sherd that isn't usable is always a lone section.
@@ -138,8 +139,13 @@ Dashes and scale:
 - Each scale warning gives the scale of a reduced plate of its shape, and names a figure of that shape which, with its caption, fits a page at that scale and at no earlier one. That there's one warning for each reduced shape, that it names the first such figure in the index, and printing it, are only tested.
 
 Layout:
-- A plate holds one shape, going by the sherd that's drawn in each figure. The spaces set aside for its figures are on the page and don't overlap.
+- Every fragment on a plate has that plate's shape, including each sherd of a joined pot. Printing the shape at the top of the plate is only tested.
+- The spaces set aside for a plate's figures are on the page and don't overlap.
 - Every point of a drawing is within the drawing's width and height, and at the plate's scale it falls at least 2 mm inside its space. There's room for the caption's lines below it, and the font size for a line of catalog numbers is small enough for the space, if a character is at most 0.609 of that size wide, or twice that for a wide one such as 陶. That the SVG puts each figure and caption at those positions and sizes, the spacing of the numbers along a line, and the width of the caption's last line, are only tested.
+
+Plate numbers:
+- A run's plates are numbered from `--first` with no gaps. Each has the same number in its file's name, in the heading in its markup, and in its rows of the index. Only tested are the option's range and default, and that nothing else on a plate depends on its number.
+- A run saves, replaces and removes only the names of plates from its first upward, and no two numbers share a name. It never stops at the start for an edited plate below its first. That an unreadable one doesn't stop it either is only tested.
 
 Your files:
 - Apart from the hidden leftovers of an interrupted save, a file is replaced or removed only if it's found, just beforehand, to be an untouched plate. Telling that, by its name and the checksum at its end, is only tested. An edit that's saved in the instant after that check can still be lost.
