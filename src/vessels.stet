@@ -31,10 +31,11 @@ pub proof fn reordering_keeps_sherds(a: [Group], b: [Group]) {
   require is_permutation(a, b)
   claim is_permutation(sherds_in(a), sherds_in(b))
 
-  // Each count is a sum over the groups, and a sum is the same in any order.
   prove every find: Find { sherds_in(a).count_of(find) == sherds_in(b).count_of(find) } by {
-    count_by_groups(a, find)
-    count_by_groups(b, find)
+    count_by_groups(a, find)  // One count is a sum over the groups,
+    count_by_groups(b, find)  // and so is the other.
+
+    // A sum is the same in any order.
     permutation_sum(a, b, group => group.sherds.count_of(find))
   }
 }
