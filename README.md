@@ -104,6 +104,7 @@ Joined sherds make one figure, with the wall of the one whose section is tallest
 - The widest gap is taken to be the lost part, in whatever order the points are listed. So five even points over 92% of a rim give 77%.
 - Catalog numbers are compared exactly, even if they look alike. `7`, `007`, `a1` and `A1` are four fragments. A no-break space after a number, or another way of encoding `é`, makes another.
 - A run knows only its own file. It doesn't notice a catalog number that's also on a plate below its first, or join a vessel's sherds from two files.
+- Plates go by their names. If one below `--first` is only a symbolic link to a later plate, the link is kept, but the later plate is still replaced or removed.
 - An interrupted run is mended by running it again. Each plate is saved whole, but until then old and new plates may be mixed, with a fragment on none or on two.
 - Lines keep their widths at every scale, so very fine detail can run together and hide its dashes. That can happen to a flange that's under 0.35 mm thick on paper, or to level lines beyond 1:20.
 - There's no stricter rule for a slip that lands near the other points, so one can still pass. Along the rim, near can be as far off as the sherd is long.
