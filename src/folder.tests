@@ -84,9 +84,7 @@ test "on a disk that ignores case, a file that differs from a plate only in case
   expect files_in_folder() == Map.of_pairs([("Plate-001.svg", "inked by hand")])
 }
 
-test "a crash or a failing disk leaves whole plates, and the next run mends the folder" {
-  count = each(1, 3)
-  first = each(1, 2)
+fn expect_mended_after_faults(count: Int, first: Int) {
   replace_plates("out", pages("old", first + 1), 1)
   io.save("out/notes.txt", "mine")
 
@@ -103,4 +101,12 @@ test "a crash or a failing disk leaves whole plates, and the next run mends the 
   }
 
   expect files_in_folder() == expected
+}
+
+test "a crash or a failing disk leaves whole plates, and the next run mends the folder" {
+  expect_mended_after_faults(each(1, 3), first: 1)
+}
+
+test "a crash or a failing disk leaves the plates below the first as they were" {
+  expect_mended_after_faults(each(1, 3), first: 2)
 }
