@@ -112,15 +112,24 @@ Joined sherds make one figure, with the wall of the one whose section is tallest
 ## What's proved, and what's tested
 **Proved**
 
+Three things that many of these rules rest on are only tested:
+- The measuring: fitting the circle, and working out its arc, gaps, standard error and how irregular it is.
+- The form of a drawing: that the black section is the wall that you measured, at the fitted distance from the axis, and that the outline mirrors it.
+- The printing: the diameter, ± and share as they appear in a caption or the index, the warnings, and the last step from a plate's markup to its SVG file.
+
+Nor is it proved that a good file is accepted. The rules on which files may be replaced or removed hold even if a run crashes. The others are about runs that don't.
+
 Every fragment appears once:
-- If a file is accepted, it was read to its end and only blank rows were skipped. There's one fragment for each catalog number in it, with the vessel that all of that number's rows give, and all their points and no others. Turning a row's cells into labels and numbers is only tested.
-- The plates that are saved place each of those fragments exactly once, with its own number, vessel, shape and wall, and the verdict on its own rim. Each plate's markup has each of its figures, with its section and the catalog number of each of its sherds. That the markup doesn't repeat a number is only tested.
-- The index has one row for each of them, with its number, shape and plate, and with no diameter or share if the rim is in doubt and isn't joined. The text of each cell occurs unchanged in what's printed. Setting each row on one line, in its columns, is only tested.
+- If a file is accepted, it was read to its end and only blank rows were skipped. Each catalog number in it becomes one fragment, made from all of that number's points and no others, and in the vessel that its rows give. Turning a row's cells into labels and numbers is only tested.
+- Each fragment is placed on the plates exactly once, with its own number, vessel, shape and wall, and is judged by its own rim.
+- A plate's markup has the section of each of its figures, and the catalog number of each sherd. That it doesn't repeat a number is only tested.
+- The index has one row for each fragment, with its number, shape and plate unchanged. Setting each row on one line, in its columns, is only tested.
 
 A doubtful rim is drawn alone:
 - The reason is `too few rim points` exactly when there aren't five different ones.
-- A sherd's own diameter is never accepted if the fit's figures miss the 5%, 2% or 10% limit above or put more than half of the arc in one gap. A gap is the reason only when the figures give no other. Fitting the circle, and working out those figures and gaps, is only tested.
-- The ± of an accepted diameter, which is the one held to 10%, is two standard errors of the fit to its different points, widened as above if there are over a dozen. Working out the standard error, and printing the ±, are only tested.
+- A sherd's own diameter is never accepted if it misses the 5%, 2% or 10% limit above, or has more than half of its arc in one gap. A gap is given as the reason only when there's no other.
+- When a sherd's own diameter is accepted, its ± is two standard errors, widened as above for over a dozen different points. That's the ± that's held to 10%.
+- A lone section has no diameter or share in the index. That its caption has none is only tested.
 - A drawing has reconstructed lines exactly when its sherd's diameter was accepted, or it's of joined sherds.
 - A lone section's drawing depends on nothing but its wall. A plate is at the scale that you asked for, or is reduced no further than a figure of its own shape needs. So a rejected diameter never changes a scale.
 
@@ -128,21 +137,25 @@ Vessels:
 - In a file that's accepted, all the sherds of a vessel have one shape.
 - A joined figure has all the usable sherds of one vessel and no others. There are at least two, and none of the four reasons applies to them. Sherds that meet those conditions are always joined.
 - Its diameter, ± and share come from those sherds alone, and it's drawn from that diameter and just one of their walls.
-- A usable sherd's figures pass every test but the one on its ±, and a sherd with a diameter of its own is always usable. A sherd that isn't usable is always a lone section.
-- Only tested are that an uncertain sherd with no other fault is usable, the formulas for D, M and the shares, the choice of the tallest wall, the order of the caption, which reason is given, and the notes and warnings.
+- A usable sherd passes every test, except perhaps the one on its ±, and a sherd with a diameter of its own is always usable. A sherd that isn't usable is always a lone section.
+- For an uncertain sherd, it's only tested that it's usable when it has no other fault, and that it brings its own diameter, ± and share to its vessel.
+- Also only tested are the formulas for D, M and the shares, the choice of the tallest wall, the order of the caption, which reason is given, and the index's notes.
 
 Half a rim isn't called whole:
-- A rim's share is the arc of its own different points, unless its first point is repeated, that arc is over half of the circle, and the rest of the circle is at most twice the widest gap within it. Then it's 100%. Finding the arc and its gaps, printing the share, and that the repeat never puts a rim in doubt, are only tested.
+- When a sherd's own diameter is accepted, its share is the arc that its points cover, unless the rim is complete. Then it's 100%.
+- Such a rim is complete just when its first point is repeated, its points cover over half of the circle, and their widest gap is at most twice the next. That the repeat never puts a rim in doubt is only tested.
 
 Dashes and scale:
-- Every reconstructed line is written with a pattern of dashes and gaps. Only tested are that the pattern is short enough to show, that nothing else in a figure draws a line, and that a level line stops short of an outline that would fill its gaps, at scales down to 1:10.
+- Every reconstructed line is written with a pattern of dashes and gaps. That the gaps show, and that no other line fills them, is only tested, at scales down to 1:10. It's also only tested that a figure has no other lines.
 - The scale that's printed on a plate is the one that its points are divided by, and the one that its scale bar is made for. Writing those points as decimals, and the bar's length, are only tested.
-- Each scale warning gives the scale of a reduced plate of its shape, and names a figure of that shape which, with its caption, fits a page at that scale and at no earlier one. That there's one warning for each reduced shape, that it names the first such figure in the index, and printing it, are only tested.
+- Each scale warning gives the scale of a reduced plate, and names a figure of that shape which, with its caption, needs that scale. It's only tested that each reduced shape has one warning, and that it names the first such figure in the index.
 
 Layout:
 - Every fragment on a plate has that plate's shape, including each sherd of a joined pot. Printing the shape at the top of the plate is only tested.
 - The spaces set aside for a plate's figures are on the page and don't overlap.
-- Every point of a drawing is within the drawing's width and height, and at the plate's scale it falls at least 2 mm inside its space. There's room for the caption's lines below it, and the font size for a line of catalog numbers is small enough for the space, if a character is at most 0.609 of that size wide, or twice that for a wide one such as 陶. That the SVG puts each figure and caption at those positions and sizes, the spacing of the numbers along a line, and the width of the caption's last line, are only tested.
+- Every point of a drawing falls at least 2 mm inside its space, with room for the caption's lines below it.
+- A line of catalog numbers is set small enough for its space, provided that a character's width is at most 0.609 of the font size, or twice that for a wide one such as 陶.
+- It's only tested that the SVG uses those positions and sizes, that the numbers on a line stay apart, and that the caption's other lines fit.
 
 Plate numbers:
 - A run's plates are numbered from `--first` with no gaps. Each has the same number in its file's name, in the heading in its markup, and in its rows of the index. Only tested are the option's range and default, and that nothing else on a plate depends on its number.
@@ -153,8 +166,6 @@ Your files:
 - A run that succeeds has saved every plate under its number, and removed the higher-numbered plates that it found. It removes no others.
 - A run that stops at the start for an edited plate has saved and removed no plate.
 
-The proofs are about runs that don't crash, apart from those on which files may be replaced or removed. They don't show that a good file is accepted, or that a reconstructed outline has the right form.
-
 **Tested**
 
-The tests cover those two things, all that's called only tested above, the last step from markup to the SVG file, and crashes, failing disks, two runs at once and an edit during a run. test/season.py measures the real plates and index of some 2,700 fragments at three scales, including hooked rims, bases, lids, very long catalog numbers and mistyped rim points. test/vessels.py compares some 600 vessels with a plain model of the rules above, and measures their captions, which have up to 401 numbers. Both estimate the width of text, which depends on your fonts. A long label of characters that your fixed-width font lacks, such as Ⅷ, can be wider than its space.
+The tests cover all that's called only tested above, and that good files are accepted. They also try crashes, failing disks, two runs at once and an edit during a run. test/season.py measures the real plates and index of some 2,700 fragments at three scales, including hooked rims, bases, lids, very long catalog numbers and mistyped rim points. test/vessels.py compares some 600 vessels with a plain model of the rules above, and measures their captions, which have up to 401 numbers. Both estimate the width of text, which depends on your fonts. A long label of characters that your fixed-width font lacks, such as Ⅷ, can be wider than its space.
