@@ -1,4 +1,5 @@
 // These tests run the real main on a simulated machine.
+import markup
 import sim
 import server/scenarios { CommandResult, check_concurrent, read_file, run_command, write_file }
 import ./samples { arc, fragment_rows, header }
@@ -113,6 +114,21 @@ test "input that's wrong, empty or missing leaves the plates as they were" with 
 
 test "two runs at once act as if one ran after the other" with scenarios {
   with_tool(() => check_concurrent("two.csv out", each("one.csv out", "two.csv out --first 2")))
+}
+
+test "of two runs at once with the same number, only one gets it into the folder" with scenarios {
+  with_tool(() => {
+    commands = ["two.csv out", "one.csv out --first 3"]
+    (paused, other) = each((0, 1), (1, 0))
+    _ = sim.pause_at_file_operation(
+      each(1..=30),
+      1s,
+      () => run_command(commands[paused]),
+      _ => run_command(commands[other]),
+    )
+
+    expect folder_contents().sum(page => (page else "").count(">A10<")) == 1
+  })
 }
 
 // The rim points of 11% of a 200 mm pot.
@@ -900,6 +916,73 @@ test "an earlier version's plate counts, but not one that's edited, foreign or a
 
     write_sherds([quarter_rows("C1"), quarter_rows("C4")])
     expect_already_on(5, [("C1", 1)])
+  })
+}
+
+// These are in the index's order, and some are spelled as another is on a plate.
+table Number | catalog: Str {
+  ampersand  | "&"
+  escaped    | "&amp;"
+  nine       | "9"
+  ten        | "10"
+  tag        | `<text class="catalog">9</text>`
+  spaced     | "a  'b'"
+  marked     | "ב\u{200f}1"
+}
+
+// A pot is joined to the others of its shape, if they're in its vessel.
+table Kind    | shape: Str | vessel: Str {
+  bowl        | "bowl"     | ""
+  joined_bowl | "bowl"     | "9"
+  joined_jar  | "jar"      | "10"
+}
+
+type First = Int where 1 <= it <= 5
+type Trench = List<(Number, Kind)> where 1 <= it.size <= 4
+type Runs = List<(Trench, First)> where it.size <= 4
+
+fn captions_with(number: Number) -> Int {
+  label: Html = "{number.catalog}"
+  folder_contents()
+    .flat_map(
+      page => (page else "").split_text(`<text class="catalog"`)[1..].map(rest => copy rest)
+    )
+    .count(rest => rest.cut('>').1 is some(text) and text.starts_with("{label.text()}</text>"))
+}
+
+test "whatever was run before, a run shows each number once in the folder, or is refused" (
+  runs: Runs,
+) with scenarios {
+  with_tool(() => {
+    var plate_of = Map<Number, Int>()
+    for (trench, first) in runs {
+      kinds = Map.of_pairs(trench)
+      write_sherds(
+        kinds.map((number, kind) => quarter_rows(number.catalog, kind.shape, kind.vessel))
+      )
+      var repeats = List<(Str, Int)>()
+      for number in Number.all {
+        if kinds.has(number) and plate_of.get(number) is some(plate) and plate < first {
+          repeats.push((number.catalog, plate))
+        }
+      }
+
+      if not repeats.is_empty() {
+        expect_already_on(first, repeats)
+        continue
+      }
+
+      expect run_command("finds.csv out --first {first}").exit_code == 0
+      has_bowls = kinds.any((_, kind) => kind.shape == "bowl")
+      plate_of.retain((_, plate) => plate < first)
+      for number, kind in kinds {
+        plate_of[number] = if kind.shape == "jar" and has_bowls { first + 1 } else { first }
+      }
+
+      for number in Number.all {
+        expect captions_with(number) == if plate_of.has(number) { 1 } else { 0 }
+      }
+    }
   })
 }
 
