@@ -4,7 +4,7 @@
 None.
 
 ## Rules that must always hold
-1. Every catalog number in a run's file is in exactly one caption of its plates and one row of its index, unchanged.
+1. After a run succeeds, each of its catalog numbers is in exactly one caption among the folder's untouched plates, and in one row of its index, unchanged.
 2. A rim too short or irregular to give a reliable diameter, by itself or joined to others of its vessel, is drawn as a wall section alone, and no diameter is given for it.
 3. Reconstructed lines are always dashed.
 4. All drawings on a plate share one scale, which is the one printed on it.
@@ -39,4 +39,4 @@ None.
 - Everything but the measured section is dashed, including the whole rim line, however much of it survives.
 - A turn of 30° or more in a wall is carried to the axis as a level line. Where the outline runs along such a line, only the outline is drawn. The bottom is left open unless the base survives.
 - A plate that's edited during a run stops it when that plate's turn comes, and is left as it is. So does a file such as Plate-001.svg, on a disk that ignores case.
-- A plate below `--first` is never opened, so one that can't be read doesn't stop the run either.
+- If a run has numbers that are already below `--first`, and an edited plate in its way too, only the numbers are reported.

@@ -32,6 +32,18 @@ Trench A's first plate is saved as plate-012.svg, is headed "Plate 12", and is 1
 
 Plates below N stay as they are, even if they were edited or made elsewhere, and they needn't all be there. From N upward, untouched plates are replaced, and one that was edited or made elsewhere stops the run. All those beyond the run's last are removed, including another trench's. **So after redoing one trench, run the later ones again,** in order, each from the number after the last plate so far.
 
+If one of a run's catalog numbers is already on an untouched plate below N, the run changes nothing and prints no index, and the exit code is 2. There's a line for each such number, in the index's order, with the lowest plate that has it.
+
+    plates: 27/004 is already on plate-012.svg
+
+Every sherd in a joined caption counts. A lower plate that was edited, was made elsewhere, can't be read or isn't a file is passed over, so **a fragment on such a plate can still appear twice.**
+
+**To move a trench's plates up,** first delete those of its old plates that are below its new first, or move them out of the folder. Then run it from there, and run the later trenches again. To free plate 12 for a map:
+
+    rm report/plate-012.svg
+    tmp/plates trench-a.csv report --first 13
+    tmp/plates trench-b.csv report --first 16
+
 ## The measurements
 The input is a UTF-8 CSV file with a row for each point, in millimeters.
 
@@ -51,7 +63,7 @@ The input is a UTF-8 CSV file with a row for each point, in millimeters.
 - The first outer point is on the edge that the rim points follow, which is where the diameter is taken. Give the top of a rounded lip as the first inner points. Points are joined by straight lines.
 - An optional **vessel** column joins the sherds of one pot. See "Vessels" below.
 
-A file with mistakes is refused whole, with their line numbers, and the exit code is 1. It's 2 for a wrong option or a file that can't be read or written.
+A file with mistakes is refused whole, with their line numbers, and the exit code is 1. It's 2 for a wrong option, a file that can't be read or written, or a number that's already on an earlier plate.
 
 ## The share and the ±
 The share is the arc that the points cover. A repeated first point makes it 100% only if they cover over half of the circle, and their widest gap is at most twice the next widest, by angle. Otherwise the repeat changes nothing. So a complete rim needs points all the way round, and a few points round most of a rim can still pass as whole: five even points over 240° or more do.
@@ -103,8 +115,9 @@ Joined sherds make one figure, with the wall of the one whose section is tallest
 - A sherd of another pot can be joined unnoticed if its diameter is similar or uncertain.
 - The widest gap is taken to be the lost part, in whatever order the points are listed. So five even points over 92% of a rim give 77%.
 - Catalog numbers are compared exactly, even if they look alike. `7`, `007`, `a1` and `A1` are four fragments. A no-break space after a number, or another way of encoding `é`, makes another.
-- A run knows only its own file. It doesn't notice a catalog number that's also on a plate below its first, or join a vessel's sherds from two files.
-- Plates go by their names. If one below `--first` is only a symbolic link to a later plate, the link is kept, but the later plate is still replaced or removed.
+- A run doesn't join a vessel's sherds from two files.
+- An untouched plate that this command made counts as the folder's own, even if it was renamed or copied in from another folder.
+- Plates go by their names. If one below `--first` is only a symbolic link to a later plate, the link is kept, and counts as showing that plate's numbers. But the later plate is still replaced or removed, and what replaces it shows under both names.
 - An interrupted run is mended by running it again. Each plate is saved whole, but until then old and new plates may be mixed, with a fragment on none or on two.
 - Lines keep their widths at every scale, so very fine detail can run together and hide its dashes. That can happen to a flange that's under 0.35 mm thick on paper, or to level lines beyond 1:20.
 - There's no stricter rule for a slip that lands near the other points, so one can still pass. Along the rim, near can be as far off as the sherd is long.

@@ -3,13 +3,18 @@ import codec
 import file_changes { Snapshot }
 import io
 import sha256
+import ./svg
 
 // A file has a plate's name, but was edited or made by something else.
 pub data ForeignFile { name: Text }
 
-// The pages are numbered from `first`, and the plates below that aren't even read. Leftovers from a
-// longer run are removed, since they'd show their fragments a second time.
-pub fn replace_plates(folder: Path, pages: [Text], first: Int) {
+// Some of a run's catalog numbers are on plates that it would leave in the folder.
+pub data Repeats { all: List<Repeat> }
+pub data Repeat { catalog: Text, plate_name: Text }
+
+// The pages are numbered from `first`, and show the `catalogs`, which no plate below that may have.
+// Leftovers from a longer run are removed, since they too would show a fragment a second time.
+pub fn replace_plates(folder: Path, pages: [Text], catalogs: [Text], first: Int) {
   claim if fails ForeignFile(_) {
     io.save_new never called
       and Snapshot.replace_if_unchanged never called
@@ -57,6 +62,9 @@ pub fn replace_plates(folder: Path, pages: [Text], first: Int) {
 
   io.make_folders(folder)
   _lock = io.lock("{folder}/")
+  repeats = repeats_below(folder, catalogs, first)
+  if not repeats.is_empty() { fail Repeats { all: repeats } }
+
   existing = plates_from(folder, first)
   _ = file_changes.remove_temps(folder)  // An interrupted save or removal leaves a hidden file.
   for at, page in pages {
@@ -116,6 +124,27 @@ fn plates_from(folder: Path, first: Int) -> List<Int> {
   }
 
   numbers
+}
+
+// The catalog numbers that are on a plate below the first, each with the lowest such plate.
+fn repeats_below(folder: Path, catalogs: [Text], first: Int) -> List<Repeat> {
+  numbers =
+    io.list_names(folder).filter_map(name => plate_number(name)).filter(number => number < first)
+  var lowest = Map<Text, Int>()
+  for number in numbers.sorted() {
+    shown = catalogs_at(plate_path(folder, number)) catch io.Error(_) { continue }
+    for catalog in shown { _ = lowest.get_or_insert(catalog, number) }
+  }
+
+  catalogs.filter_map(catalog => lowest.get(catalog)
+    .map(number => Repeat { catalog, plate_name: plate_name(number) }))
+}
+
+// Only an untouched plate has any. The kind is checked first, since reading a pipe might never end.
+fn catalogs_at(path: Path) -> List<Text> {
+  if io.stat(path)?.kind != :file { return [] }
+  file = io.read(path)
+  if is_sealed(file) { svg.catalogs_in(file.utf8_lossy()) } else { [] }
 }
 
 // An editor ignores the folder's lock, so a plate may have changed since the run began.

@@ -52,9 +52,9 @@ test "a run changes the untouched plates from its first on and no other file, or
   at_stake = Name.all.filter(name => name.number is some(number) and number >= first)
 
   if present.any((name, contents) => at_stake.has(name) and contents is not :untouched) {
-    expect replace_plates("out", pages("new", count), first) fails ForeignFile { .. }
+    expect replace_plates("out", pages("new", count), [], first) fails ForeignFile { .. }
   } else {
-    replace_plates("out", pages("new", count), first)
+    replace_plates("out", pages("new", count), [], first)
     expected.retain((file, _) => at_stake.all(name => name.file != file))
     for at in 0..count {
       expected["plate-00{first + at}.svg"] = sealed("new {at + 1}\n")
@@ -66,9 +66,26 @@ test "a run changes the untouched plates from its first on and no other file, or
 
 test "a plate that can't be read stops the run, unless it's below the first" {
   io.make_folders("out/plate-002.svg")
-  expect replace_plates("out", pages("new", 1), 2) fails io.Error { reason: :is_folder, .. }
-  replace_plates("out", pages("new", 1), 3)
+  expect replace_plates("out", pages("new", 1), [], 2) fails io.Error { reason: :is_folder, .. }
+  replace_plates("out", pages("new", 1), [], 3)
   expect io.list_names("out") == ["plate-002.svg", "plate-003.svg"]
+}
+
+fn plate_with(catalog: Str) -> Text { sealed(`<text class="catalog">` + "{catalog}</text>") }
+
+test "a repeat names the lowest of its plates that can be read" {
+  io.make_folders("out")
+  for number in [998, 999, 1000] { io.save(plate_path("out", number), plate_with("A")) }
+  io.save("out/plate-1001.svg", plate_with("B"))
+  io.save("out/plate-1002.svg", "inked by hand")
+  Fs.denied = ["out/plate-998.svg"]
+
+  expect replace_plates("out", pages("new", 1), ["B", "C", "A"], 1002) fails Repeats {
+    all: [
+      Repeat { catalog: "B", plate_name: "plate-1001.svg" },
+      Repeat { catalog: "A", plate_name: "plate-999.svg" },
+    ],
+  }
 }
 
 test "an untouched plate is the only kind that's recognized" {
@@ -80,20 +97,20 @@ test "on a disk that ignores case, a file that differs from a plate only in case
   Fs.ignores_case = true
   io.make_folders("out")
   io.save("out/Plate-001.svg", "inked by hand")
-  expect replace_plates("out", pages("new", 1), 1) fails io.Error { reason: :exists, .. }
+  expect replace_plates("out", pages("new", 1), [], 1) fails io.Error { reason: :exists, .. }
   expect files_in_folder() == Map.of_pairs([("Plate-001.svg", "inked by hand")])
 }
 
 fn expect_mended_after_faults(count: Int, first: Int) {
-  replace_plates("out", pages("old", first + 1), 1)
+  replace_plates("out", pages("old", first + 1), [], 1)
   io.save("out/notes.txt", "mine")
 
   simulate(() => sim.with_crashes(() => {
-    replace_plates("out", pages("new", count), first) catch io.Error(_) {}
+    replace_plates("out", pages("new", count), [], first) catch io.Error(_) {}
   }))
 
   Disk.restart(Sim.below(9))
-  replace_plates("out", pages("new", count), first)
+  replace_plates("out", pages("new", count), [], first)
   var expected: Map<Text, Text> = Map.of_pairs([("notes.txt", "mine")])
   for number in 1..first { expected["plate-00{number}.svg"] = sealed("old {number}\n") }
   for at in 0..count {

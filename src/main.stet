@@ -3,7 +3,7 @@ import cli
 import io
 import system
 import ./finds
-import ./folder { ForeignFile }
+import ./folder { ForeignFile, Repeats }
 import ./fragments { Fragment, Mistakes }
 import ./layout { Plate, Scale }
 import ./report
@@ -43,7 +43,7 @@ fn run(options: Options) {
   claim before layout.arrange(_, wanted) { wanted == options.scale }
 
   // The pages that are saved are all of its plates, numbered from the first that was asked for.
-  claim before folder.replace_plates(path, pages, first) {
+  claim before folder.replace_plates(path, pages, _, first) {
     identical(path, options.folder.path())
       and first == options.first
       and any fragments.parse(_) returned measured {
@@ -67,7 +67,8 @@ fn run(options: Options) {
   measured = fragments.parse(io.read_text(options.file.path()))
   plates = lay_out(measured, options.scale)
   pages = render_all(plates, options.first)
-  folder.replace_plates(options.folder.path(), pages, options.first)
+  catalogs = report.catalogs_in_order(plates)
+  folder.replace_plates(options.folder.path(), pages, catalogs, options.first)
   for warning in report.vessel_warnings(plates) { warn(warning) }
   for warning in report.scale_warnings(plates, options.scale) { warn(warning) }
   io.with_stdout(add => add(report.index(plates, options.first)))
@@ -124,6 +125,9 @@ fn main() -> u8 {
     match failure {
       Mistakes(mistakes) => for mistake in mistakes.all {
         tell("line {mistake.line}: {mistake.message}")
+      }
+      Repeats(repeats) => for repeat in repeats.all {
+        warn("{repeat.catalog} is already on {repeat.plate_name}")
       }
       ForeignFile(file) => tell("{file.name} was edited or made elsewhere; move or rename it first")
       io.Error(e) => tell("{e}")

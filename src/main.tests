@@ -1,7 +1,9 @@
 // These tests run the real main on a simulated machine.
 import markup
 import sim
-import server/scenarios { CommandResult, check_concurrent, read_file, run_command, write_file }
+import server/scenarios {
+  CommandResult, check_concurrent, read_file, remove_file, run_command, write_file,
+}
 import ./samples { arc, fragment_rows, header }
 
 const two_shapes =
@@ -704,6 +706,7 @@ test "the first plate is 1 by default, and choosing another changes only the num
     expect run_command("finds.csv out --first 1") == listed
     expect saved_plates() == from_one
 
+    for name in ["plate-001.svg", "plate-002.svg"] { remove_file("out/{name}") }
     expect run_command("finds.csv out --first 12").exit_code == 0
     expect saved_plates(12).map(page => without_seal(page)) == [
       without_seal(from_one[0]).replace(">Plate 1", ">Plate 12"),

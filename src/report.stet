@@ -36,6 +36,16 @@ pub fn index(plates: [Plate], first: Size) -> Text {
   tabulated(rows)
 }
 
+pub fn catalogs_in_order(plates: [Plate]) -> List<Text> {
+  keyed = plates.flat_map(plate => {
+    plate.cells.flat_map(cell => {
+      cell.figure.group.sherds.map(sherd => (sherd.index_key(), sherd.catalog))
+    })
+  })
+
+  keyed.sorted().map(((_, catalog)) => catalog)
+}
+
 fn entries_on(plate: Plate, number: Int) -> List<Entry> {
   claim identical(result.map(entry => entry.cells), rows_on(plate, number))
 

@@ -1,4 +1,6 @@
-// Writes a plate as an A4 page of SVG, whose unit is a millimeter on paper.
+// Writes a plate as an A4 page of SVG, whose unit is a millimeter on paper, and reads back its
+// catalog numbers.
+import html
 import markup
 import unicode
 import ./captions { Caption, column_width, columns_of, gap_columns, line_height }
@@ -286,6 +288,12 @@ fn catalog_label(catalog: Str, x: Text?, baseline: F64, size: F64) -> Html {
       xml:space="preserve">{catalog}</text>
 
     """
+}
+
+// The numbers in a page's captions. It has to read the plates that earlier versions saved, too.
+pub fn catalogs_in(source: Str) -> List<Text> {
+  source.split_text(`<text class="catalog"`)[1..]
+    .filter_map(label => label.cut('<').0.cut('>').1.map(escaped => html.unescape(escaped)))
 }
 
 fn separator(x: F64, baseline: F64, size: F64) -> Html {

@@ -17,3 +17,12 @@ END
 "$PROGRAM" finds.csv site/plates > table
 grep -q '^007 .* 130 ± 3  25%' table
 grep -q '>007<' site/plates/plate-001.svg
+
+# A pipe with a plate's name is passed over without being read, and the plate beyond it counts.
+mv site/plates/plate-001.svg site/plates/plate-002.svg
+mkfifo site/plates/plate-001.svg
+status=0
+"$PROGRAM" finds.csv site/plates --first 3 > table 2> errors || status=$?
+[ "$status" = 2 ]
+[ ! -s table ]
+[ "$(cat errors)" = "plates: 007 is already on plate-002.svg" ]
