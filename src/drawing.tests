@@ -34,6 +34,16 @@ test "a pot whose base survives is closed at the bottom" {
   expect Drawing(dish, rim.assess(arc(50, 90), 50)).lines(:ring).has(path([(40, 20), (0, 20)]))
 }
 
+fn shouldered() -> Wall {
+  Wall(path([(0, 0), (0, 30), (40, 30)]), path([(-6, 0), (-6, 36), (40, 36)]))
+}
+
+test "the outline goes out along a level shoulder" {
+  drawing = whole_pot(shouldered(), 100)
+  expect drawing.lines(:outline) == [path([(100, 0), (100, 30), (140, 30)])]
+  expect drawing.lines(:ring).has(path([(100, 30), (0, 30)]))
+}
+
 test "a flat lid still has a right half" {
   lid = Wall(path([(0, 0), (10, 0)]), path([(0, 5), (10, 5)]))
   expect Drawing(lid, rim.assess(arc(50, 90), 0)).lines(:outline) == [path([(60, 0), (60, 5)])]
