@@ -75,6 +75,13 @@ test "every line stays within the drawing's width and height" (
   expect points.any(p => p.y > F64(drawing.height - 1))
 }
 
+test "a pot's right half reaches as far from the axis as its outer face" {
+  wall = samples.winding_wall(each(0..1000)) else return
+  radius = wall.inward_reach() + 20
+  [outline] = whole_pot(wall, radius).lines(:outline) else panic("a pot has one outline")
+  expect bounds(outline).high.x >= (radius + bounds(wall.outer).high.x).round()
+}
+
 test "rounding along an upright wall doesn't add a millimeter to the width" {
   depth = F64(each(20..60))
   wall = Wall(path([(0, 0), (0, depth)]), path([(-5, 0), (-5, 7), (-5, depth)]))

@@ -21,6 +21,32 @@ pub fn jittered(points: [Point], mm: F64, seed: Int) -> List<Point> {
 
 pub fn path(pairs: [(F64, F64)]) -> List<Point> { pairs.map(((x, y)) => point(x, y)) }
 
+// A wall of a few straight stretches that go any way, and are often exactly level or upright. So it
+// may have a shoulder, a hooked rim, a foot or a boss. It's none if it runs into itself.
+pub fn winding_wall(seed: Int) -> Wall? {
+  var rng = random.new(u64(seed)), steps = List<Point>()
+  for _ in 0..2 + rng.below(5) {
+    drop = [-21, -10, 0, 0, 2, 10, 19, 30][rng.below(8)]
+    step = point(F64(10 * (rng.below(7) - 4)), F64(drop))
+    if step.length() > 0 { steps.push(step) }
+  }
+
+  if steps.is_empty() { return none }
+  var outer = path([(0, 0)])
+  for step in steps { outer.push(outer[outer.size - 1] + step) }
+
+  // The inner face keeps its distance from each stretch, to the nearest half millimeter.
+  thickness = F64(3 + rng.below(4))
+  normals = steps.map(step => point(-step.y, step.x).normalize_or_zero())
+  inner = List.filled_by(outer.size, at => {
+    (before, after) = (normals[max(at - 1, 0)], normals[min(at, steps.size - 1)])
+    offset = (before + after).scale(thickness / max(1 + before.dot(after), 0.2))
+    (outer[at] + offset).map(mm => (2 * mm).round() / 2)
+  })
+
+  Wall(outer, inner) catch _ { none }
+}
+
 pub const header = "catalog,shape,part,x,y\n"
 
 // The CSV rows for an upright wall, 5 mm thick and 30 mm deep.

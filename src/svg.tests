@@ -167,4 +167,14 @@ test "every line has gaps that show, however its wall slopes" (steps: Steps, sca
   expect longest_unbroken_mm(wall, 210, scale) < solid_mm
 }
 
+test "the outline that's printed reaches as far from the axis as the outer face" {
+  wall = samples.winding_wall(each(0..600)) else return
+  scale: Scale = each(3, 10)
+  radius = wall.inward_reach() + 20
+  reach = radius + geometry.bounds(wall.outer).high.x
+  (_, some(outline)) = plate_of_wall(wall, radius, scale).cut_text(`class="outline"`)
+    else panic("a pot has an outline")
+  expect numbers_in(outline, "points").chunks(2).any(pair => pair[0] > reach / F64(scale) - 0.01)
+}
+
 expect [1, 2, 4, 5, 10, 25].map(scale => scale_bar_cm(scale)) == [5, 10, 10, 25, 50, 100]
