@@ -19,6 +19,7 @@ None.
 13. A sherd that isn't usable stays a lone section, and never changes a vessel's diameter, ±, share or wall.
 14. A plate's file name, its heading and its rows in the index give the same number.
 15. A run never changes or removes a plate that's numbered below its first.
+16. A pot's right half reaches as far from the axis as its measured outer face does.
 
 ## Other rules
 - Spaces around a cell aren't part of it.

@@ -45,12 +45,14 @@ pub fn segments(line: [Point]) -> List<Segment> {
   found
 }
 
-// Drops each point that's within `spacing` of the last one kept, but keeps both ends.
+// Drops each point that's within `spacing` of the last one kept, but keeps both ends, and the
+// point that's furthest right.
 pub fn thinned(line: [Point], spacing: F64) -> List<Point> {
+  furthest = line.find_max_by(p => p.x)
   var kept = List<Point>()
   for at, p in line {
     is_crowded = kept.last() is some(last) and distance(last, p) < spacing
-    if not is_crowded or at == line.size - 1 { kept.push(p) }
+    if not is_crowded or at == line.size - 1 or at == furthest { kept.push(p) }
   }
 
   kept
@@ -99,6 +101,7 @@ fn winds_once(sides: [Segment], y: F64, turn: Int) -> Bool {
   true
 }
 
+pub fn Segment.is_level(self) -> Bool { @start.y == @end.y }
 pub fn Segment.top(self) -> F64 { min(@start.y, @end.y) }
 pub fn Segment.bottom(self) -> F64 { max(@start.y, @end.y) }
 pub fn Segment.left(self) -> F64 { min(@start.x, @end.x) }

@@ -18,13 +18,20 @@ pub fn outermost(line: [Point], bottom: F64) -> List<Point> {
   }
 
   // The line doesn't cross itself, so one segment is outermost between each depth and the next.
+  // A level one is in no band, but may reach beyond those above and below it.
   var bands: List<Segment?> = List.filled(depths.size - 1, none)
+  var level_reach = List.filled(depths.size, -F64.infinity())
   for segment in segments(line) {
     invariant if are_below_top(line) {
       every band in bands { is_below_top(band) }
     }
 
-    for at in depths.partition_point(y => y < segment.top())..bands.size {
+    first = depths.partition_point(y => y < segment.top())
+    if segment.is_level() and segment.top() <= bottom {
+      level_reach[first] = max(level_reach[first], segment.right())
+    }
+
+    for at in first..bands.size {
       if depths[at] >= segment.bottom() { break }
       piece = Segment {
         start: at_depth(segment, depths[at]),
@@ -37,9 +44,14 @@ pub fn outermost(line: [Point], bottom: F64) -> List<Point> {
   }
 
   var outline = List<Point>()
-  for band in bands {
-    piece = band else panic("a connected line passes through every depth")
-    outline.extend([piece.start, piece.end])
+  for at, y in depths {
+    below =
+      bands.get(at).map(band => band else panic("a connected line passes through every depth"))
+    reach = level_reach[at]
+    is_beyond_above = outline.last_items(1).all(p => p.x < reach)
+    is_beyond_below = if below is some(piece) { piece.start.x < reach } else { true }
+    if is_beyond_above and is_beyond_below { outline.push(point(reach, y)) }
+    if below is some(piece) { outline.extend([piece.start, piece.end]) }
   }
 
   outline.dedup()

@@ -148,7 +148,7 @@ def check_figure(figure, pot, scale):
     [outline], [axis] = named(figure, "outline"), named(figure, "axis")
     left, bottom = min(x for x, _ in real), max(y for _, y in real)
     assert math.dist(points(axis)[-1], (0, bottom / scale)) < 0.01
-    assert -0.3 < max(x for x, _ in points(outline)) + left / scale < 0.01
+    assert abs(max(x for x, _ in points(outline)) + left / scale) < 0.01
     mouth = min(x for x, y in real if y == 0)
     assert math.dist(points(outline)[0], (-mouth / scale, 0)) < 0.01
     assert points(named(figure, "ring")[0]) == [points(outline)[0], (0, 0)]
