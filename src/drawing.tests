@@ -34,6 +34,18 @@ test "a pot whose base survives is closed at the bottom" {
   expect Drawing(dish, rim.assess(arc(50, 90), 50)).lines(:ring).has(path([(40, 20), (0, 20)]))
 }
 
+fn broken_dish() -> Wall {
+  Wall(path([(0, 0), (-20, 40), (-55, 40)]), path([(-6, 0), (-24, 34), (-55, 34)]))
+}
+
+test "so is one with just a part of its base, or a foot ring" {
+  expect whole_pot(broken_dish(), 100).lines(:ring).has(path([(80, 40), (0, 40)]))
+
+  outer = path([(0, 0), (-40, 40), (-40, 50), (-48, 50), (-48, 43), (-65, 43)])
+  footed = Wall(outer, path([(-7, 0), (-43, 35), (-65, 37)]))
+  expect whole_pot(footed, 100).lines(:ring).has(path([(60, 50), (0, 50)]))
+}
+
 fn shouldered() -> Wall {
   Wall(path([(0, 0), (0, 30), (40, 30)]), path([(-6, 0), (-6, 36), (40, 36)]))
 }
