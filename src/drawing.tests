@@ -94,6 +94,31 @@ test "a pot's right half reaches as far from the axis as its outer face" {
   expect bounds(outline).high.x >= (radius + bounds(wall.outer).high.x).round()
 }
 
+// The depth of each level line on the right half.
+fn Drawing.outer_levels(self) -> List<F64> {
+  @reconstructed
+    .filter(line => line.role is :ring and line.points[0].x > 0)
+    .map(line => line.points[0].y)
+}
+
+test "the bottom is closed if the outer face ends 3 mm inside where it first gets there" {
+  wall = samples.winding_wall(each(0..1000)) else return
+  deepest = bounds(wall.outer).high.y
+  depth = deepest - bounds(wall.surface()).low.y
+  foot = wall.outer.first_where(p => p.y == deepest) else panic("some point is the deepest")
+  if foot.x - wall.outer[wall.outer.size - 1].x >= 3 and depth >= 4 {
+    expect whole_pot(wall, wall.inward_reach() + 20).outer_levels().has(depth)
+  }
+}
+
+test "3 mm of base is enough however it's rounded, and a little less isn't" {
+  (start, radius) = (-60 - F64(each(0..10)) / 10, 100 + F64(each(0..10)) / 7)
+  (base, levels): (F64, List<F64>) = each((3, [0, 20]), (2.9, [0]))
+  outer = path([(0, 0), (start, 20), (start - base, 20)])
+  dish = Wall(outer, path([(-9, 0), (start - base, 15)]))
+  expect whole_pot(dish, radius).outer_levels() == levels
+}
+
 test "rounding along an upright wall doesn't add a millimeter to the width" {
   depth = F64(each(20..60))
   wall = Wall(path([(0, 0), (0, depth)]), path([(-5, 0), (-5, 7), (-5, depth)]))
