@@ -38,6 +38,7 @@ None.
 - A joined caption's numbers have a dot between neighbors, and take the fewest lines that the page's width allows. Beyond 25 lines they're set smaller, in the same space. The extra lines count toward whether the figure fits the page.
 - A shape that has to be reduced gets the first of 1:2, 3, 4, 5, 6, 8, 10, 15, 20 and so on at which it fits.
 - Everything but the measured section is dashed, including the whole rim line, however much of it survives.
-- A turn of 30° or more in a wall is carried to the axis as a level line. Where the outline runs along such a line, only the outline is drawn. The bottom is left open unless the base survives.
+- A turn of 30° or more in a wall is carried to the axis as a level line. Where the outline runs along such a line, only the outline is drawn.
+- The right half is closed at the bottom if the outer face ends at least 3 mm nearer the axis than where it first reaches its greatest depth, or over halfway from there to the axis.
 - A plate that's edited during a run stops it when that plate's turn comes, and is left as it is. So does a file such as Plate-001.svg, on a disk that ignores case.
 - If a run has numbers that are already below `--first`, and an edited plate in its way too, only the numbers are reported.

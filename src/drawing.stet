@@ -1,11 +1,13 @@
 // One fragment's drawing, at life size. The origin is the middle of its top edge.
-import ./geometry { Point, are_below_top, bounds, point }
+import ./geometry { Point, are_below_top, bounds, point, rounding }
 import ./rim { Verdict }
 import ./silhouette { corners, innermost, mirrored, outermost }
 import ./wall { Wall }
 
 // Dashed lines that are closer than this would run together into a solid one when they're reduced.
 const ring_spacing_mm = 4.0
+
+const min_base_mm = 3.0
 
 // Whole millimeters. Measurements are within a kilometer, so no reliable rim comes near the limit.
 pub type Extent = Int where 0 <= it <= 1_000_000_000
@@ -114,14 +116,15 @@ fn visible_depth(face: [Point], surface: [Point]) -> F64 {
   if depth > 0 { depth } else { bounds(surface).high.y }
 }
 
-// Where the pot stood, if the outer face goes on past its lowest point and ends at least halfway
-// to the axis. Otherwise the wall just broke off, and the drawing stays open.
+// Where the pot stood, if the outer face goes on toward the axis from where it first reaches its
+// lowest. Otherwise the wall just broke off. Of a very narrow base, over half is enough.
 fn base(outer: [Point]) -> List<Point> {
   claim if are_below_top(outer) { are_below_top(result) }
 
   bottom = bounds(outer).high.y
   end = outer[outer.size - 1]
-  outer.filter(p => p.y == bottom and end.x < p.x / 2).first_items(1)
+  foot = outer.filter(p => p.y == bottom).first_items(1)
+  foot.filter(p => p.x - end.x >= min_base_mm - rounding or end.x < p.x / 2)
 }
 
 // A line from each point to the axis. Where two would crowd each other, the earlier one is kept.

@@ -119,6 +119,11 @@ test "3 mm of base is enough however it's rounded, and a little less isn't" {
   expect whole_pot(dish, radius).outer_levels() == levels
 }
 
+test "a base that's narrower than 3 mm is closed if most of it survives" {
+  cone = Wall(path([(0, 0), (-48, 60), (-50, 60)]), path([(-5, 0), (-50, 54)]))
+  expect whole_pot(cone, 50).outer_levels() == [0, 60]
+}
+
 test "rounding along an upright wall doesn't add a millimeter to the width" {
   depth = F64(each(20..60))
   wall = Wall(path([(0, 0), (0, depth)]), path([(-5, 0), (-5, 7), (-5, depth)]))

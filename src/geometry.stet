@@ -2,7 +2,7 @@
 import vectors { Vec2 }
 
 // Lengths below this are put down to rounding.
-const rounding = 1e-6
+pub const rounding = 1e-6
 
 pub type Point = Vec2<F64>
 pub data Segment { start: Point, end: Point }
