@@ -56,6 +56,18 @@ test "the outline goes out along a level shoulder" {
   expect drawing.lines(:ring).has(path([(100, 30), (0, 30)]))
 }
 
+test "a turn's line runs from the wall to a raised boss, and stops there" {
+  outer = path([(0, 0), (-5, 40), (-50, 60), (-70, 60), (-90, 30), (-100, 30)])
+  inner = path([(-5, 0), (-10, 37), (-51, 55), (-68, 55), (-87, 25), (-100, 25)])
+  rings = whole_pot(Wall(outer, inner), each(99.98, 100.0, 100.02)).lines(:ring)
+  expect rings.filter(ring => ring[0].y == 37) == [path([(-90, 37), (-21, 37)])]
+}
+
+test "an inner face that ends level has a line there, from its end nearer the axis" {
+  expect whole_pot(shouldered(), 100).lines(:ring).has(path([(-94, 36), (0, 36)]))
+  expect whole_pot(broken_dish(), 100).lines(:ring).has(path([(-45, 34), (0, 34)]))
+}
+
 test "a flat lid still has a right half" {
   lid = Wall(path([(0, 0), (10, 0)]), path([(0, 5), (10, 5)]))
   expect Drawing(lid, rim.assess(arc(50, 90), 0)).lines(:outline) == [path([(60, 0), (60, 5)])]
