@@ -142,3 +142,80 @@ test "rounding along an upright wall doesn't add a millimeter to the width" {
   radius = each(90..100)
   expect whole_pot(wall, F64(radius)).width == 2 * radius
 }
+
+// The points between two stretches of 3 mm or more where a face turns by over 30°.
+fn sharp_points(face: [Point]) -> List<Point> {
+  var found = List<Point>()
+  for at in 1..face.size - 1 {
+    (before, after) = (face[at] - face[at - 1], face[at + 1] - face[at])
+    is_sharp = before.dot(after) < 0.866 * before.length() * after.length()
+    if is_sharp and min(before.length(), after.length()) >= 3 { found.push(face[at]) }
+  }
+
+  found
+}
+
+// Whether the section is just above, and just below, a spot that's this far from the axis.
+fn Drawing.clay_around(self, x: F64, y: F64) -> (Bool, Bool) {
+  sides = geometry.segments(@section + [@section[0]])
+  [above, below] = [y - 0.001, y + 0.001].map(depth => {
+    sides.count(side => side.top() < depth < side.bottom() and side.x_at(depth) < -x) % 2 == 1
+  }) else panic("there are two depths")
+
+  (above, below)
+}
+
+// Spots that are a quarter of a millimeter apart, strictly between two distances from the axis.
+fn spots(near: F64, far: F64) -> List<F64> {
+  List.filled_by(((far - near) * 4).floor().to_int_clamped(0, 9999), at => far - F64(at) / 4 - 0.11)
+}
+
+// The depth, and the near and far ends, of each level line on the cut-open half.
+fn Drawing.inner_levels(self) -> List<(F64, F64, F64)> {
+  @reconstructed
+    .filter(line => line.role is :ring and line.points[0].x < 0)
+    .map(line => (line.points[0].y, -line.points[1].x, -line.points[0].x))
+}
+
+// A pot, and its outer and inner faces as they'd lie on its right half. Its wall either stops well
+// short of the axis, or all but reaches it.
+fn winding_pot() -> (Drawing, List<Point>, List<Point>)? {
+  wall = try samples.winding_wall(each(0..500))
+  lip = point(wall.inward_reach() + each(20.0, 0.02), -bounds(wall.surface()).low.y)
+  (whole_pot(wall, lip.x), wall.outer.map(p => p + lip), wall.inner.map(p => p + lip))
+}
+
+test "a turn that shows from outside has a level line, or is within 4 mm of one" {
+  (pot, outer, _) = winding_pot() else return
+  for turn in sharp_points(outer) {
+    in_front = spots(turn.x, F64(pot.width) / 2).map(x => pot.clay_around(x, turn.y))
+    if in_front.all(clay => not clay.0) or in_front.all(clay => not clay.1) {
+      expect pot.outer_levels().any(depth => (depth - turn.y).abs() < 4)
+    }
+  }
+}
+
+test "so does one that shows on the cut-open half, and a speck of a line won't do" {
+  (pot, _, inner) = winding_pot() else return
+  for turn in sharp_points(inner) {
+    // From the turn toward the axis: along any level edge of the section, and then in the open.
+    way = spots(0, turn.x).map(x => pot.clay_around(x, turn.y))
+    beyond = way[way.find_where(clay => clay.0 == clay.1) else way.size..]
+    open_mm = F64(beyond.find_where(clay => clay.0 or clay.1) else beyond.size) / 4
+    if open_mm > 0 {
+      expect pot.inner_levels().any(((depth, near, far)) => {
+        (depth - turn.y).abs() < 4 and (far - near >= 3 or open_mm < 3.5)
+      })
+    }
+  }
+}
+
+test "a line on the cut-open half stops at the section or the axis, and crowds no other" {
+  (pot, _, _) = winding_pot() else return
+  levels = pot.inner_levels()
+  for (depth, near, far) in levels {
+    expect spots(near, far).all(x => pot.clay_around(x, depth) != (true, true))
+    expect near == 0 or pot.clay_around(near - 0.0001, depth) != (false, false)
+    expect levels.count(other => (other.0 - depth).abs() < 4) == 1
+  }
+}
