@@ -20,6 +20,7 @@ None.
 14. A plate's file name, its heading and its rows in the index give the same number.
 15. A run never changes or removes a plate that's numbered below its first.
 16. A pot's right half reaches as far from the axis as its measured outer face does.
+17. A turn of 30° or more that's in plain view has its dashed level line, unless it's within 4 mm of another.
 
 ## Other rules
 - Spaces around a cell aren't part of it.
@@ -38,7 +39,9 @@ None.
 - A joined caption's numbers have a dot between neighbors, and take the fewest lines that the page's width allows. Beyond 25 lines they're set smaller, in the same space. The extra lines count toward whether the figure fits the page.
 - A shape that has to be reduced gets the first of 1:2, 3, 4, 5, 6, 8, 10, 15, 20 and so on at which it fits.
 - Everything but the measured section is dashed, including the whole rim line, however much of it survives.
-- A turn of 30° or more in a wall is carried to the axis as a level line. Where the outline runs along such a line, only the outline is drawn.
+- A turn is measured between points at least 3 mm before and after it, so there's none in a face's last 3 mm. The right half shows the turns that are seen from outside, and the cut-open half those of the lip and the inner face.
+- A turn's level line runs to the axis, or stops where the section is in the way, as a raised boss is. Where the outline or a level edge of the section runs along such a line, only that is drawn. So a flat floor's line starts at its break, and one that reaches the axis has none.
+- A level line within 4 mm of another on its half is left out. The rim's line is kept first, and then the bottom's. On the cut-open half, a line that's under 3 mm long gives way to a longer one.
 - The right half is closed at the bottom if the outer face ends at least 3 mm nearer the axis than where it first reaches its greatest depth, or over halfway from there to the axis.
 - A plate that's edited during a run stops it when that plate's turn comes, and is left as it is. So does a file such as Plate-001.svg, on a disk that ignores case.
 - If a run has numbers that are already below `--first`, and an edited plate in its way too, only the numbers are reported.

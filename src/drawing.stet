@@ -1,11 +1,15 @@
 // One fragment's drawing, at life size. The origin is the middle of its top edge.
-import ./geometry { Point, are_below_top, bounds, point, rounding }
+import ./geometry { Point, Segment, are_below_top, bounds, point, rounding, segments }
 import ./rim { Verdict }
-import ./silhouette { corners, innermost, mirrored, outermost }
+import ./silhouette { corners, innermost, inside_view, is_on, mirrored, outermost, turns }
 import ./wall { Wall }
 
 // Dashed lines that are closer than this would run together into a solid one when they're reduced.
 const ring_spacing_mm = 4.0
+
+// A shorter line can hardly be seen, as where a boss all but reaches the axis. So it gives way to a
+// longer one.
+const speck_mm = 3.0
 
 const min_base_mm = 3.0
 
@@ -102,8 +106,14 @@ fn reconstruct(wall: Wall, lip: Point) -> List<Line> {
   prove are_below_top(surface) and are_below_top(outer)
   axis = Line { role: :axis, points: [point(0, 0), point(0, bounds(surface).high.y)] }
 
-  var lines = rings(outside.first_items(1) + base(outer) + corners(outside))
-  lines.append(rings(mirrored(inside.first_items(1) + corners(inside))))
+  // A turn can be in view without being a corner of either silhouette, as it is at the end of one,
+  // or behind a boss. The break is left out, since it isn't a turn of the pot.
+  sharp = turns(surface[..surface.size - 1])
+  seen_outside = sharp.map(at => surface[at]).filter(p => is_on(outside, p))
+  on_lip_or_inside = sharp.filter(at => at <= wall.inner.size).map(at => surface[at])
+
+  var lines = outer_rings(outside.first_items(1) + base(outer) + corners(outside) + seen_outside)
+  lines.append(inner_rings(inside.first_items(1) + corners(inside) + on_lip_or_inside, surface))
   lines.push(Line { role: :outline, points: outside })
   lines.push(axis)
   lines
@@ -127,18 +137,50 @@ fn base(outer: [Point]) -> List<Point> {
   foot.filter(p => p.x - end.x >= min_base_mm - rounding or end.x < p.x / 2)
 }
 
-// A line from each point to the axis. Where two would crowd each other, the earlier one is kept.
-fn rings(edges: [Point]) -> List<Line> {
+// A ring from each edge to the axis. Where two would crowd each other, the earlier one is kept.
+fn outer_rings(edges: [Point]) -> List<Line> {
   claim if are_below_top(edges) {
     every line in result { are_below_top(line.points) }
   }
 
-  var kept = List<Point>()
-  for edge in edges {
-    if kept.all(other => (other.y - edge.y).abs() >= ring_spacing_mm) { kept.push(edge) }
+  spaced(edges.map(edge => Segment { start: edge, end: point(0, edge.y) }))
+    .map(ring => Line { role: :ring, points: [ring.start, ring.end] })
+}
+
+// The same on the cut-open half, where only a part of a ring may show, or none of it.
+fn inner_rings(edges: [Point], surface: [Point]) -> List<Line> {
+  claim if are_below_top(edges) {
+    every line in result { are_below_top(line.points) }
   }
 
-  kept.map(edge => Line { role: :ring, points: [edge, point(0, edge.y)] })
+  sides = segments(surface)
+  var kept = List<Segment>(), specks = List<Segment>()
+  for edge in edges {
+    // This comes first, since a scan has many edges at each turn, and each view takes a search.
+    if not has_room(edge, kept) { continue }
+
+    ring = inside_view(sides, edge) else continue
+    if ring.start.x - ring.end.x < speck_mm { specks.push(ring) } else { kept.push(ring) }
+  }
+
+  spaced(kept + specks).map(ring => Line { role: :ring, points: mirrored([ring.start, ring.end]) })
+}
+
+fn spaced(rings: [Segment]) -> List<Segment> {
+  claim every ring in result {
+    any given in rings { identical(ring, given) }
+  }
+
+  var kept = List<Segment>()
+  for ring in rings {
+    if has_room(ring.start, kept) { kept.push(ring) }
+  }
+
+  kept
+}
+
+fn has_room(edge: Point, rings: [Segment]) -> Bool {
+  rings.all(ring => (ring.start.y - edge.y).abs() >= ring_spacing_mm)
 }
 
 // The whole millimeters that cover each of the lengths.

@@ -1,5 +1,5 @@
 // What can be seen of a wall once it's turned around the pot's axis. x grows outward.
-import ./geometry { Point, Segment, are_below_top, distance, point, segments }
+import ./geometry { Point, Segment, are_below_top, distance, point, rounding, segments }
 
 // A corner turns by this much between the points this far before and after it, so that neither a
 // smooth curve nor the noise in closely spaced points counts as one.
@@ -68,24 +68,63 @@ pub fn innermost(line: [Point], bottom: F64) -> List<Point> {
 
 pub fn mirrored(line: [Point]) -> List<Point> { line.map(p => point(-p.x, p.y)) }
 
-// Where an outline turns sharply, as at a neck or a carination. The sharpest comes first.
-// A level step counts only at its end nearer the axis, so that a line from there doesn't retrace
-// it.
+// Whether it's one of the points of an outline that `outermost` gave.
+pub fn is_on(outline: [Point], p: Point) -> Bool {
+  first = outline.partition_point(other => other.y < p.y)
+  last = outline.partition_point(other => other.y <= p.y)
+  outline[first..last].has(p)
+}
+
+// The positions where a line turns sharply, as at a neck or a carination. The sharpest comes first.
+pub fn turns(line: [Point]) -> List<Int> {
+  claim every at in result { 0 <= at < line.size }
+
+  reach = corner_reach_mm - rounding
+  var found = List<(F64, Int)>()
+  for at, here in line {
+    before = line[..at].last_where(p => distance(p, here) >= reach) else continue
+    after = line[at..].first_where(p => distance(p, here) >= reach) else continue
+    turn = degrees_between(here - before, after - here)
+    if turn >= corner_degrees { found.push((turn, at)) }
+  }
+
+  found.sorted_by(((turn, _)) => -turn).map(((_, at)) => at)
+}
+
+// An outline's turns, which include the edge of whatever hides a part of the wall. A level step
+// counts only at its end nearer the axis, so that a line from there doesn't retrace it.
 pub fn corners(outline: [Point]) -> List<Point> {
   claim if are_below_top(outline) { are_below_top(result) }
 
-  var found = List<(F64, Point)>()
-  for at, here in outline {
+  turns(outline).filter_map(at => {
+    here = outline[at]
     neighbors = outline[..at].last_items(1) + outline[at + 1..].first_items(1)
-    if neighbors.any(p => p.y == here.y and p.x < here.x) { continue }
+    if neighbors.any(p => p.y == here.y and p.x < here.x) { none } else { here }
+  })
+}
 
-    before = outline[..at].last_where(p => distance(p, here) >= corner_reach_mm) else continue
-    after = outline[at..].first_where(p => distance(p, here) >= corner_reach_mm) else continue
-    turn = degrees_between(here - before, after - here)
-    if turn >= corner_degrees { found.push((turn, here)) }
+// What shows of the ring through a point of a section, when the pot is cut open. It starts beyond
+// any level side that it would retrace, and runs to the axis, or to a part of the section that's in
+// the way, such as a boss. It's none if the section hides it.
+pub fn inside_view(sides: [Segment], edge: Point) -> Segment? {
+  claim if result is some(ring) {
+    identical(ring.start.y, edge.y) and identical(ring.end.y, edge.y)
   }
 
-  found.sorted_by(((turn, _)) => -turn).map(((_, corner)) => corner)
+  touching = sides.filter(side => side.top() <= edge.y <= side.bottom())
+  var start = edge.x
+  for side in touching.filter(side => side.is_level()).sorted_by(side => -side.right()) {
+    if side.right() >= start { start = min(start, side.left()) }
+  }
+
+  // An odd number of sides beyond it means that it starts in the clay.
+  beyond = touching
+    .filter(side => edge.y < side.bottom())
+    .map(side => side.x_at(edge.y))
+    .filter(x => x < start - rounding)
+  if start <= 0 or beyond.size % 2 == 1 { return none }
+
+  Segment { start: point(start, edge.y), end: point(max(beyond.max() else 0, 0), edge.y) }
 }
 
 // How near the axis an outline gets between two depths while it's within 30° of level, if it ever
