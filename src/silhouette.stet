@@ -79,11 +79,19 @@ pub fn is_on(outline: [Point], p: Point) -> Bool {
 pub fn turns(line: [Point]) -> List<Int> {
   claim every at in result { 0 <= at < line.size }
 
+  // A point that's within reach along the line is within reach, so a scan's many are passed over.
+  var along: List<F64> = [0]
+  for segment in segments(line) {
+    along.push(along[along.size - 1] + distance(segment.start, segment.end))
+  }
+
   reach = corner_reach_mm - rounding
   var found = List<(F64, Int)>()
   for at, here in line {
-    before = line[..at].last_where(p => distance(p, here) >= reach) else continue
-    after = line[at..].first_where(p => distance(p, here) >= reach) else continue
+    near_from = along.partition_point(mm => mm <= along[at] - reach)
+    near_to = along.partition_point(mm => mm < along[at] + reach)
+    before = line[..near_from].last_where(p => distance(p, here) >= reach) else continue
+    after = line[near_to..].first_where(p => distance(p, here) >= reach) else continue
     turn = degrees_between(here - before, after - here)
     if turn >= corner_degrees { found.push((turn, at)) }
   }
