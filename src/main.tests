@@ -989,6 +989,26 @@ test "whatever was run before, a run shows each number once in the folder, or is
   })
 }
 
+test "Turkish capitals don't split a shape, though they do make another vessel" with scenarios {
+  with_tool(() => {
+    stdout = """
+      catalog  shape    plate  diameter (mm)  rim  note
+      T1       Kapaklı      1        200 ± 2  25%  vessel Vi
+      T2       Kapaklı      1        200 ± 2  25%  vessel Vi
+      T3       TESTİ        2        200 ± 3  25%
+      T4       TESTİ        2        200 ± 3  25%
+
+      """
+    write_sherds([
+      quarter_rows("T1", "Kapaklı", "Vi"),
+      quarter_rows("T2", "KAPAKLI", "Vi"),
+      quarter_rows("T3", "TESTİ", "VI"),
+      quarter_rows("T4", "Testi", "Vı"),
+    ])
+    expect run_command("finds.csv out") == CommandResult { stdout }
+  })
+}
+
 fn expect_drawn_or_refused(input: [u8]) {
   measured = fragments.parse(input.utf8_lossy()) catch _ { return }
   pages = layout.arrange(finds.examine(measured), 3).map(plate => svg.render(plate, 1))
