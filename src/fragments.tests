@@ -24,6 +24,28 @@ test "catalog numbers are kept as written, and similar ones stay apart" {
   expect parse(header + wall_rows(`"12,""b"""`))[0].catalog == `12,"b"`
 }
 
+// Each row has the ways to type one letter.
+table Letter    | forms: Str {
+  i             | "i I ı İ I\u{307} i\u{307}"
+  acute_i       | "í Í i\u{301} ı\u{301} İ\u{301}"
+  circumflex_i  | "î Î ı\u{302}"
+  s             | "s S"
+  cedilla_s     | "ş Ş"
+  z             | "z Z"
+  dotted_z      | "ż Ż z\u{307}"
+  upsilon       | "υ Υ"
+  acute_upsilon | "ύ Ύ"
+}
+
+fn Letter.typed(self) -> Text { each(@forms.words().map(form => copy form)) }
+
+test "two shapes are one just when they have the same letters, however those are typed" {
+  (a, b) = (each(Letter.all), each(Letter.all))
+  (first, second) = (a.typed().repeat(2) + "k", b.typed().repeat(2) + "K")
+  found = parse(header + wall_rows("1", first) + wall_rows("2", second))
+  expect found.map(fragment => fragment.shape) == [first, if a == b { first } else { second }]
+}
+
 test "a shape keeps its first spelling" {
   found = parse(header + wall_rows("1", "Bowl") + wall_rows("2", "BOWL"))
   expect found.map(fragment => fragment.shape) == ["Bowl", "Bowl"]
