@@ -24,7 +24,6 @@ None.
 
 ## Other rules
 - Spaces around a cell aren't part of it.
-- Shapes that differ only in case are one shape, under its first spelling.
 - A catalog number or shape can't be blank. Neither they nor a vessel's name can hold control characters, which include line separators and those that override, embed or isolate the direction of text. The invisible left-to-right and right-to-left marks are allowed. A very long one is set smaller, and never cut.
 - A vessel cell that shows nothing, such as a no-break space, is blank.
 - The rows for one part of a fragment have to be together. A second batch is refused as a number that was used twice.

@@ -61,6 +61,7 @@ The input is a UTF-8 CSV file with a row for each point, in millimeters.
 - **rim** points follow the outer edge of the lip from break to break, as seen from above, from any origin. Spread them evenly along the rim, closer together than the lost part is long. For a complete rim, go all the way round and repeat the first point.
 - **outer** and **inner** points run down each face from the lip to the break, with the fragment held as the pot stood. x grows outward and y downward, from any origin that both faces share.
 - The first outer point is on the edge that the rim points follow, which is where the diameter is taken. Give the top of a rounded lip as the first inner points. Points are joined by straight lines.
+- Shapes that differ only in case are one shape, under its first spelling. In shapes alone, i, I, ı and İ are one letter, so `Kapaklı` and `KAPAKLI` are one. Any other accent makes another shape, so `Κύλιξ` and `ΚΥΛΙΞ` are two.
 - An optional **vessel** column joins the sherds of one pot. See "Vessels" below.
 
 A file with mistakes is refused whole, with their line numbers, and the exit code is 1. It's 2 for a wrong option, a file that can't be read or written, or a number that's already on an earlier plate.

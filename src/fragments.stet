@@ -48,7 +48,7 @@ type Sheet {
   rows: ProofOnly<List<Row>> = proof_only([]),
 }
   claim are_drafts_of(@drafts, @rows)
-  claim every key, spelling in @shape_spellings { unicode.name_key(spelling) == key }
+  claim every key, spelling in @shape_spellings { shape_key(spelling) == key }
 
 // Returns one fragment for each catalog number. A file with a mistake is refused whole, since
 // skipping a fragment would leave it off the plates.
@@ -212,7 +212,7 @@ fn Sheet.add(edit self, row: Row, line: Int) {
   @previous = row
   @rows = proof_only(@rows + [row])
 
-  shape = @shape_spellings.get_or_insert(unicode.name_key(row.shape), row.shape)
+  shape = @shape_spellings.get_or_insert(shape_key(row.shape), row.shape)
   edit draft = @drafts.get_or_insert(row.catalog, Draft { line, vessel: row.vessel, shape })
   edit points = draft.parts.get_or_insert(row.part, [])
   points.push(point(row.x, row.y))
@@ -243,6 +243,13 @@ fn Sheet.add(edit self, row: Row, line: Int) {
     message = "vessel {name} is {row.shape} here, but {first.shape} on line {first.line}"
     fail Mistake { line, message }
   }
+}
+
+// Turkish pairs i with İ and ı with I, so all four are one letter. A name's key has İ as an i with
+// a combining dot.
+fn shape_key(shape: Str) -> Text {
+  key = unicode.name_key(shape)
+  if key.is_ascii() { key } else { unicode.nfd(key).replace("ı", "i").replace("i\u{307}", "i") }
 }
 
 fn membership(vessel: Text?) -> Text {
@@ -329,7 +336,7 @@ pub spec fn has_one_shape_per_vessel(fragments: [Fragment]) -> Bool {
   }
 }
 
-spec fn is_same_shape(a: Str, b: Str) -> Bool { unicode.name_key(a) == unicode.name_key(b) }
+spec fn is_same_shape(a: Str, b: Str) -> Bool { shape_key(a) == shape_key(b) }
 
 spec fn points_in(rows: [Row], catalog: Str, part: Part) -> [Point] {
   rows.filter(row => row.catalog == catalog and row.part == part).map(row => point(row.x, row.y))

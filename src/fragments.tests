@@ -51,6 +51,9 @@ test "a shape keeps its first spelling" {
   expect found.map(fragment => fragment.shape) == ["Bowl", "Bowl"]
 }
 
+expect shape_key("Gefäß") == shape_key("GEFÄSS")
+expect shape_key("Κύλιξ") != shape_key("ΚΥΛΙΞ")
+
 test "a spreadsheet's export is read" {
   text = "\u{feff}Part;X;Y;Catalog;Shape;Note\r\nouter;0;0;A;jar;sooty\r\nouter;0;30,5;A;jar;\r\n"
     + ";;;;;\r\ninner; -5,250 ;0;A ;jar;\r\ninner;-5.125;30;A;jar;\r\n"
