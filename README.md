@@ -128,15 +128,16 @@ Joined sherds make one figure, with the wall of the one whose section is tallest
 
 Three things that many of these rules rest on are only tested:
 - The measuring: fitting the circle, and working out its arc, gaps, standard error and how irregular it is.
-- The form of a drawing: that the black section is the wall that you measured, at the fitted distance from the axis, and that the outline mirrors it.
+- The form of a drawing: that the black section is the wall that you measured, at the fitted distance from the axis, that the outline mirrors it and reaches as far, and where the level lines go, including the one along the bottom.
 - The printing: the diameter, ± and share as they appear in a caption or the index, the warnings, and the last step from a plate's markup to its SVG file.
 
 Nor is it proved that a good file is accepted. The rules on which files may be replaced or removed hold even if a run crashes. The others are about runs that don't.
 
 Every fragment appears once:
-- If a file is accepted, it was read to its end and only blank rows were skipped. Each catalog number in it becomes one fragment, made from all of that number's points and no others, and in the vessel that its rows give. Turning a row's cells into labels and numbers is only tested.
+- If a file is accepted, it was read to its end and only blank rows were skipped. Each catalog number in it becomes one fragment, made from all of that number's points and no others, and in the vessel that its rows give. Turning a row's cells into labels and numbers is only tested, and so is which spellings are one shape.
 - Each fragment is placed on the plates exactly once, with its own number, vessel, shape and wall, and is judged by its own rim.
 - A plate's markup has the section of each of its figures, and the catalog number of each sherd. That it doesn't repeat a number is only tested.
+- A run succeeds only if it has tried each plate that the folder lists below its first, and found none of its sherds' numbers there. A number is reported as a repeat just when it was found. Reading the numbers from a plate, which plates are passed over, the plate that's named and the order of the lines are only tested.
 - The index has one row for each fragment, with its number, shape and plate unchanged. Setting each row on one line, in its columns, is only tested.
 
 A doubtful rim is drawn alone:
@@ -178,8 +179,8 @@ Plate numbers:
 Your files:
 - Apart from the hidden leftovers of an interrupted save, a file is replaced or removed only if it's found, just beforehand, to be an untouched plate. Telling that, by its name and the checksum at its end, is only tested. An edit that's saved in the instant after that check can still be lost.
 - A run that succeeds has saved every plate under its number, and removed the higher-numbered plates that it found. It removes no others.
-- A run that stops at the start for an edited plate has saved and removed no plate.
+- A run that stops at the start, for an edited plate or a repeated number, has saved and removed no plate.
 
 **Tested**
 
-The tests cover all that's called only tested above, and that good files are accepted. They also try crashes, failing disks, two runs at once and an edit during a run. test/season.py measures the real plates and index of some 2,700 fragments at three scales, including hooked rims, bases, lids, very long catalog numbers and mistyped rim points. test/vessels.py compares some 600 vessels with a plain model of the rules above, and measures their captions, which have up to 401 numbers. Both estimate the width of text, which depends on your fonts. A long label of characters that your fixed-width font lacks, such as Ⅷ, can be wider than its space.
+The tests cover all that's called only tested above, and that good files are accepted. They also try crashes, failing disks, two runs at once, an edit during a run, series of runs into one folder, and hundreds of walls with shoulders, feet, hooks and bosses. test/season.py measures the real plates and index of some 2,700 fragments at three scales, including hooked rims, bases, lids, very long catalog numbers and mistyped rim points. test/vessels.py compares some 600 vessels with a plain model of the rules above, and measures their captions, which have up to 401 numbers. Both estimate the width of text, which depends on your fonts. A long label of characters that your fixed-width font lacks, such as Ⅷ, can be wider than its space.

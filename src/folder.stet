@@ -15,10 +15,18 @@ pub data Repeat { catalog: Text, plate_name: Text }
 // The pages are numbered from `first`, and show the `catalogs`, which no plate below that may have.
 // Leftovers from a longer run are removed, since they too would show a fragment a second time.
 pub fn replace_plates(folder: Path, pages: [Text], catalogs: [Text], first: Int) {
-  claim if fails ForeignFile(_) {
+  claim if fails ForeignFile(_) or fails Repeats(_) {
     io.save_new never called
       and Snapshot.replace_if_unchanged never called
       and Snapshot.remove_if_unchanged never called
+      and file_changes.remove_temps never called
+  }
+
+  // It only succeeds if none of its catalog numbers was found below the first.
+  claim if succeeds {
+    any repeats_below(searched, sought, limit) returned found {
+      identical(searched, folder) and sought == catalogs and limit == first and found.is_empty()
+    }
   }
 
   claim if fails ForeignFile(file) {
@@ -128,16 +136,60 @@ fn plates_from(folder: Path, first: Int) -> List<Int> {
 
 // The catalog numbers that are on a plate below the first, each with the lowest such plate.
 fn repeats_below(folder: Path, catalogs: [Text], first: Int) -> List<Repeat> {
-  numbers =
-    io.list_names(folder).filter_map(name => plate_number(name)).filter(number => number < first)
+  // Each of the plates that the folder lists below the first is tried.
+  claim if succeeds {
+    any io.list_names(listed) returned names {
+      identical(listed, folder) and every number in names.filter_map(name => plate_number(name)) {
+        if number < first { was_tried(plate_path(folder, number)) }
+      }
+    }
+  }
+
+  // A catalog number is a repeat just when one of them shows it.
+  claim if succeeds {
+    every repeat in result { catalogs.has(repeat.catalog) and was_found(repeat.catalog) }
+  }
+
+  claim if succeeds {
+    every catalog in catalogs {
+      if was_found(catalog) {
+        any repeat in result { repeat.catalog == catalog }
+      }
+    }
+  }
+
+  numbers = io.list_names(folder).filter_map(name => plate_number(name)).sorted()
   var lowest = Map<Text, Int>()
-  for number in numbers.sorted() {
+  for at, number in numbers {
+    invariant every done in numbers[..at] {
+      if done < first { was_tried(plate_path(folder, done)) }
+    }
+
+    invariant every catalog: Text { lowest.has(catalog) == was_found(catalog) }
+
+    if number >= first { continue }
     shown = catalogs_at(plate_path(folder, number)) catch io.Error(_) { continue }
-    for catalog in shown { _ = lowest.get_or_insert(catalog, number) }
+    spec earlier = lowest
+    for seen, catalog in shown {
+      invariant every other: Text {
+        lowest.has(other) == (earlier.has(other) or shown[..seen].has(other))
+      }
+
+      _ = lowest.get_or_insert(catalog, number)
+    }
   }
 
   catalogs.filter_map(catalog => lowest.get(catalog)
     .map(number => Repeat { catalog, plate_name: plate_name(number) }))
+}
+
+spec fn was_tried(path: Path) -> Bool {
+  (any catalogs_at(tried) returned _ { identical(tried, path) })
+    or any catalogs_at(tried) failed { identical(tried, path) }
+}
+
+spec fn was_found(catalog: Str) -> Bool {
+  any catalogs_at(_) returned shown { shown.has(catalog) }
 }
 
 // Only an untouched plate has any. The kind is checked first, since reading a pipe might never end.

@@ -56,6 +56,15 @@ fn run(options: Options) {
       }
   }
 
+  // The number of every sherd on them is looked for on the plates below the first.
+  claim before folder.replace_plates(_, _, catalogs, _) {
+    any layout.arrange(_, _) returned plates {
+      every figure in layout.figures_on(plates) {
+        every sherd in figure.group.sherds { catalogs.has(sherd.catalog) }
+      }
+    }
+  }
+
   // A run that succeeds has saved them, and printed their index with the same numbers.
   claim if succeeds { folder.replace_plates returned _ }
   claim if succeeds {

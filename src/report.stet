@@ -37,13 +37,39 @@ pub fn index(plates: [Plate], first: Size) -> Text {
 }
 
 pub fn catalogs_in_order(plates: [Plate]) -> List<Text> {
+  claim every figure in layout.figures_on(plates) {
+    every sherd in figure.group.sherds { result.has(sherd.catalog) }
+  }
+
   keyed = plates.flat_map(plate => {
     plate.cells.flat_map(cell => {
       cell.figure.group.sherds.map(sherd => (sherd.index_key(), sherd.catalog))
     })
   })
 
-  keyed.sorted().map(((_, catalog)) => catalog)
+  prove every plate in plates {
+    every cell in plate.cells {
+      every sherd in cell.figure.group.sherds {
+        any entry in keyed { entry.1 == sherd.catalog }
+      }
+    }
+  }
+
+  spec unsorted = keyed
+  sorted = keyed.sorted()
+  prove every entry in unsorted {
+    any other in sorted { other.1 == entry.1 }
+  }
+
+  catalogs = sorted.map(entry => entry.1)
+  prove every entry in unsorted { catalogs.has(entry.1) }
+  prove every figure in layout.figures_on(plates) {
+    any plate in plates {
+      any cell in plate.cells { identical(cell.figure, figure) }
+    }
+  }
+
+  catalogs
 }
 
 fn entries_on(plate: Plate, number: Int) -> List<Entry> {
