@@ -57,9 +57,6 @@ pub fn catalogs_in_order(plates: [Plate]) -> List<Text> {
 
   spec unsorted = keyed
   sorted = keyed.sorted()
-  prove every entry in unsorted {
-    any other in sorted { other.1 == entry.1 }
-  }
 
   catalogs = sorted.map(entry => entry.1)
   prove every entry in unsorted { catalogs.has(entry.1) }
