@@ -136,6 +136,12 @@ test "a base that's narrower than 3 mm is closed if most of it survives" {
   expect whole_pot(cone, 50).outer_levels() == [0, 60]
 }
 
+test "a flat bottom has its line, even if the wall rises from it and curls back" {
+  outer = path([(0, 0), (-10, 30), (-50, 40), (-60, 40), (-40, 20)])
+  inner = path([(-4, 0), (-13, 27), (-50, 37), (-53, 37), (-37, 22)])
+  expect whole_pot(Wall(outer, inner), 100).outer_levels() == [0, 40, 30]
+}
+
 test "rounding along an upright wall doesn't add a millimeter to the width" {
   depth = F64(each(20..60))
   wall = Wall(path([(0, 0), (0, depth)]), path([(-5, 0), (-5, 7), (-5, depth)]))
