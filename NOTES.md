@@ -41,6 +41,6 @@ None.
 - A turn is measured between points at least 3 mm before and after it, so there's none in a face's last 3 mm. The right half shows the turns that are seen from outside, and the cut-open half those of the lip and the inner face.
 - A turn's level line runs to the axis, or stops where the section is in the way, as a raised boss is. Where the outline or a level edge of the section runs along such a line, only that is drawn. So a flat floor's line starts at its break, and one that reaches the axis has none.
 - A level line within 4 mm of another on its half is left out. The rim's line is kept first, and then the bottom's. On the cut-open half, a line that's under 3 mm long gives way to a longer one.
-- The right half is closed at the bottom if the outer face ends at least 3 mm nearer the axis than where it first reaches its greatest depth, or over halfway from there to the axis.
+- The right half is closed at the bottom if the outer face ends, or leaves its greatest depth, at least 3 mm nearer the axis than where it first reached that depth. Ending over halfway from there to the axis is enough too. Otherwise it's open, unless a turn has its line there.
 - A plate that's edited during a run stops it when that plate's turn comes, and is left as it is. So does a file such as Plate-001.svg, on a disk that ignores case.
 - If a run has numbers that are already below `--first`, and an edited plate in its way too, only the numbers are reported.

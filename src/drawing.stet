@@ -133,8 +133,9 @@ fn base(outer: [Point]) -> List<Point> {
 
   bottom = bounds(outer).high.y
   end = outer[outer.size - 1]
-  foot = outer.filter(p => p.y == bottom).first_items(1)
-  foot.filter(p => p.x - end.x >= min_base_mm - rounding or end.x < p.x / 2)
+  lowest = outer.filter(p => p.y == bottom)
+  nearest = min(end.x, lowest[lowest.size - 1].x)
+  lowest.first_items(1).filter(p => p.x - nearest >= min_base_mm - rounding or end.x < p.x / 2)
 }
 
 // A ring from each edge to the axis. Where two would crowd each other, the earlier one is kept.
