@@ -113,15 +113,33 @@ The first reason that applies is given, and the exit code stays 0. A sherd that 
 Joined sherds make one figure, with the wall of the one whose section is tallest, or the first in the index if they tie. The figure goes by that sherd's number. Its caption gives that number, the others in the index's order, the vessel's name, and then D and the sum of the shares. It takes more lines as it needs them.
 
 ## Limits
-- A sherd of another pot can be joined unnoticed if its diameter is similar or uncertain.
-- The widest gap is taken to be the lost part, in whatever order the points are listed. So five even points over 92% of a rim give 77%.
+Most of these happen with no warning, so check the index and the plates.
+
+**Labels**
 - Catalog numbers are compared exactly, even if they look alike. `7`, `007`, `a1` and `A1` are four fragments. A no-break space after a number, or another way of encoding `é`, makes another.
+- Sorting the sheet can merge two fragments that share a number. Their rows are then together, so they're read as one fragment's.
+- A doubled or no-break space inside a shape's name makes another shape.
+- `-` in the vessel column is a name like any other, so sherds that are marked with it can be joined.
+- The vessel column has to be headed `vessel`. One with a heading such as `vessel no` is ignored, and then nothing is joined.
+
+**Rims and vessels**
+- The widest gap is taken to be the lost part, in whatever order the points are listed. So five even points over 92% of a rim give 77%.
+- A mistyped rim point that lands near the other points can pass unnoticed. Along the rim, near can be as far off as the sherd is long.
+- A sherd of another pot can be joined unnoticed if its diameter is similar or uncertain.
 - A run doesn't join a vessel's sherds from two files.
+
+**Drawings**
+- A wall that's measured with x inward and y upward is drawn upside down.
+- The break is taken to be the straight line between the ends of the two faces. So if one face is much longer than the other, part of the pot's hollow can be filled with black.
+- Noise of 0.2 mm or more in a scanned wall can be drawn as turns, each with a level line. So can the break of a shoulder that rises from the neck.
+- Lines keep their widths at every scale, so very fine detail can run together and hide its dashes. That can happen to a flange that's under 0.35 mm thick on paper, or to level lines beyond 1:20.
+
+**The folder**
 - An untouched plate that this command made counts as the folder's own, even if it was renamed or copied in from another folder.
 - Plates go by their names. If one below `--first` is only a symbolic link to a later plate, the link is kept, and counts as showing that plate's numbers. But the later plate is still replaced or removed, and what replaces it shows under both names.
+- A plate below `--first` that links to a file outside the folder is passed over, with a notice, so its numbers aren't checked.
+- A symbolic link among the plates to be replaced can stop a run partway. Remove the link, and run it again.
 - An interrupted run is mended by running it again. Each plate is saved whole, but until then old and new plates may be mixed, with a fragment on none or on two.
-- Lines keep their widths at every scale, so very fine detail can run together and hide its dashes. That can happen to a flange that's under 0.35 mm thick on paper, or to level lines beyond 1:20.
-- There's no stricter rule for a slip that lands near the other points, so one can still pass. Along the rim, near can be as far off as the sherd is long.
 
 ## What's proved, and what's tested
 **Proved**
