@@ -2,22 +2,14 @@
 """Runs the built program on a large season's finds, and measures the plates as a reader would."""
 import collections
 import csv
-import glob
 import itertools
 import math
-import os
 import random
 import re
-import subprocess
-import unicodedata
-from xml.etree import ElementTree
 
-SVG = "{http://www.w3.org/2000/svg}"
+from reading import MONOSPACE, SERIF, SVG, columns, draw_finds, named, origin, points, saved_plates
+
 Pot = collections.namedtuple("Pot", "shape radius degrees outer inner has_slip", defaults=[False])
-
-# The width of a character as a fraction of the font size. DejaVu Sans Mono's is 0.602, and a note
-# in Liberation Serif averages under 0.5.
-MONOSPACE, SERIF = 0.603, 0.55
 
 
 def smooth(depth, steps=20):
@@ -80,14 +72,6 @@ with open("finds.csv", "w", newline="", encoding="utf-8") as file:
             rows.writerow([catalog, pot.shape, "rim", x, y])
         rows.writerows([catalog, pot.shape, "outer", x, y] for x, y in pot.outer)
         rows.writerows([catalog, pot.shape, "inner", x, y] for x, y in pot.inner)
-
-
-def named(element, name):
-    return element.findall(f".//*[@class='{name}']")
-
-
-def points(element):
-    return [tuple(map(float, pair.split(","))) for pair in element.get("points", "").split()]
 
 
 def is_alone(pot):
@@ -159,7 +143,7 @@ def check_figure(figure, pot, scale):
 
 def box(figure):
     """What the drawing and both lines of its caption cover on the page."""
-    middle, top = map(float, re.fullmatch(r"translate\((.*)\)", figure.get("transform"))[1].split())
+    middle, top = origin(figure)
     xs, ys = zip(*(p for child in figure for p in points(child)))
     [label], [note] = named(figure, "catalog"), named(figure, "note")
     assert label.get("text-anchor") == note.get("text-anchor") == "middle"
@@ -167,8 +151,7 @@ def box(figure):
     size = float(label.get("font-size"))
     assert 0 < size and max(ys) < float(label.get("y")) - size
     assert float(label.get("y")) < float(note.get("y")) - 2.9
-    columns = sum(2 if unicodedata.east_asian_width(c) == "W" else 1 for c in label.text)
-    half = max(columns * size * MONOSPACE, len("".join(note.itertext())) * 2.9 * SERIF) / 2
+    half = max(columns(label.text) * size * MONOSPACE, len("".join(note.itertext())) * 2.9 * SERIF) / 2
     left, right = middle + min(*xs, -half), middle + max(*xs, half)
     return left, top + min(ys), right, top + float(note.get("y")) + 1
 
@@ -197,19 +180,16 @@ def check_plate(plate, scale):
 
 
 def check_run(wanted, options):
-    command = [os.environ["PROGRAM"], "finds.csv", "out", *options]
-    run = subprocess.run(command, check=True, capture_output=True, encoding="utf-8")
+    run = draw_finds(*options)
     scales = {
         shape: expected_scale([pot for pot in pots.values() if pot.shape == shape], wanted)
         for shape in {pot.shape for pot in pots.values()}
     }
 
     drawn = []
-    for path in glob.glob("out/*.svg"):
-        plate = ElementTree.parse(path).getroot()
+    for number, plate in saved_plates():
         shape = named(plate, "shape")[0].text
         check_plate(plate, scales[shape])
-        number = str(int(path[len("out/plate-"):-len(".svg")]))
         assert f"Plate {number}" in plate.itertext()
         drawn += [(label.text, shape, number) for label in named(plate, "catalog")]
     assert sorted(catalog for catalog, _, _ in drawn) == sorted(pots)

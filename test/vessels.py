@@ -2,19 +2,14 @@
 """Runs the built program on many vessels, and compares what it makes with a plain model's."""
 import collections
 import csv
-import glob
 import itertools
 import math
-import os
 import random
 import re
 import statistics
-import subprocess
-import unicodedata
-from xml.etree import ElementTree
 
-SVG = "{http://www.w3.org/2000/svg}"
-MONOSPACE, SERIF = 0.603, 0.55
+from reading import MONOSPACE, SERIF, SVG, columns, draw_finds, named, origin, points, saved_plates
+
 EVEN, GAPPED = [step / 6 for step in range(7)], [0, 0.1, 0.2, 0.3, 1]
 
 # The rim's points are at `steps` along an exact arc of diameter d.
@@ -109,26 +104,17 @@ def write_finds(with_vessels):
 def run(with_vessels):
     """The rest of each catalog number's row in the index, in its order, and the warnings."""
     write_finds(with_vessels)
-    command = [os.environ["PROGRAM"], "finds.csv", "out"]
-    done = subprocess.run(command, check=True, capture_output=True, encoding="utf-8")
+    done = draw_finds()
     rows = [re.split(" {2,}", line) for line in done.stdout.splitlines()[1:]]
     assert len(rows) == sum(map(len, vessels.values()))
     return {row[0]: row[2:] for row in rows}, done.stderr.splitlines()
 
 
-def named(element, name):
-    return element.findall(f".//*[@class='{name}']")
-
-
-def points(element):
-    return [tuple(map(float, pair.split(","))) for pair in element.get("points", "").split()]
-
-
 def text_box(text):
     assert text.get("text-anchor") == "middle"
     x, y, size = float(text.get("x", 0)), float(text.get("y")), float(text.get("font-size", 2.9))
-    columns = sum(1 + (unicodedata.east_asian_width(c) == "W") for c in "".join(text.itertext()))
-    half = columns * size * (MONOSPACE if text.get("font-family") == "monospace" else SERIF) / 2
+    advance = MONOSPACE if text.get("font-family") == "monospace" else SERIF
+    half = columns("".join(text.itertext())) * size * advance / 2
     assert size >= 1.7
     return x - half, y - 0.9 * size, x + half, y + 0.25 * size
 
@@ -141,7 +127,7 @@ def check_apart(boxes):
 
 def box(figure):
     """What a figure covers on the page, once its parts are found to be in order and apart."""
-    middle, top = map(float, re.fullmatch(r"translate\((.*)\)", figure.get("transform"))[1].split())
+    middle, top = origin(figure)
     xs, ys = zip(*(p for child in figure for p in points(child)))
     parts = [(min(xs), min(ys), max(xs), max(ys)), *map(text_box, figure.findall(SVG + "text"))]
     check_apart(parts)
@@ -200,9 +186,7 @@ assert warnings == [
 ]
 
 captioned = []
-for path in glob.glob("out/*.svg"):
-    plate = ElementTree.parse(path).getroot()
-    number = str(int(path[len("out/plate-"):-len(".svg")]))
+for number, plate in saved_plates():
     for figure in named(plate, "fragment"):
         catalogs = [label.text for label in named(figure, "catalog")]
         captioned += [(catalog, number) for catalog in catalogs]
