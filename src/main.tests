@@ -4,12 +4,11 @@ import sim
 import server/scenarios {
   CommandResult, check_concurrent, read_file, remove_file, run_command, write_file,
 }
-import ./samples { arc, fragment_rows, header }
+import ./samples { Sherd, arc, csv_of, header }
 
-const two_shapes =
-  header + fragment_rows("A10", "jar", 60, 10) + fragment_rows("A9", "bowl", 100, 90)
-
-const one_shape = header + fragment_rows("A10", "jar", 60, 10)
+const short_jar = Sherd { catalog: "A10", shape: "jar", rim: arc(60, 10) }
+const one_shape = csv_of([short_jar])
+const two_shapes = csv_of([short_jar, Sherd { catalog: "A9", rim: arc(100, 90) }])
 
 fn with_tool(scene: fn()) {
   scenarios.run(
@@ -357,7 +356,7 @@ test "of the fragments that need a scale, the warning names the first in the ind
 test "a warning gives a catalog number as it was written" with scenarios {
   with_tool(() => {
     catalog = each("ב\u{200f}12-3", "Π 12/β", "陶".repeat(400))
-    write_file("finds.csv", header + fragment_rows(catalog, "bowl", 300, 90))
+    write_file("finds.csv", csv_of([Sherd { catalog, rim: arc(300, 90) }]))
     expect run_command("finds.csv out").stderr
       == "plates: bowl is drawn at 1:4 to fit {catalog} on the page\n"
   })

@@ -1,12 +1,14 @@
 import ./fragments
-import ./samples { arc, cylinder, fragment_rows, header, in_vessel, vessel_header, wall_rows }
+import ./samples { Sherd, arc, csv_of, cylinder, header, quoted, wall_rows }
 import ./svg
+
+fn plates_of(sherds: [Sherd]) -> List<Plate> {
+  layout.arrange(finds.examine(fragments.parse(csv_of(sherds))), 3)
+}
 
 // The index's line for a fragment with this number, or none if the number is refused.
 fn listed(catalog: Str) -> Text? {
-  measured = fragments.parse(header + wall_rows(`"` + catalog.replace(`"`, `""`) + `"`)) catch _ {
-    return none
-  }
+  measured = fragments.parse(header + wall_rows(quoted(catalog))) catch _ { return none }
 
   index(layout.arrange(finds.examine(measured), 3), 1).lines()[1]
 }
@@ -42,31 +44,30 @@ test "the columns line up, whatever the width of a character" {
 test "a caption gives the same diameter and share as the index" {
   for quarters in 400..800 {
     // Some shares are halfway between two percents, as some diameters are between millimeters.
-    rows = fragment_rows("1", "jar", F64(quarters) / 8, 1.8 * F64(50 + quarters % 7))
-    plates = layout.arrange(finds.examine(fragments.parse(header + rows)), 3)
+    rim = arc(F64(quarters) / 8, 1.8 * F64(50 + quarters % 7))
+    plates = plates_of([Sherd { catalog: "1", rim }])
     [_, _, _, mm, _, _, share] =
       index(plates, 1).lines()[1].words().list() else panic("it's reliable")
     expect svg.render(plates[0], 1).contains(">Ø {mm[..2]}.{mm[2..]} cm · {share}<")
   }
 }
 
-fn plates_of_vessel(rows: Str) -> List<Plate> {
-  layout.arrange(finds.examine(fragments.parse(vessel_header + in_vessel("V", rows))), 3)
-}
-
 test "joining doesn't change the order of numbers that sort alike" {
-  tallest = fragment_rows("007", "jar", 100, 90).replace(",30\n", ",40\n")
-  plates = plates_of_vessel(
-    fragment_rows("07", "jar", 100, 22) + fragment_rows("7", "jar", 100, 90) + tallest
-  )
+  plates = plates_of([
+    Sherd { catalog: "07", vessel: "V", rim: arc(100, 22) },
+    Sherd { catalog: "7", vessel: "V", rim: arc(100, 90) },
+    Sherd { catalog: "007", vessel: "V", rim: arc(100, 90), depth: 40 },
+  ])
   expect index(plates, 1).lines()[1..].map(line => line.cut(' ').0) == ["7", "007", "07"]
   expect plates[0].cells[0].figure.caption.numbers == [["007", "7", "07"]]
 }
 
 test "no share is over 100%, even if a sherd is joined to a complete rim" {
   round = arc(100, 315, 8)
-  complete = (round + [round[0]]).map(p => "1,jar,rim,{p.x},{p.y}\n").join("")
-  plates = plates_of_vessel(complete + wall_rows("1") + fragment_rows("2", "jar", 85, 19))
+  plates = plates_of([
+    Sherd { catalog: "1", vessel: "V", rim: round + [round[0]] },
+    Sherd { catalog: "2", vessel: "V", rim: arc(85, 19) },
+  ])
   expect index(plates, 1).lines()[1].ends_with(" 100%  vessel V")
   expect svg.render(plates[0], 1).contains("· 100%<")
 }

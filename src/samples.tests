@@ -48,31 +48,54 @@ pub fn winding_wall(seed: Int) -> Wall? {
 }
 
 pub const header = "catalog,shape,part,x,y\n"
+pub const vessel_header = "vessel," + header
 
-// The CSV rows for an upright wall, 5 mm thick and 30 mm deep.
-pub fn wall_rows(catalog: Str, shape: Str = "jar") -> Text {
-  ["outer,0,0", "outer,0,30", "inner,-5,0", "inner,-5,30"]
-    .map(rest => "{catalog},{shape},{rest}\n")
-    .join("")
+// A fragment as the registrar would enter it. Its wall is straight, and 5 mm thick.
+pub data Sherd {
+  catalog: Text,
+  shape: Text = "bowl",
+  vessel: Text = "",
+  rim: List<Point> = [],
+  depth: Int = 30,
+  lean: Int = 5,  // how much nearer the axis the wall ends than it starts
 }
 
-// The same wall below an exact arc of rim.
-pub fn fragment_rows(catalog: Str, shape: Str, radius: F64, degrees: F64) -> Text {
-  arc(radius, degrees).map(p => "{catalog},{shape},rim,{p.x},{p.y}\n").join("")
-    + wall_rows(catalog, shape)
+// Its rows below `header`, which has no column for the vessel.
+pub fn Sherd.rows(self) -> Text {
+  wall: List<Text> = [
+    "outer,0,0",
+    "outer,{-@lean},{@depth}",
+    "inner,-5,0",
+    "inner,{-@lean - 5},{@depth}",
+  ]
+  (@rim.map(p => "rim,{p.x},{p.y}") + wall).map(rest => "{@catalog},{@shape},{rest}\n").join("")
+}
+
+// The file only has a column for the vessel if some sherd is in one.
+pub fn csv_of(sherds: [Sherd]) -> Text {
+  if sherds.all(sherd => sherd.vessel.is_empty()) {
+    header + sherds.map(sherd => sherd.rows()).join("")
+  } else {
+    vessel_header + sherds.map(sherd => in_vessel(sherd.vessel, sherd.rows())).join("")
+  }
+}
+
+// The rows for an upright wall with no rim.
+pub fn wall_rows(catalog: Str, shape: Str = "jar") -> Text {
+  Sherd { catalog, shape, lean: 0 }.rows()
+}
+
+pub fn quoted(cell: Str) -> Text { `"` + cell.replace(`"`, `""`) + `"` }
+
+// Puts a cell for the vessel before each of the rows.
+pub fn in_vessel(vessel: Str, rows: Str) -> Text {
+  rows.lines().map(row => "{vessel},{row}\n").join("")
 }
 
 // A pot with an upright wall. The rim is a hair small, so that its width rounds up to the diameter.
 pub fn cylinder(catalog: Str, shape: Str, diameter: Int, depth: Int, degrees: F64 = 90) -> Find {
   wall = Wall(path([(0, 0), (0, F64(depth))]), path([(-5, 0), (-5, F64(depth))]))
   Find { catalog, shape, wall, verdict: rim.assess(arc(F64(diameter) / 2 - 0.001, degrees), 5) }
-}
-
-pub const vessel_header = "vessel," + header
-
-// Puts a cell for the vessel before each of the rows.
-pub fn in_vessel(vessel: Str, rows: Str) -> Text {
-  rows.lines().map(row => "{vessel},{row}\n").join("")
 }
 
 // A sherd of such a pot, in a vessel.
