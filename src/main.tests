@@ -5,28 +5,7 @@ import server/scenarios {
   CommandResult, check_concurrent, read_file, remove_file, run_command, write_file,
 }
 import ./samples { Sherd, arc, csv_of, header }
-
-const short_jar = Sherd { catalog: "A10", shape: "jar", rim: arc(60, 10) }
-const one_shape = csv_of([short_jar])
-const two_shapes = csv_of([short_jar, Sherd { catalog: "A9", rim: arc(100, 90) }])
-
-fn with_tool(scene: fn()) {
-  scenarios.run(
-    main,
-    autostart: false,
-    files: [("two.csv", two_shapes), ("one.csv", one_shape)],
-    scene,
-  )
-}
-
-fn saved_plates(first: Int = 1) -> List<Text> {
-  var pages = List<Text>()
-  while read_file("out/plate-{(first + pages.size).zero_pad(3)}.svg") is some(page) {
-    pages.push(page)
-  }
-
-  pages
-}
+import ./scenes/tool { one_shape, saved_plates, two_shapes, with_tool }
 
 test "the index says which plate has each fragment" with scenarios {
   with_tool(() => {
@@ -132,186 +111,15 @@ test "of two runs at once with the same number, only one gets it into the folder
   })
 }
 
-// The rim points of 11% of a 200 mm pot.
-const sherd = "100,0 99.6,8.7 98.5,17.4 96.6,25.9 94,34.2 90.6,42.3 86.6,50 81.9,57.4 76.6,64.3"
-
 fn typed_rows(catalog: Str, rim_points: Str, shape: Str = "bowl") -> Text {
   wall: List<Text> = ["outer,0,0", "outer,-5,20", "inner,-6,0", "inner,-11,20"]
   rows = rim_points.words().map(pair => "rim,{pair}") + wall
   rows.map(rest => "{catalog},{shape},{rest}\n").join("")
 }
 
-// The run also has to succeed with no warning.
-fn expect_index(rows: [Text], stdout: Str) {
-  write_file("finds.csv", header + rows.join(""))
-  expect run_command("finds.csv out") == CommandResult { stdout }
-}
-
-test "a mistyped rim point gives a lone section, and leaves the scale alone" with scenarios {
-  with_tool(() => {
-    index = """
-      catalog  shape  plate  diameter (mm)  rim  note
-      101      bowl       1              -    -  section only: gap in rim points
-      102      bowl       1       200 ± 12  11%
-
-      """
-    mistyped = each(
-      sherd.replace("94,", "940,"),
-      sherd.replace("76.6,", "766,"),
-      sherd.replace("94,", "-94,"),
-      sherd.replace("94,", "-94,").replace("96.6,", "-96.6,"),
-    )
-    expect_index([typed_rows("101", mistyped), typed_rows("102", sherd)], index)
-    pages = saved_plates()
-    expect pages.map(page => page.count(">101<")) == [1]
-    expect pages[0].contains(">gap in rim points<") and pages[0].contains(">1:3<")
-    expect pages[0].count(`class="outline"`) == 1
-  })
-}
-
-test "a gap may take just under half of the arc, but not just over" with scenarios {
-  index = """
-    catalog  shape  plate  diameter (mm)  rim  note
-    106      bowl       1        200 ± 3  25%
-    107      bowl       1              -    -  section only: gap in rim points
-
-    """
-  rows = [
-    typed_rows("106", "100,0 96.6,25.9 86.6,50 68.2,73.1 0,100"),
-    typed_rows("107", "100,0 96.6,25.9 86.6,50 73.1,68.2 0,100"),
-  ]
-  with_tool(() => expect_index(rows, index))
-}
-
-test "neither a complete rim nor points out of order make a gap" with scenarios {
-  index = """
-    catalog  shape  plate  diameter (mm)   rim  note
-    108      jar        1        120 ± 1  100%
-    109      jar        1       200 ± 12   11%
-
-    """
-  complete = "60,0 42.4,42.4 0,60 -42.4,42.4 -60,0 -42.4,-42.4 0,-60 42.4,-42.4 60,0"
-  shuffled = "100,0 76.6,64.3 94,34.2 98.5,17.4 86.6,50 99.6,8.7 96.6,25.9 90.6,42.3 81.9,57.4"
-  rows = [typed_rows("108", complete, "jar"), typed_rows("109", shuffled, "jar")]
-  with_tool(() => expect_index(rows, index))
-}
-
-test "a rim with a gap and another fault is listed under the other" with scenarios {
-  index = """
-    catalog  shape  plate  diameter (mm)  rim  note
-    110      bowl       1              -    -  section only: rim irregular
-    111      bowl       1              -    -  section only: rim too short
-    112      bowl       1              -    -  section only: too few rim points
-
-    """
-  rows = [
-    typed_rows("110", sherd.replace("94,", "9.4,")),
-    typed_rows("111", "400,0 399.8,14 399,27.9 397.8,41.8 384.5,110.3"),
-    typed_rows("112", "100,0 98.5,17.4 94,34.2 0,100"),
-  ]
-  with_tool(() => expect_index(rows, index))
-}
-
-test "the plate and the index round a diameter of 124.5 mm the same way" with scenarios {
-  with_tool(() => {
-    index = """
-      catalog  shape  plate  diameter (mm)  rim  note
-      113      bowl       1        125 ± 1  50%
-
-      """
-    expect_index(
-      [typed_rows("113", "62.25,0 49.8,37.35 37.35,49.8 0,62.25 -37.35,49.8 -62.25,0")],
-      index,
-    )
-    expect saved_plates()[0].contains("Ø 12.5 cm")
-  })
-}
-
-test "half a rim isn't whole because its points end where they began" with scenarios {
-  with_tool(() => {
-    index = """
-      catalog  shape  plate  diameter (mm)  rim  note
-      201      bowl       1        200 ± 1  51%
-      202      bowl       1        200 ± 1  51%
-      203      bowl       1        200 ± 1  83%
-
-      """
-    half = "100,0 92,39.3 69.2,72.2 35.2,93.6 -4.4,99.9 -43.2,90.2 -75.2,65.9 -95,31.1 -99.6,-8.7"
-    most = "100,0 90.6,42.3 64.3,76.6 25.9,96.6 -17.4,98.5 -57.4,81.9 -86.6,50 -99.6,8.7"
-      + " -94,-34.2 -70.7,-70.7 -34.2,-94 8.7,-99.6 50,-86.6"
-    expect_index(
-      [
-        typed_rows("201", "{half} 100,0"),
-        typed_rows("202", half),
-        typed_rows("203", "{most} 100,0"),
-      ],
-      index,
-    )
-    expect saved_plates().map(page => (page.count("· 51%<"), page.count("· 100%<"))) == [(2, 0)]
-  })
-}
-
-test "a complete rim's widest gap may be just under twice the next, but not over" with scenarios {
-  index = """
-    catalog  shape  plate  diameter (mm)   rim  note
-    204      bowl       1        120 ± 1  100%
-    205      bowl       1        120 ± 1   77%
-    206      bowl       1        120 ± 1   75%
-    207      bowl       1        120 ± 1   92%
-
-    """
-  every_40_degrees = "60,0 46,38.6 10.4,59.1 -30,52 -56.4,20.5 -56.4,-20.5 -30,-52"
-  every_30_degrees = "60,0 52,30 30,52 0,60 -30,52 -52,30 -60,0 -52,-30 -30,-52 0,-60 30,-52 52,-30"
-  rows = [
-    typed_rows("204", "{every_40_degrees} -8.4,-59.4 14.5,-58.2 60,0"),
-    typed_rows("205", "{every_40_degrees} -12.5,-58.7 6.3,-59.7 60,0"),
-    typed_rows("206", every_30_degrees.replace(" 0,60 -30,52", "") + " 60,0"),
-    typed_rows("207", every_30_degrees),
-  ]
-  with_tool(() => expect_index(rows, index))
-}
-
-// Two straight edges that meet at an angle, with a point every so many millimeters.
-fn corner(spacing: Int) -> Text {
-  List
-    .filled_by(40 / spacing + 1, at => F64(at * spacing - 20))
-    .map(x => "{x},{x.abs() / 4}")
-    .join(" ")
-}
-
-test "more points don't turn a corner into a round pot" with scenarios {
-  index = """
-    catalog  shape  plate  diameter (mm)  rim  note
-    208      bowl       1              -    -  section only: diameter uncertain
-    209      bowl       1              -    -  section only: diameter uncertain
-
-    """
-  with_tool(() => expect_index([typed_rows("208", corner(5)), typed_rows("209", corner(1))], index))
-}
-
 // Even points on a round pot, to a tenth of a millimeter.
 fn scan(degrees: F64, count: Int, radius: F64 = 100) -> Text {
   arc(radius, degrees, count).map(p => "{p.x.to_fixed(1)},{p.y.to_fixed(1)}").join(" ")
-}
-
-test "a scan gets credit for a dozen points, and a repeated point counts once" with scenarios {
-  index = """
-    catalog  shape  plate  diameter (mm)  rim  note
-    210      bowl       1        200 ± 9  13%
-    211      bowl       1        200 ± 9  13%
-    212      bowl       1       200 ± 10  13%
-    213      bowl       1              -    -  section only: diameter uncertain
-    214      bowl       1              -    -  section only: diameter uncertain
-
-    """
-  rows = [
-    typed_rows("210", scan(46, 12)),
-    typed_rows("211", scan(46, 12).words().map(pair => "{pair} ".repeat(4)).join("")),
-    typed_rows("212", scan(46, 48)),
-    typed_rows("213", scan(25, 12)),
-    typed_rows("214", scan(25, 48)),
-  ]
-  with_tool(() => expect_index(rows, index))
 }
 
 test "the warning names the fragment whose mistyped depth shrank its shape" with scenarios {

@@ -7,10 +7,33 @@ import ./wall { Wall }
 
 // Evenly spaced points on an arc around the origin.
 pub fn arc(radius: F64, degrees: F64, count: Int = 9, start: F64 = 0) -> List<Point> {
-  List.filled_by(count, at => {
-    angle = (start + degrees * F64(at) / F64(count - 1)).to_radians()
-    point(radius * angle.cos(), radius * angle.sin())
-  })
+  List.filled_by(count, at => on_circle(radius, start + degrees * F64(at) / F64(count - 1)))
+}
+
+// Even points on so many degrees of a pot's rim, as they'd be typed with this many decimal places.
+pub fn even_rim(
+  diameter: F64,
+  degrees: F64,
+  count: Int = 7,
+  start: F64 = 0,
+  places: Int = 2,
+) -> List<Point> {
+  rounded(arc(diameter / 2, degrees, count, start), places)
+}
+
+// Points at these angles in degrees, to a tenth of a millimeter.
+pub fn rim_at(diameter: F64, angles: [F64]) -> List<Point> {
+  rounded(angles.map(degrees => on_circle(diameter / 2, degrees)), 1)
+}
+
+fn on_circle(radius: F64, degrees: F64) -> Point {
+  angle = degrees.to_radians()
+  point(radius * angle.cos(), radius * angle.sin())
+}
+
+fn rounded(points: [Point], places: Int) -> List<Point> {
+  steps = F64(10.pow(places))
+  points.map(p => p.map(mm => (mm * steps).round() / steps))
 }
 
 // Moves each coordinate by up to `mm` either way.
