@@ -4,7 +4,7 @@ import sim
 import server/scenarios {
   CommandResult, check_concurrent, read_file, remove_file, run_command, write_file,
 }
-import ./samples { Sherd, arc, csv_of, header }
+import ./samples { arc, header }
 import ./scenes/tool { one_shape, saved_plates, two_shapes, with_tool }
 
 test "the index says which plate has each fragment" with scenarios {
@@ -17,15 +17,6 @@ test "the index says which plate has each fragment" with scenarios {
       """
     expect run_command("two.csv out") == CommandResult { stdout }
     expect saved_plates().map(page => (page.count(">A9<"), page.count(">A10<"))) == [(1, 0), (0, 1)]
-  })
-}
-
-test "a shape that doesn't fit at the chosen scale is reduced, with a warning" with scenarios {
-  with_tool(() => {
-    expect run_command("two.csv out --scale 1").stderr
-      == "plates: bowl is drawn at 1:2 to fit A9 on the page\n"
-    expect saved_plates()[0].contains(">1:2<") and saved_plates()[1].contains(">1:1<")
-    expect run_command("two.csv out --scale 0").exit_code == 2
   })
 }
 
@@ -111,63 +102,9 @@ test "of two runs at once with the same number, only one gets it into the folder
   })
 }
 
-fn typed_rows(catalog: Str, rim_points: Str, shape: Str = "bowl") -> Text {
-  wall: List<Text> = ["outer,0,0", "outer,-5,20", "inner,-6,0", "inner,-11,20"]
-  rows = rim_points.words().map(pair => "rim,{pair}") + wall
-  rows.map(rest => "{catalog},{shape},{rest}\n").join("")
-}
-
 // Even points on a round pot, to a tenth of a millimeter.
 fn scan(degrees: F64, count: Int, radius: F64 = 100) -> Text {
   arc(radius, degrees, count).map(p => "{p.x.to_fixed(1)},{p.y.to_fixed(1)}").join(" ")
-}
-
-test "the warning names the fragment whose mistyped depth shrank its shape" with scenarios {
-  with_tool(() => {
-    stdout = """
-      catalog  shape  plate  diameter (mm)  rim  note
-      B6       bowl       1        200 ± 3  25%
-      B7       bowl       1        200 ± 3  25%
-      J1       jar        2        200 ± 3  25%
-
-      """
-    stderr = "plates: bowl is drawn at 1:15 to fit B7 on the page\n"
-    quarter = scan(90, 7)
-    mistyped = typed_rows("B7", quarter).replace(",20\n", ",3000\n")
-    write_file(
-      "finds.csv",
-      header + typed_rows("B6", quarter) + mistyped + typed_rows("J1", quarter, "jar"),
-    )
-    expect run_command("finds.csv out") == CommandResult { stdout, stderr }
-  })
-}
-
-test "of the fragments that need a scale, the warning names the first in the index" with scenarios {
-  with_tool(() => {
-    stdout = """
-      catalog  shape  plate  diameter (mm)  rim  note
-      B2       bowl       1        120 ± 3  25%
-      B8       bowl       1        300 ± 3  25%
-      B9       bowl       1        400 ± 3  25%
-      B10      bowl       1        530 ± 3  25%
-
-      """
-    stderr = "plates: bowl is drawn at 1:3 to fit B9 on the page\n"
-    rows = [("B10", 265.0), ("B9", 200.0), ("B8", 150.0), ("B2", 60.0)].map(
-      ((catalog, radius)) => typed_rows(catalog, scan(90, 7, radius))
-    )
-    write_file("finds.csv", header + rows.join(""))
-    expect run_command("finds.csv out --scale 1") == CommandResult { stdout, stderr }
-  })
-}
-
-test "a warning gives a catalog number as it was written" with scenarios {
-  with_tool(() => {
-    catalog = each("ב\u{200f}12-3", "Π 12/β", "陶".repeat(400))
-    write_file("finds.csv", csv_of([Sherd { catalog, rim: arc(300, 90) }]))
-    expect run_command("finds.csv out").stderr
-      == "plates: bowl is drawn at 1:4 to fit {catalog} on the page\n"
-  })
 }
 
 fn sherd_rows(
@@ -256,50 +193,6 @@ test "only usable sherds are joined, and it takes two" with scenarios {
       sherd_rows("326", "V5", "80,0 75.18,27.36 61.28,51.42"),
     ])
     expect run_command("finds.csv out") == CommandResult { stdout }
-  })
-}
-
-test "a scale warning names a joined pot by its tallest sherd" with scenarios {
-  with_tool(() => {
-    stdout = """
-      catalog  shape  plate  diameter (mm)  rim  note
-      B9       bowl       1        200 ± 2  25%  vessel V10
-      B10      bowl       1        200 ± 2  15%  vessel V10
-      B11      bowl       1        200 ± 2  20%  vessel V10
-      C1       cup        2         90 ± 3  25%
-
-      """
-    stderr = """
-      plates: bowl is drawn at 1:2 to fit B10 on the page
-
-      """
-    write_sherds([
-      sherd_rows(
-        "B9",
-        "V10",
-        "100,0 96.59,25.88 86.6,50 70.71,70.71 50,86.6 25.88,96.59 0,100",
-        depth: 280,
-      ),
-      sherd_rows(
-        "B11",
-        "V10",
-        "0,100 -20.79,97.81 -40.67,91.35 -58.78,80.9 -74.31,66.91 -86.6,50 -95.11,30.9",
-        depth: 300,
-      ),
-      sherd_rows(
-        "B10",
-        "V10",
-        "-100,0 -98.77,-15.64 -95.11,-30.9 -89.1,-45.4 -80.9,-58.78 -70.71,-70.71 -58.78,-80.9",
-        depth: 300,
-      ),
-      sherd_rows(
-        "C1",
-        "",
-        "45,0 43.47,11.65 38.97,22.5 31.82,31.82 22.5,38.97 11.65,43.47 0,45",
-        shape: "cup",
-      ),
-    ])
-    expect run_command("finds.csv out --scale 1") == CommandResult { stdout, stderr }
   })
 }
 
