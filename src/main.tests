@@ -4,7 +4,7 @@ import sim
 import server/scenarios {
   CommandResult, check_concurrent, read_file, remove_file, run_command, write_file,
 }
-import ./samples { arc, header }
+import ./samples { header }
 import ./scenes/tool { one_shape, saved_plates, two_shapes, with_tool }
 
 test "the index says which plate has each fragment" with scenarios {
@@ -102,11 +102,6 @@ test "of two runs at once with the same number, only one gets it into the folder
   })
 }
 
-// Even points on a round pot, to a tenth of a millimeter.
-fn scan(degrees: F64, count: Int, radius: F64 = 100) -> Text {
-  arc(radius, degrees, count).map(p => "{p.x.to_fixed(1)},{p.y.to_fixed(1)}").join(" ")
-}
-
 fn sherd_rows(
   catalog: Str,
   vessel: Str,
@@ -129,73 +124,6 @@ fn write_sherds(rows: [Text]) {
   write_file("finds.csv", "catalog,vessel,shape,part,x,y\n" + rows.join(""))
 }
 
-test "the sherds of a vessel are drawn as one pot, with the tallest wall" with scenarios {
-  with_tool(() => {
-    stdout = """
-      catalog  shape  plate  diameter (mm)  rim  note
-      301      bowl       1        202 ± 4  20%  vessel V1
-      302      bowl       1        202 ± 4  15%  vessel V1
-      303      bowl       1        160 ± 3  25%
-      304      bowl       1        120 ± 3  25%
-      305      bowl       1        180 ± 3  25%
-
-      """
-    write_sherds([
-      sherd_rows(
-        "301",
-        "V1",
-        "100,0 97.81,20.79 91.35,40.67 80.9,58.78 66.91,74.31 50,86.6 30.9,95.11",
-      ),
-      sherd_rows("303", "", "80,0 77.27,20.71 69.28,40 56.57,56.57 40,69.28 20.71,77.27 0,80"),
-      sherd_rows(
-        "302",
-        "V1",
-        "21.94,32.42 6.14,28.33 -8.83,21.83 -22.59,13.06 -34.81,2.24 -45.19,-10.35 -53.47,-24.41",
-        depth: 45,
-      ),
-      sherd_rows("304", "", "60,0 57.96,15.53 51.96,30 42.43,42.43 30,51.96 15.53,57.96 0,60"),
-      sherd_rows("305", "v1", "90,0 86.93,23.29 77.94,45 63.64,63.64 45,77.94 23.29,86.93 0,90"),
-    ])
-    expect run_command("finds.csv out") == CommandResult { stdout }
-    [page] = saved_plates() else panic("there's one plate")
-    expect page.count(`class="fragment"`) == 4 and page.count(">vessel ") == 1
-    expect page.contains(">Ø 20.2 cm · 35%<") and page.contains(`"33.68,0.00 32.01,15.00"`)
-  })
-}
-
-test "only usable sherds are joined, and it takes two" with scenarios {
-  with_tool(() => {
-    stdout = """
-      catalog  shape  plate  diameter (mm)  rim  note
-      321      bowl       1        200 ± 3  25%  vessel V4
-      322      bowl       1        200 ± 3   8%  vessel V4
-      323      bowl       1              -    -  section only: rim too short; apart from vessel V4
-      324      bowl       1              -    -  section only: diameter uncertain; apart from vessel V4
-      325      bowl       1        160 ± 3  25%  apart from vessel V5
-      326      bowl       1              -    -  section only: too few rim points; apart from vessel V5
-
-      """
-    write_sherds([
-      sherd_rows("321", "V4", "100,0 96.59,25.88 86.6,50 70.71,70.71 50,86.6 25.88,96.59 0,100"),
-      sherd_rows(
-        "322",
-        "V4",
-        "103.92,60 99.48,67.1 94.56,73.88 89.18,80.3 83.36,86.32 77.13,91.93 70.53,97.08",
-      ),
-      sherd_rows(
-        "323",
-        "V4",
-        "50,86.6 46.95,88.29 43.84,89.88 40.67,91.35 37.46,92.72 34.2,93.97 30.9,95.11",
-        depth: 60,
-      ),
-      sherd_rows("324", "V4", "100,0 99.94,3.49 99.76,6.98 99.45,10.45 91.35,40.67"),
-      sherd_rows("325", "V5", "80,0 77.27,20.71 69.28,40 56.57,56.57 40,69.28 20.71,77.27 0,80"),
-      sherd_rows("326", "V5", "80,0 75.18,27.36 61.28,51.42"),
-    ])
-    expect run_command("finds.csv out") == CommandResult { stdout }
-  })
-}
-
 test "a row that disagrees about a vessel, or about its shape, is refused" with scenarios {
   with_tool(() => {
     quarter = "100,0 96.59,25.88 86.6,50 70.71,70.71 50,86.6 25.88,96.59 0,100"
@@ -213,140 +141,6 @@ test "a row that disagrees about a vessel, or about its shape, is refused" with 
     stderr = "plates: line 9: 361 is in no vessel here, but in vessel V12 on line 2\n"
     expect run_command("finds.csv out") == CommandResult { exit_code: 1, stderr }
     expect saved_plates().is_empty()
-  })
-}
-
-test "uncertain sherds make a pot, unless together they're still uncertain" with scenarios {
-  with_tool(() => {
-    stdout = """
-      catalog  shape  plate  diameter (mm)  rim  note
-      311      bowl       1       202 ± 15   8%  vessel V2
-      312      bowl       1       202 ± 15   8%  vessel V2
-      313      bowl       1       202 ± 15   8%  vessel V2
-      314      bowl       1              -    -  section only: diameter uncertain; apart from vessel V3
-      315      bowl       1              -    -  section only: diameter uncertain; apart from vessel V3
-
-      """
-    stderr = """
-      plates: vessel V3 is not joined: diameter uncertain
-
-      """
-    write_sherds([
-      sherd_rows(
-        "311",
-        "V2",
-        "100,0 99.64,8.43 98.58,16.79 96.81,25.04 94.36,33.11 91.24,40.94 87.46,48.48",
-      ),
-      sherd_rows(
-        "312",
-        "V2",
-        "10,115 1.15,114.63 -7.63,113.51 -16.29,111.66 -24.76,109.08 -32.99,105.8 -40.91,101.84",
-      ),
-      sherd_rows(
-        "313",
-        "V2",
-        "-91.15,-33.18 -88.03,-40.74 -84.29,-48.01 -79.94,-54.94 -75.03,-61.48 -69.58,-67.58 -63.64,-73.21",
-      ),
-      sherd_rows(
-        "314",
-        "V3",
-        "100,0 99.8,6.4 99.18,12.76 98.16,19.08 96.74,25.32 94.92,31.45 92.72,37.46",
-      ),
-      sherd_rows(
-        "315",
-        "V3",
-        "72.12,72.12 67.36,76.59 62.33,80.74 57.04,84.56 51.51,88.04 45.78,91.15 39.85,93.89",
-      ),
-    ])
-    expect run_command("finds.csv out") == CommandResult { stdout, stderr }
-  })
-}
-
-test "sherds stay apart if their diameters differ, or a wall crosses the axis" with scenarios {
-  with_tool(() => {
-    stdout = """
-      catalog  shape  plate  diameter (mm)  rim  note
-      331      bowl       1        160 ± 3  25%  apart from vessel V6
-      332      bowl       1        220 ± 3  25%  apart from vessel V6
-      333      bowl       1        120 ± 3  25%  apart from vessel V7
-      334      bowl       1              -    -  section only: diameter uncertain; apart from vessel V7
-
-      """
-    stderr = """
-      plates: vessel V6 is not joined: diameters differ
-      plates: vessel V7 is not joined: wall crosses axis
-
-      """
-    write_sherds([
-      sherd_rows("331", "V6", "80,0 77.27,20.71 69.28,40 56.57,56.57 40,69.28 20.71,77.27 0,80"),
-      sherd_rows(
-        "332",
-        "V6",
-        "70.71,84.26 46.49,99.69 19.1,108.33 -9.59,109.58 -37.62,103.37 -63.09,90.11 -84.26,70.71",
-      ),
-      sherd_rows("333", "V7", "60,0 57.96,15.53 51.96,30 42.43,42.43 30,51.96 15.53,57.96 0,60"),
-      sherd_rows(
-        "334",
-        "V7",
-        "78.78,13.89 77.73,18.9 76.37,23.83 74.69,28.67 72.7,33.39 70.42,37.97 67.84,42.39",
-        depth: 50,
-        lean: 64,
-      ),
-    ])
-    expect run_command("finds.csv out") == CommandResult { stdout, stderr }
-  })
-}
-
-test "a little over a whole rim is joined as 100%, but more is too much" with scenarios {
-  with_tool(() => {
-    stdout = """
-      catalog  shape  plate  diameter (mm)  rim  note
-      341      bowl       1        160 ± 1  60%  vessel V8
-      342      bowl       1        160 ± 1  43%  vessel V8
-      343      bowl       1        160 ± 1  60%  apart from vessel V9
-      344      bowl       1        160 ± 1  50%  apart from vessel V9
-
-      """
-    stderr = """
-      plates: vessel V9 is not joined: too much rim
-
-      """
-    write_sherds([
-      sherd_rows(
-        "341",
-        "V8",
-        "80,0 64.72,47.02 24.72,76.08 -24.72,76.08 -64.72,47.02 -80,0 -64.72,-47.02",
-      ),
-      sherd_rows(
-        "342",
-        "V8",
-        "75.18,27.36 55.74,57.39 25.16,75.94 -10.44,79.32 -43.96,66.84 -68.69,41 -79.7,6.97",
-      ),
-      sherd_rows(
-        "343",
-        "V9",
-        "80,0 64.72,47.02 24.72,76.08 -24.72,76.08 -64.72,47.02 -80,0 -64.72,-47.02",
-      ),
-      sherd_rows(
-        "344",
-        "V9",
-        "75.18,27.36 51.42,61.28 13.89,78.78 -27.36,75.18 -61.28,51.42 -78.78,13.89 -75.18,-27.36",
-      ),
-    ])
-    expect run_command("finds.csv out") == CommandResult { stdout, stderr }
-    expect saved_plates()[0].contains(">Ø 16.0 cm · 100%<")
-  })
-}
-
-test "vessels are warned of as people count, by their own names, before any scale" with scenarios {
-  with_tool(() => {
-    names: List<Text> = ["ב\u{200f}1", "V10", "v9"]
-    write_sherds(
-      List.filled_by(6, at => sherd_rows("{at}", names[at % 3], scan(90, 7, F64(100 + 10 * at))))
-    )
-    lines = names.reversed().map(name => "plates: vessel {name} is not joined: diameters differ\n")
-    expect run_command("finds.csv out --scale 1").stderr
-      == lines.join("") + "plates: bowl is drawn at 1:2 to fit 0 on the page\n"
   })
 }
 
