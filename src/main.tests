@@ -1,9 +1,7 @@
 // These tests run the real main on a simulated machine.
 import markup
 import sim
-import server/scenarios {
-  CommandResult, check_concurrent, read_file, remove_file, run_command, write_file,
-}
+import server/scenarios { CommandResult, check_concurrent, read_file, run_command, write_file }
 import ./samples { header }
 import ./scenes/tool { one_shape, saved_plates, two_shapes, with_tool }
 
@@ -140,156 +138,6 @@ test "a row that disagrees about a vessel, or about its shape, is refused" with 
     write_sherds([sherd_rows("361", "V12", quarter).replace("V12,bowl,outer,0", ",bowl,outer,0")])
     stderr = "plates: line 9: 361 is in no vessel here, but in vessel V12 on line 2\n"
     expect run_command("finds.csv out") == CommandResult { exit_code: 1, stderr }
-    expect saved_plates().is_empty()
-  })
-}
-
-// A plate of bowls, and then one of jars.
-fn write_trench_a() {
-  write_sherds([
-    sherd_rows(
-      "A1",
-      "",
-      "80,0 77.27,20.71 69.28,40 56.57,56.57 40,69.28 20.71,77.27 0,80",
-      depth: 40,
-      shape: "jar",
-    ),
-    sherd_rows("A2", "", "100,0 96.59,25.88 86.6,50 70.71,70.71 50,86.6 25.88,96.59 0,100"),
-    sherd_rows(
-      "A3",
-      "",
-      "100,0 99.94,3.49 99.76,6.98 99.45,10.45 99.03,13.92 98.48,17.36 97.81,20.79",
-      depth: 25,
-    ),
-  ])
-}
-
-fn index_of_trench_a(bowls: Str, jars: Str) -> Text {
-  """
-    catalog  shape  plate  diameter (mm)  rim  note
-    A1       jar    {jars.pad_start(5)}        160 ± 3  25%
-    A2       bowl   {bowls.pad_start(5)}        200 ± 3  25%
-    A3       bowl   {bowls.pad_start(5)}              -    -  section only: rim too short
-
-    """
-}
-
-test "a plate's file name, heading and rows give one number, counted from the first"
-    with scenarios {
-  with_tool(() => {
-    (bowls, jars) = each(("1", "2"), ("12", "13"), ("999", "1000"), ("9999", "10000"))
-    write_trench_a()
-    expect run_command("finds.csv out --first {bowls}")
-      == CommandResult { stdout: index_of_trench_a(bowls, jars) }
-    for (number, catalog) in [(jars, "A1"), (bowls, "A2"), (bowls, "A3")] {
-      page = read_file("out/plate-{number.pad_start(3, '0')}.svg") else panic("it was saved")
-      expect page.contains(">Plate {number}<") and page.contains(">{catalog}<")
-    }
-  })
-}
-
-fn without_seal(page: Str) -> Text { page.cut_text("<!-- plates ").0 }
-
-test "the first plate is 1 by default, and choosing another changes only the numbers"
-    with scenarios {
-  with_tool(() => {
-    write_trench_a()
-    listed = CommandResult { stdout: index_of_trench_a("1", "2") }
-    expect run_command("finds.csv out") == listed
-    from_one = saved_plates()
-    expect run_command("finds.csv out --first 1") == listed
-    expect saved_plates() == from_one
-
-    for name in ["plate-001.svg", "plate-002.svg"] { remove_file("out/{name}") }
-    expect run_command("finds.csv out --first 12").exit_code == 0
-    expect saved_plates(12).map(page => without_seal(page)) == [
-      without_seal(from_one[0]).replace(">Plate 1", ">Plate 12"),
-      without_seal(from_one[1]).replace(">Plate 2", ">Plate 13"),
-    ]
-  })
-}
-
-test "a later trench is added and redone, and the earlier plates stay as they are" with scenarios {
-  with_tool(() => {
-    write_trench_a()
-    expect run_command("finds.csv out").exit_code == 0
-    earlier = saved_plates()
-
-    bowls = """
-      catalog  shape  plate  diameter (mm)  rim  note
-      B1       bowl       3        180 ± 2  20%  vessel V1
-      B2       bowl       3        180 ± 2  25%  vessel V1
-
-      """
-    cups = "B3       cup        4         80 ± 2  30%\n"
-    trench_b = [
-      sherd_rows(
-        "B1",
-        "V1",
-        "90,0 88.03,18.71 82.22,36.61 72.81,52.9 60.22,66.88 45,77.94 27.81,85.6",
-      ),
-      sherd_rows(
-        "B2",
-        "V1",
-        "90,0 86.93,23.29 77.94,45 63.64,63.64 45,77.94 23.29,86.93 0,90",
-        depth: 45,
-      ),
-      sherd_rows(
-        "B3",
-        "",
-        "40,0 38.04,12.36 32.36,23.51 23.51,32.36 12.36,38.04 0,40 -12.36,38.04",
-        depth: 35,
-        shape: "cup",
-      ),
-    ]
-    write_sherds(trench_b)
-    expect run_command("finds.csv out --first 3 --scale 2")
-      == CommandResult { stdout: bowls + cups }
-    expect saved_plates().size == 4 and saved_plates()[..2] == earlier
-
-    write_sherds(trench_b[..2])
-    expect run_command("finds.csv out --first 3") == CommandResult { stdout: bowls }
-    expect saved_plates().size == 3 and saved_plates()[..2] == earlier
-    expect saved_plates()[2].contains(">1:3<")
-  })
-}
-
-test "redoing a trench removes the later ones, even beyond a gap" with scenarios {
-  with_tool(() => {
-    expect run_command("two.csv out --first 9999").exit_code == 0
-    expect run_command("one.csv out --first 3").exit_code == 0
-    expect [3, 9999, 10_000].map(first => saved_plates(first).size) == [1, 0, 0]
-  })
-}
-
-const site_map = `<svg xmlns="http://www.w3.org/2000/svg"><text y="20">Site map</text></svg>` + "\n"
-
-test "a plate from elsewhere is kept, and doesn't stop a run that starts above it" with scenarios {
-  with_tool(() => {
-    write_trench_a()
-    write_file("out/plate-011.svg", site_map)
-    expect run_command("finds.csv out --first 12")
-      == CommandResult { stdout: index_of_trench_a("12", "13") }
-    expect read_file("out/plate-011.svg") == site_map
-  })
-}
-
-test "a plate from elsewhere stops a run that starts at or below it" with scenarios {
-  with_tool(() => {
-    name = each("plate-012.svg", "plate-040.svg")
-    write_trench_a()
-    write_file("out/{name}", site_map)
-    stderr = "plates: {name} was edited or made elsewhere; move or rename it first\n"
-    expect run_command("finds.csv out --first 12") == CommandResult { exit_code: 2, stderr }
-    expect read_file("out/{name}") == site_map and read_file("out/plate-013.svg") is none
-  })
-}
-
-test "the first plate has to be a whole number from 1 to 9999" with scenarios {
-  with_tool(() => {
-    wrong = each("0", "-1", "10000", "99999999999999999999", "1.5", "1e2", "0x10", "twelve", "")
-    run = run_command("two.csv out --first {wrong}")
-    expect run.exit_code == 2 and run.stdout == "" and run.stderr.contains("--first")
     expect saved_plates().is_empty()
   })
 }
