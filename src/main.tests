@@ -3,7 +3,7 @@ import markup
 import sim
 import server/scenarios { CommandResult, check_concurrent, read_file, run_command, write_file }
 import ./samples { header }
-import ./scenes/tool { one_shape, saved_plates, two_shapes, with_tool }
+import ./scenes/tool { one_shape, only_plate, saved_plates, two_shapes, with_tool }
 
 test "the index says which plate has each fragment" with scenarios {
   with_tool(() => {
@@ -14,7 +14,8 @@ test "the index says which plate has each fragment" with scenarios {
 
       """
     expect run_command("two.csv out") == CommandResult { stdout }
-    expect saved_plates().map(page => (page.count(">A9<"), page.count(">A10<"))) == [(1, 0), (0, 1)]
+    expect saved_plates().map((number, page) => (number, page.count(">A9<"), page.count(">A10<")))
+      == [(1, 1, 0), (2, 0, 1)]
   })
 }
 
@@ -23,7 +24,7 @@ test "a shorter run removes the leftover plates, and nothing else" with scenario
     expect run_command("two.csv out").exit_code == 0
     write_file("out/plate-002-inked.svg", "mine")
     expect run_command("one.csv out").exit_code == 0
-    expect saved_plates().map(page => page.count(">A10<")) == [1]
+    expect only_plate().count(">A10<") == 1
     expect read_file("out/plate-002-inked.svg") == "mine"
   })
 }
@@ -31,7 +32,7 @@ test "a shorter run removes the leftover plates, and nothing else" with scenario
 test "a plate that was touched up by hand stops the run before it changes anything" with scenarios {
   with_tool(() => {
     expect run_command("two.csv out").exit_code == 0
-    write_file("out/plate-002.svg", saved_plates()[1].replace("jar", "jug"))
+    write_file("out/plate-002.svg", saved_plates()[2].replace("jar", "jug"))
     before = saved_plates()
     stderr = "plates: plate-002.svg was edited or made elsewhere; move or rename it first\n"
     expect run_command("one.csv out") == CommandResult { exit_code: 2, stderr }
@@ -42,7 +43,7 @@ test "a plate that was touched up by hand stops the run before it changes anythi
 test "an edit that's saved to a later plate during a run is kept" with scenarios {
   with_tool(() => {
     expect run_command("two.csv out").exit_code == 0
-    first = saved_plates()[0]
+    first = saved_plates()[1]
 
     // One run would replace the second plate, and the other remove it.
     command = each("two.csv out --scale 4", "one.csv out")
@@ -53,7 +54,7 @@ test "an edit that's saved to a later plate during a run is kept" with scenarios
       () => run_command(command),
       _ => {
         write_file("out/plate-002.svg", "inked by hand")
-        saved_plates()[0] == first
+        saved_plates()[1] == first
       },
     )
 
@@ -96,7 +97,7 @@ test "of two runs at once with the same number, only one gets it into the folder
       _ => run_command(commands[other]),
     )
 
-    expect folder_contents().sum(page => (page else "").count(">A10<")) == 1
+    expect saved_plates().values().sum(page => page.count(">A10<")) == 1
   })
 }
 
@@ -148,20 +149,15 @@ fn quarter_rows(catalog: Str, shape: Str = "bowl", vessel: Str = "") -> Text {
   sherd_rows(`"` + catalog.replace(`"`, `""`) + `"`, vessel, quarter_rim, 40, 12, shape)
 }
 
-// What's in each of the first twenty plates.
-fn folder_contents() -> List<Text?> {
-  List.filled_by(20, at => read_file("out/plate-{(at + 1).zero_pad(3)}.svg"))
-}
-
 // The run has to name these numbers and their plates, and change nothing.
 fn expect_already_on(first: Int, repeats: [(Str, Int)]) {
-  before = folder_contents()
+  before = saved_plates()
   lines = repeats.map(
     ((catalog, plate)) => "plates: {catalog} is already on plate-{plate.zero_pad(3)}.svg\n"
   )
   expect run_command("finds.csv out --first {first}")
     == CommandResult { exit_code: 2, stderr: lines.join("") }
-  expect folder_contents() == before
+  expect saved_plates() == before
 }
 
 test "a number that's on a plate below the first stops the run, but a similar one doesn't"
@@ -288,10 +284,9 @@ type Runs = List<(Trench, First)> where it.size <= 4
 
 fn captions_with(number: Number) -> Int {
   label: Html = "{number.catalog}"
-  folder_contents()
-    .flat_map(
-      page => (page else "").split_text(`<text class="catalog"`)[1..].map(rest => copy rest)
-    )
+  saved_plates()
+    .values()
+    .flat_map(page => page.split_text(`<text class="catalog"`)[1..].map(rest => copy rest))
     .count(rest => rest.cut('>').1 is some(text) and text.starts_with("{label.text()}</text>"))
 }
 

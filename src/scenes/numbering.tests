@@ -50,9 +50,9 @@ test "the first plate is 1 by default, and choosing another changes only the num
 
     for name in ["plate-001.svg", "plate-002.svg"] { remove_file("out/{name}") }
     expect run_command("finds.csv out --first 12").exit_code == 0
-    expect saved_plates(12).map(page => without_seal(page)) == [
-      without_seal(from_one[0]).replace(">Plate 1", ">Plate 12"),
-      without_seal(from_one[1]).replace(">Plate 2", ">Plate 13"),
+    expect saved_plates().map((number, page) => (number, without_seal(page))) == [
+      (12, without_seal(from_one[1]).replace(">Plate 1", ">Plate 12")),
+      (13, without_seal(from_one[2]).replace(">Plate 2", ">Plate 13")),
     ]
   })
 }
@@ -61,7 +61,7 @@ test "a later trench is added and redone, and the earlier plates stay as they ar
   with_tool(() => {
     write_finds(trench_a)
     expect run_command("finds.csv out").exit_code == 0
-    earlier = saved_plates()
+    earlier = saved_plates().values()
 
     bowls = """
       catalog  shape  plate  diameter (mm)  rim  note
@@ -78,12 +78,12 @@ test "a later trench is added and redone, and the earlier plates stay as they ar
     write_finds(trench_b)
     expect run_command("finds.csv out --first 3 --scale 2")
       == CommandResult { stdout: bowls + cups }
-    expect saved_plates().size == 4 and saved_plates()[..2] == earlier
+    expect saved_plates().keys() == [1, 2, 3, 4] and saved_plates().values()[..2] == earlier
 
     write_finds(trench_b[..2])
     expect run_command("finds.csv out --first 3") == CommandResult { stdout: bowls }
-    expect saved_plates().size == 3 and saved_plates()[..2] == earlier
-    expect saved_plates()[2].contains(">1:3<")
+    expect saved_plates().keys() == [1, 2, 3] and saved_plates().values()[..2] == earlier
+    expect saved_plates()[3].contains(">1:3<")
   })
 }
 
@@ -91,7 +91,7 @@ test "redoing a trench removes the later ones, even beyond a gap" with scenarios
   with_tool(() => {
     expect run_command("two.csv out --first 9999").exit_code == 0
     expect run_command("one.csv out --first 3").exit_code == 0
-    expect [3, 9999, 10_000].map(first => saved_plates(first).size) == [1, 0, 0]
+    expect saved_plates().keys() == [3] and saved_plates(9999).is_empty()
   })
 }
 

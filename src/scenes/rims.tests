@@ -2,7 +2,7 @@
 import server/scenarios
 import ../geometry { Point, point }
 import ../samples { Sherd, even_rim, path, rim_at }
-import ./tool { expect_index, saved_plates, with_tool }
+import ./tool { expect_index, only_plate, with_tool }
 
 // 11% of a 200 mm pot.
 const ninth = even_rim(200, 40, count: 9, places: 1)
@@ -30,10 +30,10 @@ test "a mistyped rim point gives a lone section, and leaves the scale alone" wit
       mistyped(mistyped(ninth, 94, -94), 96.6, -96.6),
     )
     expect_index([Sherd { catalog: "101", rim }, Sherd { catalog: "102", rim: ninth }], index)
-    pages = saved_plates()
-    expect pages.map(page => page.count(">101<")) == [1]
-    expect pages[0].contains(">gap in rim points<") and pages[0].contains(">1:3<")
-    expect pages[0].count(`class="outline"`) == 1
+    page = only_plate()
+    expect page.count(">101<") == 1
+    expect page.contains(">gap in rim points<") and page.contains(">1:3<")
+    expect page.count(`class="outline"`) == 1
   })
 }
 
@@ -92,7 +92,7 @@ test "the plate and the index round a diameter of 124.5 mm the same way" with sc
     // These are exactly on the circle, since they come from a 3-4-5 triangle.
     rim = path([(62.25, 0), (49.8, 37.35), (37.35, 49.8), (0, 62.25), (-37.35, 49.8), (-62.25, 0)])
     expect_index([Sherd { catalog: "113", rim }], index)
-    expect saved_plates()[0].contains("Ø 12.5 cm")
+    expect only_plate().contains("Ø 12.5 cm")
   })
 }
 
@@ -112,7 +112,7 @@ test "half a rim isn't whole because its points end where they began" with scena
       Sherd { catalog: "203", rim: closed(even_rim(200, 300, count: 13, places: 1)) },
     ]
     expect_index(sherds, index)
-    expect saved_plates().map(page => (page.count("· 51%<"), page.count("· 100%<"))) == [(2, 0)]
+    expect only_plate().count("· 51%<") == 2 and only_plate().count("· 100%<") == 0
   })
 }
 

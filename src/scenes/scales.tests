@@ -7,7 +7,7 @@ test "a shape that doesn't fit at the chosen scale is reduced, with a warning" w
   with_tool(() => {
     expect run_command("two.csv out --scale 1").stderr
       == "plates: bowl is drawn at 1:2 to fit A9 on the page\n"
-    expect saved_plates()[0].contains(">1:2<") and saved_plates()[1].contains(">1:1<")
+    expect saved_plates()[1].contains(">1:2<") and saved_plates()[2].contains(">1:1<")
     expect run_command("two.csv out --scale 0").exit_code == 2
   })
 }

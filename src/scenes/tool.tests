@@ -24,12 +24,18 @@ pub fn expect_index(sherds: [Sherd], stdout: Str, stderr: Str = "") {
   expect run_command("finds.csv out") == CommandResult { stdout, stderr }
 }
 
-// The plates in out/, from `first` up to the next number that's missing.
-pub fn saved_plates(first: Int = 1) -> List<Text> {
-  var pages = List<Text>()
-  while read_file("out/plate-{(first + pages.size).zero_pad(3)}.svg") is some(page) {
-    pages.push(page)
+// The plates in out/ by their numbers. It tries twenty from `first`, so it sees past a gap.
+pub fn saved_plates(first: Int = 1) -> Map<Int, Text> {
+  var pages = Map<Int, Text>()
+  for number in first..first + 20 {
+    if read_file("out/plate-{number.zero_pad(3)}.svg") is some(page) { pages[number] = page }
   }
 
   pages
+}
+
+pub fn only_plate() -> Text {
+  pages = saved_plates()
+  expect pages.keys() == [1]
+  pages[1]
 }

@@ -2,7 +2,7 @@
 import server/scenarios { CommandResult, run_command }
 import ../geometry { point }
 import ../samples { Sherd, even_rim, rim_at }
-import ./tool { expect_index, saved_plates, with_tool, write_finds }
+import ./tool { expect_index, only_plate, with_tool, write_finds }
 
 test "the sherds of a vessel are drawn as one pot, with the tallest wall" with scenarios {
   with_tool(() => {
@@ -24,7 +24,7 @@ test "the sherds of a vessel are drawn as one pot, with the tallest wall" with s
       Sherd { catalog: "305", vessel: "v1", rim: even_rim(180, 90) },
     ]
     expect_index(sherds, stdout)
-    [page] = saved_plates() else panic("there's one plate")
+    page = only_plate()
     expect page.count(`class="fragment"`) == 4 and page.count(">vessel ") == 1
     expect page.contains(">Ø 20.2 cm · 35%<") and page.contains(`"33.68,0.00 32.01,15.00"`)
   })
@@ -127,7 +127,7 @@ test "a little over a whole rim is joined as 100%, but more is too much" with sc
       Sherd { catalog: "344", vessel: "V9", rim: even_rim(160, 180, start: 20) },
     ]
     expect_index(sherds, stdout, stderr)
-    expect saved_plates()[0].contains(">Ø 16.0 cm · 100%<")
+    expect only_plate().contains(">Ø 16.0 cm · 100%<")
   })
 }
 
