@@ -83,6 +83,11 @@ pub data Sherd {
   lean: Int = 5,  // how much nearer the axis the wall ends than it starts
 }
 
+// A quarter of a 200 mm pot, which the index gives as 200 ± 3 and 25%.
+pub fn quarter(catalog: Str, shape: Str = "bowl", vessel: Str = "") -> Sherd {
+  Sherd { catalog, shape, vessel, rim: even_rim(200, 90, count: 5, places: 1), depth: 40, lean: 12 }
+}
+
 // Its rows below `header`, which has no column for the vessel.
 pub fn Sherd.rows(self) -> Text {
   wall: List<Text> = [
