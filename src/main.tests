@@ -1,6 +1,7 @@
 // The command as a whole. scenes/ has a file of such tests for each topic.
 import server/scenarios { CommandResult, run_command }
-import ./scenes/tool { saved_plates, two_shapes, with_tool }
+import ./samples { Sherd, quarter }
+import ./scenes/tool { expect_index, saved_plates, two_shapes, with_tool }
 
 test "the index says which plate has each fragment" with scenarios {
   with_tool(() => {
@@ -14,6 +15,24 @@ test "the index says which plate has each fragment" with scenarios {
     expect saved_plates().map((number, page) => (number, page.count(">A9<"), page.count(">A10<")))
       == [(1, 1, 0), (2, 0, 1)]
   })
+}
+
+test "the index is in the order that people count, and numbers that sort alike go by shape"
+    with scenarios {
+  index = """
+    catalog  shape  plate  diameter (mm)  rim  note
+    6        jar        2        200 ± 3  25%
+    0007     bowl       1        200 ± 3  25%
+    007      bowl       1        200 ± 3  25%
+    07       bowl       1              -    -  section only: too few rim points
+    7        jar        2        200 ± 3  25%
+    a9       bowl       1        200 ± 3  25%
+    A10      bowl       1        200 ± 3  25%
+
+    """
+  bowls = ["0007", "007", "A10", "a9"].map(catalog => quarter(catalog))
+  sherds = [quarter("7", "jar"), Sherd { catalog: "07" }] + bowls + [quarter("6", "jar")]
+  with_tool(() => expect_index(sherds, index))
 }
 
 fn expect_drawn_or_refused(input: [u8]) {

@@ -73,6 +73,16 @@ test "an earlier version's plate counts, but not one that's edited, foreign or a
   })
 }
 
+test "a repeated number is reported ahead of a foreign plate that's also in the way"
+    with scenarios {
+  with_tool(() => {
+    write_file("out/plate-001.svg", plate_of_c1)
+    write_file("out/plate-002.svg", `<svg><text y="20">Site map</text></svg>`)
+    write_finds([quarter("C1")])
+    expect_already_on(2, [("C1", 1)])
+  })
+}
+
 test "of two runs at once with the same number, only one gets it into the folder" with scenarios {
   with_tool(() => {
     commands = ["two.csv out", "one.csv out --first 3"]

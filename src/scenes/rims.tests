@@ -1,7 +1,7 @@
 // A rim's diameter, ± and share, and the reasons for drawing its section alone.
 import server/scenarios
 import ../geometry { Point, point }
-import ../samples { Sherd, even_rim, path, rim_at }
+import ../samples { Sherd, even_rim, path, quarter, rim_at }
 import ./tool { expect_index, only_plate, with_tool }
 
 // 11% of a 200 mm pot.
@@ -78,6 +78,17 @@ test "a rim with a gap and another fault is listed under the other" with scenari
     Sherd { catalog: "111", rim: rim_at(800, [0, 2, 4, 6, 16]) },
     Sherd { catalog: "112", rim: rim_at(200, [0, 10, 20, 90]) },
   ]
+  with_tool(() => expect_index(sherds, index))
+}
+
+test "a wall may pass the axis by 1 mm on a pot of 200 ± 3, but not by 2 mm" with scenarios {
+  index = """
+    catalog  shape  plate  diameter (mm)  rim  note
+    401      bowl       1        200 ± 3  25%
+    402      bowl       1              -    -  section only: wall crosses axis
+
+    """
+  sherds = [Sherd { ..quarter("401"), lean: 96 }, Sherd { ..quarter("402"), lean: 97 }]
   with_tool(() => expect_index(sherds, index))
 }
 

@@ -1,7 +1,27 @@
 // The scale of a shape's plates, and the warning when it's reduced.
 import server/scenarios { CommandResult, run_command }
-import ../samples { Sherd, even_rim }
+import ../samples { Sherd, even_rim, quarter }
 import ./tool { expect_index, saved_plates, with_tool, write_finds }
+
+test "a shape spills onto more plates at the chosen scale, with its lone sections last"
+    with scenarios {
+  with_tool(() => {
+    stdout = """
+      catalog  shape    plate  diameter (mm)  rim  note
+      1        Form 9       2              -    -  section only: too few rim points
+      2        Form 9       1        200 ± 3  25%
+      3        Form 9       1        200 ± 3  25%
+      4        Form 9       1        200 ± 3  25%
+      5        Form 9       2        200 ± 3  25%
+      6        Form 10      3        200 ± 3  25%
+
+      """
+    lone = Sherd { catalog: "1", shape: "Form 9", depth: 100 }
+    deep = ["2", "3", "4", "5"].map(catalog => Sherd { ..quarter(catalog, "Form 9"), depth: 100 })
+    write_finds([lone] + deep + [quarter("6", "Form 10")])
+    expect run_command("finds.csv out --scale 2") == CommandResult { stdout }
+  })
+}
 
 test "a shape that doesn't fit at the chosen scale is reduced, with a warning" with scenarios {
   with_tool(() => {
@@ -22,11 +42,11 @@ test "the warning names the fragment whose mistyped depth shrank its shape" with
 
       """
     stderr = "plates: bowl is drawn at 1:15 to fit B7 on the page\n"
-    quarter = even_rim(200, 90, places: 1)
+    rim = even_rim(200, 90, places: 1)
     sherds = [
-      Sherd { catalog: "B6", rim: quarter },
-      Sherd { catalog: "B7", rim: quarter, depth: 3000 },
-      Sherd { catalog: "J1", shape: "jar", rim: quarter },
+      Sherd { catalog: "B6", rim },
+      Sherd { catalog: "B7", rim, depth: 3000 },
+      Sherd { catalog: "J1", shape: "jar", rim },
     ]
     expect_index(sherds, stdout, stderr)
   })
