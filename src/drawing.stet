@@ -1,22 +1,16 @@
 // One fragment's drawing, at life size. The origin is the middle of its top edge.
+part rings
+
 import ./geometry { Point, Segment, are_below_top, bounds, point, rounding, segments }
+import ./profile { Profile }
 import ./rim { Verdict }
-import ./silhouette { corners, innermost, inside_view, is_on, mirrored, outermost, turns }
+import ./silhouette { inside_view, is_on, mirrored, outline_turns }
 import ./wall { Wall }
-
-// Dashed lines that are closer than this would run together into a solid one when they're reduced.
-const ring_spacing_mm = 4.0
-
-// A shorter line can hardly be seen, as where a boss all but reaches the axis. So it gives way to a
-// longer one.
-const speck_mm = 3.0
-
-const min_base_mm = 3.0
 
 // Whole millimeters. Measurements are within a kilometer, so no reliable rim comes near the limit.
 pub type Extent = Int where 0 <= it <= 1_000_000_000
 
-// A ring is a circle around the pot, such as its mouth, which from the side is a level line.
+// A ring is a level line.
 pub type Role = outline | ring | axis
 pub data Line { role: Role, points: List<Point> }
 
@@ -54,7 +48,7 @@ pub fn whole_pot(wall: Wall, radius: F64) -> Drawing {
   claim not result.reconstructed.is_empty()
 
   lip = point(radius, -bounds(wall.surface()).low.y)
-  framed(cut_open(wall, lip), reconstruct(wall, lip))
+  framed(cut_open(wall, lip), reconstruct(Profile(wall, lip)))
 }
 
 pub fn section_alone(wall: Wall) -> Drawing {
@@ -93,95 +87,16 @@ fn size_of(points: [Point]) -> (Extent, Extent) {
 }
 
 // The outside of the pot on the right of the axis, and its inside on the left.
-fn reconstruct(wall: Wall, lip: Point) -> List<Line> {
-  proved require are_below_top(wall.surface().map(p => p + lip))
+fn reconstruct(profile: Profile) -> List<Line> {
   claim not result.is_empty()
   claim every line in result { are_below_top(line.points) }
 
-  // The break closes the surface here, since on a level wall it's the edge that shows.
-  surface = (wall.surface() + wall.inner.last_items(1)).map(p => p + lip)
-  outer = wall.outer.map(p => p + lip)
-  outside = outermost(surface, visible_depth(outer, surface))
-  inside = innermost(surface, visible_depth(wall.inner.map(p => p + lip), surface))
-  prove are_below_top(surface) and are_below_top(outer)
-  axis = Line { role: :axis, points: [point(0, 0), point(0, bounds(surface).high.y)] }
-
-  // A turn can be in view without being a corner of either silhouette, as it is at the end of one,
-  // or behind a boss. The break is left out, since it isn't a turn of the pot.
-  sharp = turns(surface[..surface.size - 1])
-  seen_outside = sharp.map(at => surface[at]).filter(p => is_on(outside, p))
-  on_lip_or_inside = sharp.filter(at => at <= wall.inner.size).map(at => surface[at])
-
-  var lines = outer_rings(outside.first_items(1) + base(outer) + corners(outside) + seen_outside)
-  lines.append(inner_rings(inside.first_items(1) + corners(inside) + on_lip_or_inside, surface))
-  lines.push(Line { role: :outline, points: outside })
-  lines.push(axis)
+  bottom = bounds(profile.closed_section).high.y
+  var lines = outer_rings(profile)
+  lines.append(inner_rings(profile))
+  lines.push(Line { role: :outline, points: profile.outside })
+  lines.push(Line { role: :axis, points: [point(0, 0), point(0, bottom)] })
   lines
-}
-
-// A face is seen as far down as it was measured. One that's just the level top of the wall, as on a
-// flat lid, can't be seen from the side, so the wall's edge is shown.
-fn visible_depth(face: [Point], surface: [Point]) -> F64 {
-  depth = bounds(face).high.y
-  if depth > 0 { depth } else { bounds(surface).high.y }
-}
-
-// Where the pot stood, if the outer face goes on toward the axis from where it first reaches its
-// lowest. Otherwise the wall just broke off. Of a very narrow base, over half is enough.
-fn base(outer: [Point]) -> List<Point> {
-  claim if are_below_top(outer) { are_below_top(result) }
-
-  bottom = bounds(outer).high.y
-  end = outer[outer.size - 1]
-  lowest = outer.filter(p => p.y == bottom)
-  nearest = min(end.x, lowest[lowest.size - 1].x)
-  lowest.first_items(1).filter(p => p.x - nearest >= min_base_mm - rounding or end.x < p.x / 2)
-}
-
-// A ring from each edge to the axis. Where two would crowd each other, the earlier one is kept.
-fn outer_rings(edges: [Point]) -> List<Line> {
-  claim if are_below_top(edges) {
-    every line in result { are_below_top(line.points) }
-  }
-
-  spaced(edges.map(edge => Segment { start: edge, end: point(0, edge.y) }))
-    .map(ring => Line { role: :ring, points: [ring.start, ring.end] })
-}
-
-// The same on the cut-open half, where only a part of a ring may show, or none of it.
-fn inner_rings(edges: [Point], surface: [Point]) -> List<Line> {
-  claim if are_below_top(edges) {
-    every line in result { are_below_top(line.points) }
-  }
-
-  sides = segments(surface)
-  var kept = List<Segment>(), specks = List<Segment>()
-  for edge in edges {
-    // This comes first, since a scan has many edges at each turn, and each view takes a search.
-    if not has_room(edge, kept) { continue }
-
-    ring = inside_view(sides, edge) else continue
-    if ring.start.x - ring.end.x < speck_mm { specks.push(ring) } else { kept.push(ring) }
-  }
-
-  spaced(kept + specks).map(ring => Line { role: :ring, points: mirrored([ring.start, ring.end]) })
-}
-
-fn spaced(rings: [Segment]) -> List<Segment> {
-  claim every ring in result {
-    any given in rings { identical(ring, given) }
-  }
-
-  var kept = List<Segment>()
-  for ring in rings {
-    if has_room(ring.start, kept) { kept.push(ring) }
-  }
-
-  kept
-}
-
-fn has_room(edge: Point, rings: [Segment]) -> Bool {
-  rings.all(ring => (ring.start.y - edge.y).abs() >= ring_spacing_mm)
 }
 
 // The whole millimeters that cover each of the lengths.

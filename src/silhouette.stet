@@ -1,10 +1,10 @@
 // What can be seen of a wall once it's turned around the pot's axis. x grows outward.
 import ./geometry { Point, Segment, are_below_top, distance, point, rounding, segments }
 
-// A corner turns by this much between the points this far before and after it, so that neither a
+// A turn is at least this sharp, between the points this far before and after it, so that neither a
 // smooth curve nor the noise in closely spaced points counts as one.
-const corner_degrees = 30.0
-const corner_reach_mm = 3.0
+const turn_degrees = 30.0
+const turn_reach_mm = 3.0
 
 // The outer edge of a connected line, from its top down to `bottom`, which is one of its depths.
 // It leaves out whatever is hidden, such as the hollow under a hooked rim.
@@ -76,7 +76,7 @@ pub fn is_on(outline: [Point], p: Point) -> Bool {
 }
 
 // The positions where a line turns sharply, as at a neck or a carination. The sharpest comes first.
-pub fn turns(line: [Point]) -> List<Int> {
+pub fn turn_positions(line: [Point]) -> List<Int> {
   claim every at in result { 0 <= at < line.size }
 
   // A point that's within reach along the line is within reach, so a scan's many are passed over.
@@ -85,7 +85,7 @@ pub fn turns(line: [Point]) -> List<Int> {
     along.push(along[along.size - 1] + distance(segment.start, segment.end))
   }
 
-  reach = corner_reach_mm - rounding
+  reach = turn_reach_mm - rounding
   var found = List<(F64, Int)>()
   for at, here in line {
     near_from = along.partition_point(mm => mm <= along[at] - reach)
@@ -93,7 +93,7 @@ pub fn turns(line: [Point]) -> List<Int> {
     before = line[..near_from].last_where(p => distance(p, here) >= reach) else continue
     after = line[near_to..].first_where(p => distance(p, here) >= reach) else continue
     turn = degrees_between(here - before, after - here)
-    if turn >= corner_degrees { found.push((turn, at)) }
+    if turn >= turn_degrees { found.push((turn, at)) }
   }
 
   found.sorted_by(((turn, _)) => -turn).map(((_, at)) => at)
@@ -101,10 +101,10 @@ pub fn turns(line: [Point]) -> List<Int> {
 
 // An outline's turns, which include the edge of whatever hides a part of the wall. A level step
 // counts only at its end nearer the axis, so that a line from there doesn't retrace it.
-pub fn corners(outline: [Point]) -> List<Point> {
+pub fn outline_turns(outline: [Point]) -> List<Point> {
   claim if are_below_top(outline) { are_below_top(result) }
 
-  turns(outline).filter_map(at => {
+  turn_positions(outline).filter_map(at => {
     here = outline[at]
     neighbors = outline[..at].last_items(1) + outline[at + 1..].first_items(1)
     if neighbors.any(p => p.y == here.y and p.x < here.x) { none } else { here }

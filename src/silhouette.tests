@@ -15,9 +15,9 @@ test "an inner face that runs deeper isn't taken for the outside" {
   expect outermost(path([(-5, 40), (-5, 0), (0, 0), (0, 30)]), 30) == path([(0, 0), (0, 30)])
 }
 
-test "corners are sharp turns, and not smooth curves or noise" {
-  expect corners(path([(0, 0), (0, 10), (10, 20), (0, 30)])) == path([(10, 20), (0, 10)])
-  expect corners(path([(8, 0), (8, 10), (0, 10), (0, 30)])) == path([(0, 10)])
-  expect corners(arc(60, 120)).is_empty()
-  expect corners(jittered(arc(60, 120, 500), each(0.1, 0.3), 1)).is_empty()
+test "an outline's turns are sharp ones, and not smooth curves or noise" {
+  expect outline_turns(path([(0, 0), (0, 10), (10, 20), (0, 30)])) == path([(10, 20), (0, 10)])
+  expect outline_turns(path([(8, 0), (8, 10), (0, 10), (0, 30)])) == path([(0, 10)])
+  expect outline_turns(arc(60, 120)).is_empty()
+  expect outline_turns(jittered(arc(60, 120, 500), each(0.1, 0.3), 1)).is_empty()
 }

@@ -23,6 +23,9 @@ pub fn Wall.new(outer: [Point], inner: [Point]) -> Wall {
 // The line up the inner face, over the lip and down the outer face. The break closes it.
 pub fn Wall.surface(self) -> List<Point> { @inner.reversed() + @outer }
 
+// Whether the point at this position in `surface` is on the inner face, or is the edge of the lip.
+pub fn Wall.is_inner_or_lip(self, position: Int) -> Bool { position <= @inner.size }
+
 // How far the wall reaches from the lip toward the pot's axis.
 pub fn Wall.inward_reach(self) -> F64 { -bounds(@surface()).low.x }
 
