@@ -1,11 +1,15 @@
 // One fragment's drawing, at life size. The origin is the middle of its top edge.
 part rings
 
-import ./geometry { Point, Segment, are_below_top, bounds, point, rounding, segments }
+import ./geometry { Point, Segment, are_below_top, bounds, distance, point, rounding, segments }
 import ./profile { Profile }
 import ./rim { Verdict }
-import ./silhouette { inside_view, is_on, mirrored, outline_turns }
+import ./silhouette { inside_view, is_on, least_level_x, mirrored, outline_turns }
 import ./wall { Wall }
+
+// On paper. The zigzag of a dense scan would use up a gap's length on the spot, and a dashed line
+// would look solid.
+const min_dashed_step = 0.3
 
 // Whole millimeters. Measurements are within a kilometer, so no reliable rim comes near the limit.
 pub type Extent = Int where 0 <= it <= 1_000_000_000
@@ -13,6 +17,21 @@ pub type Extent = Int where 0 <= it <= 1_000_000_000
 // A ring is a level line.
 pub type Role = outline | ring | axis
 pub data Line { role: Role, points: List<Point> }
+
+// The points to draw at 1:`scale`, which leave out each that's too near the last one kept. But both
+// ends are kept, and so is the point that's furthest right. On an outline that's where the pot is
+// widest, and without it the right half wouldn't reach as far as the measured wall.
+pub fn Line.drawn_points(self, scale: Int) -> List<Point> {
+  spacing = min_dashed_step * F64(scale)
+  widest = @points.find_max_by(p => p.x)
+  var kept = List<Point>()
+  for at, p in @points {
+    is_crowded = kept.last() is some(last) and distance(last, p) < spacing
+    if not is_crowded or at == @points.size - 1 or at == widest { kept.push(p) }
+  }
+
+  kept
+}
 
 // The section is all that was measured. Every other line is reconstructed.
 pub type Drawing {

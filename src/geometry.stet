@@ -45,19 +45,6 @@ pub fn segments(line: [Point]) -> List<Segment> {
   found
 }
 
-// Drops each point that's within `spacing` of the last one kept, but keeps both ends, and the
-// point that's furthest right.
-pub fn thinned(line: [Point], spacing: F64) -> List<Point> {
-  furthest = line.find_max_by(p => p.x)
-  var kept = List<Point>()
-  for at, p in line {
-    is_crowded = kept.last() is some(last) and distance(last, p) < spacing
-    if not is_crowded or at == line.size - 1 or at == furthest { kept.push(p) }
-  }
-
-  kept
-}
-
 // The area is positive if the polygon runs clockwise when y points down.
 pub fn signed_area(polygon: [Point]) -> F64 {
   sides(polygon).sum(side => side.start.cross(side.end)) / 2

@@ -1,8 +1,12 @@
 // Chooses a pot's level lines. Each is a ring around the pot, such as its mouth, seen edge on.
+// They're chosen at life size, and only `clear_of_outline` has to wait for the plate's scale.
 part of drawing
 
 // Dashed lines that are closer than this would run together into a solid one when they're reduced.
 const ring_spacing_mm = 4.0
+
+// On paper. A ring and an outline that run closer than this fill each other's gaps.
+const outline_clearance = 0.4
 
 // A shorter line can hardly be seen, as where a boss all but reaches the axis. So it gives way to a
 // longer one.
@@ -97,4 +101,27 @@ fn bottom_edge(outer_face: [Point]) -> Point? {
   // A very narrow base has less than that to give, so there it's enough that most of it survives.
   ends_over_halfway_to_axis = end.x < foot.x / 2
   if has_enough_base or ends_over_halfway_to_axis { foot } else { none }
+}
+
+// One of its lines, as it's drawn at 1:`scale`. Where the outline runs along a ring, as on a base
+// that's nearly level, the ring starts from where they part. Nothing is left of it if they reach
+// the axis together.
+pub fn Drawing.clear_of_outline(self, line: Line, scale: Int) -> Line {
+  claim if line.role is not :ring { identical(result, line) }
+  claim if stays_within(line, self) { stays_within(result, self) }
+
+  if line.role is not :ring { return line }
+  outline = @reconstructed.first_where(other => other.role is :outline)
+    else panic("a pot with rings has an outline")
+
+  edge = line.points[0]
+  clearance = outline_clearance * F64(scale)
+  parting = least_level_x(outline.drawn_points(scale), edge.y - clearance, edge.y + clearance)
+    else return line
+  if not (parting < edge.x) { return line }
+  Line { role: :ring, points: [point(max(parting, 0), edge.y), point(0, edge.y)] }
+}
+
+spec fn stays_within(line: Line, whole: Drawing) -> Bool {
+  every p in line.points { is_within(p, whole.width, whole.height) }
 }

@@ -4,10 +4,9 @@ import html
 import markup
 import unicode
 import ./captions { Caption, column_width, columns_of, gap_columns, line_height }
-import ./drawing { Drawing, Line }
-import ./geometry { Point, distance, point, segments, thinned }
+import ./drawing { Line }
+import ./geometry { Point, distance, point, segments }
 import ./layout { Cell, Plate, Scale, area_height, area_width, padding }
-import ./silhouette { least_level_x }
 import ./vessels { Group }
 
 const page_width = 210
@@ -20,13 +19,6 @@ const footer_top = area_top + area_height + 2
 
 const max_title_width = 150.0
 const max_scale_bar_width = 50
-
-// The zigzag of a dense scan would use up a gap's length on the spot, and the line would look
-// solid.
-const min_dashed_step = 0.3
-
-// Two dashed lines that run closer than this fill each other's gaps.
-const min_line_spacing = 0.4
 
 // In hundredths of a millimeter.
 const full_catalog_size = 328
@@ -97,7 +89,7 @@ fn figure(cell: Cell, scale: Scale) -> Html {
 
   // Every reconstructed line is drawn, and drawn dashed.
   claim every line in cell.figure.drawing.reconstructed {
-    shows(result, dashed(kept_clear(line, cell.figure.drawing, scale), scale))
+    shows(result, dashed(cell.figure.drawing.clear_of_outline(line, scale), scale))
   }
 
   claim dashed.calls.size == cell.figure.drawing.reconstructed.size
@@ -105,7 +97,8 @@ fn figure(cell: Cell, scale: Scale) -> Html {
   drawing = cell.figure.drawing
   at = origin(cell)
   tints = drawing.reconstructed.filter(line => line.role is :outline).map(line => tint(line, scale))
-  lines = joined(drawing.reconstructed.map(line => dashed(kept_clear(line, drawing, scale), scale)))
+  lines =
+    joined(drawing.reconstructed.map(line => dashed(drawing.clear_of_outline(line, scale), scale)))
   """
     <g class="fragment" transform="translate({at.x} {at.y})">
     {tints}{lines}<polygon class="section" points="{coordinates(drawing.section, scale)}"/>
@@ -154,32 +147,6 @@ fn tint(outline: Line, scale: Scale) -> Html {
     """
 }
 
-// Where the outline runs along a ring, as on a base that's nearly level, the ring starts from where
-// they part. Nothing is left of it if they reach the axis together.
-fn kept_clear(line: Line, drawing: Drawing, scale: Scale) -> Line {
-  claim if line.role is not :ring { identical(result, line) }
-  claim if stays_within(line, drawing) { stays_within(result, drawing) }
-
-  if line.role is not :ring { return line }
-  outline = drawing.reconstructed.first_where(other => other.role is :outline)
-    else panic("a pot with rings has an outline")
-
-  edge = line.points[0]
-  spacing = min_line_spacing * F64(scale)
-  parting =
-    least_level_x(drawn_points(outline, scale), edge.y - spacing, edge.y + spacing) else return line
-  if not (parting < edge.x) { return line }
-  Line { role: :ring, points: [point(max(parting, 0), edge.y), point(0, edge.y)] }
-}
-
-spec fn stays_within(line: Line, whole: Drawing) -> Bool {
-  every p in line.points { drawing.is_within(p, whole.width, whole.height) }
-}
-
-fn drawn_points(line: Line, scale: Scale) -> List<Point> {
-  thinned(line.points, min_dashed_step * F64(scale))
-}
-
 // This is the only stroke in a drawing. The dashes of a very short line shrink so that it has gaps.
 fn dashed(line: Line, scale: Scale) -> Html {
   // It's written with dashes and gaps that are too long to round to zero.
@@ -194,7 +161,7 @@ fn dashed(line: Line, scale: Scale) -> Html {
     :axis => (0.2, 2.5)
   }
 
-  points = drawn_points(line, scale)
+  points = line.drawn_points(scale)
   length = segments(points).sum(segment => distance(segment.start, segment.end)) / F64(scale)
   dash = if length / 3 > 0.02 { min(length / 3, full_dash) } else { 0.02 }
   """
