@@ -58,7 +58,7 @@ pub fn Drawing.new(wall: Wall, verdict: Verdict) -> Drawing {
   claim if verdict is :doubtful(_) { identical(result, section_alone(wall)) }
 
   match verdict {
-    :reliable(rim) => whole_pot(wall, rim.radius())
+    :reliable(rim) => whole_pot(wall, rim.fit.radius)
     :doubtful(_) => section_alone(wall)
   }
 }

@@ -12,7 +12,7 @@ fn Drawing.lines(self, role: Role) -> List<List<Point>> {
 }
 
 test "the wall is cut open on the left, and mirrored on the right" {
-  drawing = Drawing(carinated(), rim.assess(arc(79.9, 90), 15))
+  drawing = Drawing(carinated(), rim.assess(arc(79.9, 90), 15).verdict)
   expect rounded(drawing.section)
     == path([(-65, 38), (-85, 20), (-75, 0), (-80, 0), (-90, 20), (-70, 40)])
   expect drawing.lines(:outline) == [path([(80, 0), (90, 20), (72, 38), (70, 40)])]
@@ -31,7 +31,9 @@ test "a doubtful rim gives the section alone" {
 
 test "a pot whose base survives is closed at the bottom" {
   dish = Wall(path([(0, 0), (-10, 20), (-50, 20)]), path([(-5, 0), (-13, 15), (-50, 15)]))
-  expect Drawing(dish, rim.assess(arc(50, 90), 50)).lines(:ring).has(path([(40, 20), (0, 20)]))
+  expect Drawing(dish, rim.assess(arc(50, 90), 50).verdict)
+    .lines(:ring)
+    .has(path([(40, 20), (0, 20)]))
 }
 
 fn broken_dish() -> Wall {
@@ -70,7 +72,8 @@ test "an inner face that ends level has a line there, from its end nearer the ax
 
 test "a flat lid still has a right half" {
   lid = Wall(path([(0, 0), (10, 0)]), path([(0, 5), (10, 5)]))
-  expect Drawing(lid, rim.assess(arc(50, 90), 0)).lines(:outline) == [path([(60, 0), (60, 5)])]
+  expect Drawing(lid, rim.assess(arc(50, 90), 0).verdict).lines(:outline)
+    == [path([(60, 0), (60, 5)])]
 }
 
 type Step = Int where -12 <= it <= 12
@@ -87,7 +90,7 @@ test "every line stays within the drawing's width and height" (
     return
   }
 
-  drawing = Drawing(wall, rim.assess(arc(F64(radius), 120), wall.inward_reach()))
+  drawing = Drawing(wall, rim.assess(arc(F64(radius), 120), wall.inward_reach()).verdict)
   points = drawing.section + drawing.reconstructed.flat_map(line => line.points)
   for p in points {
     expect p.x.abs() <= F64(drawing.width) / 2

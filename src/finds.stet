@@ -9,19 +9,19 @@ pub data Find {
   shape: Text,
   wall: Wall,
   verdict: Verdict,
+  usable: Usable?,  // It's none if the sherd couldn't be joined to any other.
   vessel: Text? = none,
-  usable: Usable? = none,  // It's only worked out for a fragment that has a vessel.
-  place: Int = 0,          // in catalog order, and in the file's among numbers that sort alike
+  place: Int = 0,  // in catalog order, and in the file's among numbers that sort alike
 }
 
 pub spec fn is_find_of(find: Find, fragment: Fragment) -> Bool {
+  assessed = rim.assess(fragment.rim, fragment.wall.inward_reach())
   find.catalog == fragment.catalog
     and find.shape == fragment.shape
     and identical(find.wall, fragment.wall)
-    and identical(find.verdict, rim.assess(fragment.rim, fragment.wall.inward_reach()))
+    and identical(find.verdict, assessed.verdict)
+    and identical(find.usable, assessed.usable)
     and find.vessel == fragment.vessel
-    and (find.vessel is none
-      or identical(find.usable, rim.usable(fragment.rim, fragment.wall.inward_reach())))
 }
 
 pub spec fn has_one_shape_per_vessel(finds: [Find]) -> Bool {
@@ -54,14 +54,14 @@ pub fn examine(fragments: [Fragment]) -> List<Find> {
 fn find_of(fragment: Fragment, place: Int) -> Find {
   claim is_find_of(result, fragment)
 
-  reach = fragment.wall.inward_reach()
+  assessed = rim.assess(fragment.rim, fragment.wall.inward_reach())
   Find {
     catalog: fragment.catalog,
     shape: fragment.shape,
     wall: fragment.wall,
-    verdict: rim.assess(fragment.rim, reach),
+    verdict: assessed.verdict,
+    usable: assessed.usable,
     vessel: fragment.vessel,
-    usable: if fragment.vessel is none { none } else { rim.usable(fragment.rim, reach) },
     place,
   }
 }

@@ -19,7 +19,7 @@ pub table Obstacle  | reason: Str {
 
 pub fn Estimate.new(sherds: [Usable]) -> Estimate {
   total_weight = sherds.sum(sherd => weight(sherd))
-  diameter = total_weight / sherds.sum(sherd => weight(sherd) / sherd.diameter())
+  diameter = total_weight / sherds.sum(sherd => weight(sherd) / sherd.fit.diameter())
   Estimate {
     diameter,
     margin: diameter.powi(2) / total_weight.sqrt(),
@@ -28,9 +28,13 @@ pub fn Estimate.new(sherds: [Usable]) -> Estimate {
 }
 
 // A sherd really measures its curvature, 1/d, whose ± is m/d². This is one over the square of that.
-fn weight(sherd: Usable) -> F64 { sherd.diameter().powi(4) / sherd.diameter_margin().powi(2) }
+fn weight(sherd: Usable) -> F64 {
+  sherd.fit.diameter().powi(4) / sherd.fit.diameter_margin().powi(2)
+}
 
-fn share_of(sherd: Usable, diameter: F64) -> F64 { sherd.share() * sherd.diameter() / diameter }
+fn share_of(sherd: Usable, diameter: F64) -> F64 {
+  sherd.fit.share * sherd.fit.diameter() / diameter
+}
 
 // The first reason not to join the sherds, if there is one. Each test is negated so that a value
 // that isn't a number fails it.
@@ -46,15 +50,15 @@ pub fn Estimate.obstacle(self, sherds: [Usable]) -> Obstacle? {
 
 pub spec fn can_be_one_pot(sherds: [Usable], pot: Estimate) -> Bool {
   pot.margin <= 0.1 * pot.diameter and pot.share <= 1.05 and every sherd in sherds {
-    difference = (sherd.diameter() - pot.diameter).abs()
-    (difference <= 2 * sherd.diameter_margin() or difference <= 0.1 * pot.diameter)
+    difference = (sherd.fit.diameter() - pot.diameter).abs()
+    (difference <= 2 * sherd.fit.diameter_margin() or difference <= 0.1 * pot.diameter)
       and sherd.inward_reach <= (pot.diameter + pot.margin) / 2
   }
 }
 
 fn Estimate.agrees_with(self, sherd: Usable) -> Bool {
-  difference = (sherd.diameter() - @diameter).abs()
-  difference <= 2 * sherd.diameter_margin() or difference <= max_difference * @diameter
+  difference = (sherd.fit.diameter() - @diameter).abs()
+  difference <= 2 * sherd.fit.diameter_margin() or difference <= max_difference * @diameter
 }
 
 fn Estimate.has_room_for(self, sherd: Usable) -> Bool {

@@ -1,7 +1,8 @@
 import ./samples { arc, jittered }
 
 fn sherd(diameter: F64, degrees: F64, inward_reach: F64 = 0) -> Usable {
-  rim.usable(arc(diameter / 2, degrees, 7), inward_reach) else panic("this sherd should be usable")
+  rim.assess(arc(diameter / 2, degrees, 7), inward_reach).usable
+    else panic("this sherd should be usable")
 }
 
 fn obstacle_to(sherds: [Usable]) -> Obstacle? { Estimate(sherds).obstacle(sherds) }
@@ -10,7 +11,7 @@ test "four equal sherds keep their diameter, halve its ± and add up their share
   one = sherd(200, 36)
   pot = Estimate([one, one, one, one])
   expect (pot.diameter - 200).abs() < 1e-6
-  expect (pot.margin - one.diameter_margin() / 2).abs() < 1e-6
+  expect (pot.margin - one.fit.diameter_margin() / 2).abs() < 1e-6
   expect (pot.stated_percent(), pot.stated_percent_of(one)) == (40, 10)
 }
 
@@ -62,7 +63,7 @@ test "the sherds of one round pot are seldom turned down, or given a ± that mis
         3,
         at => jittered(arc(radius, F64(30 + (seed + 17 * at) % 60)), 0.4, 3 * seed + at),
       )
-      .filter_map(points => rim.usable(points, 0))
+      .filter_map(points => rim.assess(points, 0).usable)
     pot = Estimate(sherds)
     if pot.obstacle(sherds) is not none { continue }
     joined += 1

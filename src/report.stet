@@ -151,8 +151,11 @@ fn row(find: Find, standing: Standing, plate_number: Int) -> List<Text> {
 // The diameter, share and note that a fragment has by itself.
 fn own_estimate(find: Find) -> (Text, Text, Text) {
   match find.verdict {
-    :reliable(rim) =>
-      ("{rim.stated_diameter()} ± {rim.diameter_margin().ceil()}", "{rim.percent().round()}%", "")
+    :reliable(rim) => (
+      "{rim.stated_diameter()} ± {rim.fit.diameter_margin().ceil()}",
+      "{rim.fit.percent().round()}%",
+      "",
+    )
     :doubtful(doubt) => ("-", "-", "section only: {doubt.reason}")
   }
 }

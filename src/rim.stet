@@ -20,24 +20,28 @@ const least_error_mm = 0.2
 // of them don't make its diameter any surer.
 const max_credited_points = 12
 
-// `share` is a fraction of the whole rim. `scatter` is how far the points typically are from the
-// circle and `margin` is the radius's ±, both as fractions of the radius. `gap` is the widest gap
-// within the points' arc, as a fraction of that arc.
-data Fit { radius: F64, share: F64, scatter: F64, margin: F64, gap: F64 }
+// What a rim's points show, whether or not it can be relied on.
+pub type Fit {
+  pub readonly radius: F64,
+  pub readonly share: F64,  // as a fraction of the whole rim
+  scatter: F64,  // how far the points typically are from the circle, as a fraction of the radius
+  margin: F64,  // the radius's ±, as a fraction of the radius
+  gap: F64,  // the widest gap within the points' arc, as a fraction of that arc
+}
 
 // The part of a circle that points lie along, and the widest gap between neighbors within it. Both
 // are in radians.
 data Arc { angle: F64, widest_gap: F64 }
 
 // A reliable estimate. Only this module can make one.
-pub type Rim { fit: Fit }
+pub type Rim { pub readonly fit: Fit }
   // At least 5% of the rim survives, it's round to within 2%, and its size is known to within 10%.
   claim @fit.share >= 0.05 and @fit.scatter <= 0.02 and @fit.margin <= 0.1
   // No more than half of its arc is in one gap.
   claim @fit.gap <= 0.5
 
 // A sherd that can be joined to others, since nothing is wrong with it but perhaps its ±.
-pub type Usable { fit: Fit, pub readonly inward_reach: F64 }
+pub type Usable { pub readonly fit: Fit, pub readonly inward_reach: F64 }
   claim @fit.share >= 0.05 and @fit.scatter <= 0.02 and @fit.gap <= 0.5
   claim @inward_reach <= @fit.radius * (1 + @fit.margin)
 
@@ -52,42 +56,48 @@ pub table Doubt     | reason: Str {
 
 pub type Verdict = reliable(Rim) | doubtful(Doubt)
 
-pub fn Rim.radius(self) -> F64 { @fit.radius }
-fn Rim.diameter(self) -> F64 { 2 * @fit.radius }
-pub fn Rim.diameter_margin(self) -> F64 { @diameter() * @fit.margin }
-pub fn Rim.percent(self) -> F64 { 100 * @fit.share }
+// A verdict doesn't say whether a sherd is usable, since `uncertain` hides the reasons after it.
+pub data Assessment { verdict: Verdict, usable: Usable? }
+
+pub fn Fit.diameter(self) -> F64 { 2 * @radius }
+pub fn Fit.diameter_margin(self) -> F64 { @diameter() * @margin }
+pub fn Fit.percent(self) -> F64 { 100 * @share }
 
 // In whole millimeters. It's rounded here, so that a plate and the index can't disagree.
-pub fn Rim.stated_diameter(self) -> F64 { @diameter().round() }
-
-pub fn Usable.diameter(self) -> F64 { 2 * @fit.radius }
-pub fn Usable.diameter_margin(self) -> F64 { @diameter() * @fit.margin }
-pub fn Usable.share(self) -> F64 { @fit.share }
+pub fn Rim.stated_diameter(self) -> F64 { @fit.diameter().round() }
 
 // `inward_reach` is how far the fragment's wall reaches from the lip toward the axis.
-pub fn assess(points: [Point], inward_reach: F64) -> Verdict {
-  claim if points.size < 5 { result is :doubtful(:too_few_points) }
+pub fn assess(points: [Point], inward_reach: F64) -> Assessment {
+  claim if points.size < 5 { result.verdict is :doubtful(:too_few_points) }
 
   // A rim has too few points exactly when it lacks five different ones.
   claim if are_numbers(points) {
-    (result is not :doubtful(:too_few_points))
+    (result.verdict is not :doubtful(:too_few_points))
       == any chosen: List<Point> { are_five_different(chosen, points) }
   }
 
   // A rim's share is the arc that its points cover, unless they go all the way round.
   spec different = without_repeats(points)
-  claim if result is :reliable(rim) {
+  claim if result.verdict is :reliable(rim) {
     circle.fit(different) is some(best)
       and is_share_of(rim.fit.share, spanned_arc(different, best.center), points)
   }
 
   // The ± that a rim is judged by, and keeps, gives credit for a dozen different points at most.
-  claim if result is :reliable(rim) {
+  claim if result.verdict is :reliable(rim) {
     circle.fit(different) is some(best)
       and radius_error(best, different) is some(error)
       and identical(rim.fit.radius, best.radius)
       and rim.fit.margin == 2 * error * (F64(max(different.size, 12)) / 12).sqrt() / best.radius
   }
+
+  // A reliable rim is usable, with the same figures. Of the doubtful, only an uncertain one can be.
+  claim match result.verdict {
+    :reliable(rim) => result.usable is some(sherd) and identical(sherd.fit, rim.fit)
+    :doubtful(doubt) => result.usable is none or doubt is :uncertain
+  }
+
+  claim if result.usable is some(sherd) { identical(sherd.inward_reach, inward_reach) }
 
   // A point that was entered twice is no more evidence than it was once.
   distinct = without_repeats(points)
@@ -98,29 +108,10 @@ pub fn assess(points: [Point], inward_reach: F64) -> Verdict {
     pigeonhole(chosen, p => p, distinct)
   }
 
-  if distinct.size < min_points { return :doubtful(:too_few_points) }
+  if distinct.size < min_points { return unusable(:too_few_points) }
 
-  fit = measure(distinct, points.first() == points.last()) else return :doubtful(:too_short)
+  fit = measure(distinct, points.first() == points.last()) else return unusable(:too_short)
   judge(fit, inward_reach)
-}
-
-// A verdict can't tell this, since `uncertain` hides the reasons that come after it.
-pub fn usable(points: [Point], inward_reach: F64) -> Usable? {
-  // A reliable rim is usable, with the same figures. Of the doubtful, only an uncertain one can be.
-  claim match assess(points, inward_reach) {
-    :reliable(rim) => result is some(sherd) and identical(sherd.fit, rim.fit)
-    :doubtful(doubt) => result is none or doubt is :uncertain
-  }
-
-  claim if result is some(sherd) { identical(sherd.inward_reach, inward_reach) }
-
-  distinct = without_repeats(points)
-  if distinct.size < min_points { return none }
-
-  fit = try measure(distinct, points.first() == points.last())
-  is_sound =
-    fit.is_long_enough() and fit.is_round() and fit.has_room_for(inward_reach) and fit.has_no_gap()
-  if is_sound { Usable { fit, inward_reach } } else { none }
 }
 
 // A point that holds a NaN isn't equal to itself. The CSV reader refuses those.
@@ -149,23 +140,42 @@ fn without_repeats(points: [Point]) -> List<Point> {
 }
 
 // Each test is negated so that a value that isn't a number fails it.
-fn judge(fit: Fit, inward_reach: F64) -> Verdict {
+fn judge(fit: Fit, inward_reach: F64) -> Assessment {
   spec is_otherwise_sound = fit.share >= 0.05
     and fit.scatter <= 0.02
     and fit.margin <= 0.1
     and inward_reach <= fit.radius * (1 + fit.margin)
 
   // A sound rim is never turned down, and a gap is the reason only when there's no other.
-  claim (result is :reliable(_)) == (is_otherwise_sound and fit.gap <= 0.5)
-  claim (result is :doubtful(:gap_in_points)) == (is_otherwise_sound and not (fit.gap <= 0.5))
+  claim (result.verdict is :reliable(_)) == (is_otherwise_sound and fit.gap <= 0.5)
+  claim (result.verdict is :doubtful(:gap_in_points))
+    == (is_otherwise_sound and not (fit.gap <= 0.5))
 
-  if not fit.is_long_enough() { return :doubtful(:too_short) }
-  if not fit.is_round() { return :doubtful(:irregular) }
-  if not (fit.margin <= max_margin) { return :doubtful(:uncertain) }
-  if not fit.has_room_for(inward_reach) { return :doubtful(:wall_crosses_axis) }
-  if not fit.has_no_gap() { return :doubtful(:gap_in_points) }
-  :reliable(Rim { fit })
+  if not fit.is_long_enough() { return unusable(:too_short) }
+  if not fit.is_round() { return unusable(:irregular) }
+
+  // These make a sherd unusable too, even when its ± is the reason that's given.
+  fault: Doubt? = if not fit.has_room_for(inward_reach) {
+    :wall_crosses_axis
+  } else if not fit.has_no_gap() {
+    :gap_in_points
+  } else {
+    none
+  }
+
+  usable: Usable? = if fault is none { Usable { fit, inward_reach } } else { none }
+  verdict: Verdict = if not (fit.margin <= max_margin) {
+    :doubtful(:uncertain)
+  } else if fault is some(doubt) {
+    :doubtful(doubt)
+  } else {
+    :reliable(Rim { fit })
+  }
+
+  Assessment { verdict, usable }
 }
+
+fn unusable(doubt: Doubt) -> Assessment { Assessment { verdict: :doubtful(doubt), usable: none } }
 
 fn Fit.is_long_enough(self) -> Bool { @share >= min_share }
 fn Fit.is_round(self) -> Bool { @scatter <= max_scatter }

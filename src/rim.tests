@@ -4,8 +4,12 @@ import ./samples { arc, jittered, path }
 type Radius = Int where 40 <= it <= 500
 type Degrees = Int where 60 <= it <= 300
 
+fn verdict_on(points: [Point], inward_reach: F64) -> Verdict {
+  assess(points, inward_reach).verdict
+}
+
 fn reliable(points: [Point]) -> Rim {
-  :reliable(rim) = assess(points, 0) else panic("this rim should be reliable")
+  :reliable(rim) = verdict_on(points, 0) else panic("this rim should be reliable")
   rim
 }
 
@@ -17,46 +21,46 @@ test "a good arc gives its diameter and share, in either direction" (
 ) {
   sweep = F64(if is_clockwise { -degrees } else { degrees })
   rim = reliable(arc(F64(radius), sweep, start: F64(start)))
-  expect (rim.diameter() - F64(2 * radius)).abs() < 0.001
-  expect (rim.percent() - F64(degrees) / 3.6).abs() < 0.001
+  expect (rim.fit.diameter() - F64(2 * radius)).abs() < 0.001
+  expect (rim.fit.percent() - F64(degrees) / 3.6).abs() < 0.001
 }
 
 test "a rim that goes round to its first point is complete" {
   round = arc(80, 315, 8)
-  expect reliable(round + [round[0]]).percent() == 100
+  expect reliable(round + [round[0]]).fit.percent() == 100
 
   quarter = arc(80, 90)
-  expect reliable(quarter + [quarter[0]]).percent().round() == 25
+  expect reliable(quarter + [quarter[0]]).fit.percent().round() == 25
 }
 
 test "it takes five different points" {
   four = arc(80, 120, 4)
-  expect assess([], 0) is :doubtful(:too_few_points)
-  expect assess(four + four, 0) is :doubtful(:too_few_points)
-  expect assess(path([(0, 80), (-0.0, 80), (0, -80), (-0.0, -80), (80, 0), (-80, 0)]), 0)
+  expect verdict_on([], 0) is :doubtful(:too_few_points)
+  expect verdict_on(four + four, 0) is :doubtful(:too_few_points)
+  expect verdict_on(path([(0, 80), (-0.0, 80), (0, -80), (-0.0, -80), (80, 0), (-80, 0)]), 0)
     is :doubtful(:too_few_points)
-  expect assess(arc(80, 120, 5), 0) is :reliable(_)
+  expect verdict_on(arc(80, 120, 5), 0) is :reliable(_)
 }
 
 test "under 5% of a rim is too short, however well it was measured" {
-  expect assess(arc(400, 17.9, 50), 0) is :doubtful(:too_short)
-  expect assess(arc(400, 18.1, 50), 0) is :reliable(_)
-  expect assess(path([(0, 0), (10, 0), (20, 0), (30, 0), (40, 0)]), 0) is :doubtful(:too_short)
+  expect verdict_on(arc(400, 17.9, 50), 0) is :doubtful(:too_short)
+  expect verdict_on(arc(400, 18.1, 50), 0) is :reliable(_)
+  expect verdict_on(path([(0, 0), (10, 0), (20, 0), (30, 0), (40, 0)]), 0) is :doubtful(:too_short)
 }
 
 test "an oval rim is irregular" {
-  expect assess(arc(80, 270).map(p => point(p.x * 1.15, p.y)), 0) is :doubtful(:irregular)
+  expect verdict_on(arc(80, 270).map(p => point(p.x * 1.15, p.y)), 0) is :doubtful(:irregular)
 }
 
 test "a small or rough arc leaves the diameter uncertain" {
-  expect assess(arc(30, 30), 0) is :doubtful(:uncertain)
-  expect assess(arc(100, 40), 0) is :reliable(_)
-  expect assess(jittered(arc(100, 40), 1.5, 1), 0) is :doubtful(:uncertain)
+  expect verdict_on(arc(30, 30), 0) is :doubtful(:uncertain)
+  expect verdict_on(arc(100, 40), 0) is :reliable(_)
+  expect verdict_on(jittered(arc(100, 40), 1.5, 1), 0) is :doubtful(:uncertain)
 }
 
 test "a wall may reach the axis, but not pass through it" {
-  expect assess(arc(50, 120), 50) is :reliable(_)
-  expect assess(arc(50, 120), 55) is :doubtful(:wall_crosses_axis)
+  expect verdict_on(arc(50, 120), 50) is :reliable(_)
+  expect verdict_on(arc(50, 120), 55) is :doubtful(:wall_crosses_axis)
 }
 
 test "a diameter that's given is seldom out by a tenth, and never by a third" {
@@ -64,8 +68,8 @@ test "a diameter that's given is seldom out by a tenth, and never by a third" {
   for seed in 0..3000 {
     radius = F64(40 + seed % 7 * 30)
     points = jittered(arc(radius, F64(8 + seed % 83), 5 + seed % 8), F64(seed % 5) * 0.4, seed)
-    :reliable(rim) = assess(points, 0) else continue
-    error = (rim.radius() / radius - 1).abs()
+    :reliable(rim) = verdict_on(points, 0) else continue
+    error = (rim.fit.radius / radius - 1).abs()
     expect error < 0.33
     given += 1
     if error > 0.1 { poor += 1 }
@@ -96,13 +100,13 @@ test "the ± gives credit for a dozen different points at most, wherever it's us
   points = different.first_items(repeats) + different
   margin = expected_margin(F64(degrees), count)
   if margin > 0.2 * F64(radius) {
-    expect assess(points, 0) is :doubtful(:uncertain)
+    expect verdict_on(points, 0) is :doubtful(:uncertain)
     return
   }
 
-  expect (reliable(points).diameter_margin() / margin - 1).abs() < 0.0001
-  expect assess(points, F64(radius) + 0.499 * margin) is :reliable(_)
-  expect assess(points, F64(radius) + 0.501 * margin) is :doubtful(:wall_crosses_axis)
+  expect (reliable(points).fit.diameter_margin() / margin - 1).abs() < 0.0001
+  expect verdict_on(points, F64(radius) + 0.499 * margin) is :reliable(_)
+  expect verdict_on(points, F64(radius) + 0.501 * margin) is :doubtful(:wall_crosses_axis)
 }
 
 // How many of 300 sherds of pots that are 2% oval get a diameter that's out by more than its ±.
@@ -112,8 +116,8 @@ fn misleading_ovals(count: Int) -> Int {
     radius = F64(60 + seed % 7 * 20)
     round = arc(radius, F64(30 + seed % 83), count, start: F64(seed * 37))
     points = jittered(round.map(p => point(p.x * 1.01, p.y * 0.99)), 0.3, seed)
-    :reliable(rim) = assess(points, 0) else continue
-    if (rim.diameter() - 2 * radius).abs() > rim.diameter_margin() { misleading += 1 }
+    :reliable(rim) = verdict_on(points, 0) else continue
+    if (rim.fit.diameter() - 2 * radius).abs() > rim.fit.diameter_margin() { misleading += 1 }
   }
 
   misleading
@@ -155,7 +159,7 @@ test "a round rim is reliable just when no gap takes over half of its arc" (
   within_arc = gaps[..gaps.size - 1]
   degrees = within_arc.sum()
   points = at_bearings(bearings, turn)
-  verdict = assess(if returns_to_start { points + [points[0]] } else { points }, 0)
+  verdict = verdict_on(if returns_to_start { points + [points[0]] } else { points }, 0)
 
   // Exactly on a limit, either answer will do.
   if gaps.size < 5 or degrees < 18 or within_arc.any(gap => 2 * gap > degrees) {
@@ -182,14 +186,14 @@ test "a repeated first point completes just the rims that have no break, and cha
 
   bearings.swap(0, first % bearings.size)
   points = at_bearings(bearings, turn)
-  closed = assess(points + [points[0]], 0)
-  :reliable(open) = assess(points, 0) else {
-    expect closed == assess(points, 0)
+  closed = verdict_on(points + [points[0]], 0)
+  :reliable(open) = verdict_on(points, 0) else {
+    expect closed == verdict_on(points, 0)
     return
   }
 
   [widest, next_widest, ..] = gaps_between(bearings).reversed() else panic("there are five points")
-  expect (open.percent() - F64(360 - widest) / 3.6).abs() < 0.001
+  expect (open.fit.percent() - F64(360 - widest) / 3.6).abs() < 0.001
 
   // Exactly on a limit, either answer will do.
   if widest > 180 or widest > 2 * next_widest {
@@ -200,19 +204,19 @@ test "a repeated first point completes just the rims that have no break, and cha
 }
 
 test "a complete rim's arc still leaves out its widest gap" {
-  expect assess(at_bearings([0, 30, 60, 100, 220, 0]), 0) is :doubtful(:gap_in_points)
-  expect reliable(at_bearings([0, 30, 60, 120, 220, 0])).percent() == 100
+  expect verdict_on(at_bearings([0, 30, 60, 100, 220, 0]), 0) is :doubtful(:gap_in_points)
+  expect reliable(at_bearings([0, 30, 60, 120, 220, 0])).fit.percent() == 100
 }
 
 test "of two widest gaps, only one is the lost part" {
-  expect assess(at_bearings([0, 15, 30, 180, 195, 210]), 0) is :doubtful(:gap_in_points)
+  expect verdict_on(at_bearings([0, 15, 30, 180, 195, 210]), 0) is :doubtful(:gap_in_points)
 }
 
 test "a gap is the last reason to be given" {
   points = at_bearings([0, 2, 4, 6, 30])
-  expect assess(points, 0) is :doubtful(:gap_in_points)
-  expect assess(points, 6000) is :doubtful(:wall_crosses_axis)
-  expect assess(points.map(p => p.scale(0.005)), 0) is :doubtful(:uncertain)
+  expect verdict_on(points, 0) is :doubtful(:gap_in_points)
+  expect verdict_on(points, 6000) is :doubtful(:wall_crosses_axis)
+  expect verdict_on(points.map(p => p.scale(0.005)), 0) is :doubtful(:uncertain)
 }
 
 test "a lost decimal point that throws a point far from the rest never gives a diameter" {
@@ -225,7 +229,7 @@ test "a lost decimal point that throws a point far from the rest never gives a d
 
     sherd_width = distance(exact[0], exact[exact.size - 1])
     if exact.any(p => distance(p, points[at]) < 2 * sherd_width) { continue }
-    expect assess(points, 0) is :doubtful(_)
+    expect verdict_on(points, 0) is :doubtful(_)
     tried += 1
   }
 
@@ -234,16 +238,16 @@ test "a lost decimal point that throws a point far from the rest never gives a d
 
 test "a sherd is usable if its only fault is its ±" {
   short = arc(30, 30)
-  expect assess(short, 0) is :doubtful(:uncertain)
-  expect usable(each(short, arc(80, 90)), 0) is not none
+  expect verdict_on(short, 0) is :doubtful(:uncertain)
+  expect assess(each(short, arc(80, 90)), 0).usable is not none
 
   oval = arc(80, 270).map(p => point(p.x * 1.15, p.y))
-  expect usable(each([], arc(80, 120, 4), arc(400, 17.9), oval), 0) is none
+  expect assess(each([], arc(80, 120, 4), arc(400, 17.9), oval), 0).usable is none
 }
 
 test "an uncertain sherd isn't usable if it also has a gap, or its wall crosses the axis" {
   gapped = at_bearings([0, 2, 4, 6, 30]).map(p => p.scale(0.005))
   (points, reach) = each((gapped, 0.0), (arc(30, 30), 60.0))
-  expect assess(points, reach) is :doubtful(:uncertain)
-  expect usable(points, reach) is none
+  expect verdict_on(points, reach) is :doubtful(:uncertain)
+  expect assess(points, reach).usable is none
 }

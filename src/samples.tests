@@ -123,7 +123,8 @@ pub fn in_vessel(vessel: Str, rows: Str) -> Text {
 // A pot with an upright wall. The rim is a hair small, so that its width rounds up to the diameter.
 pub fn cylinder(catalog: Str, shape: Str, diameter: Int, depth: Int, degrees: F64 = 90) -> Find {
   wall = Wall(path([(0, 0), (0, F64(depth))]), path([(-5, 0), (-5, F64(depth))]))
-  Find { catalog, shape, wall, verdict: rim.assess(arc(F64(diameter) / 2 - 0.001, degrees), 5) }
+  rim.Assessment { verdict, usable } = rim.assess(arc(F64(diameter) / 2 - 0.001, degrees), 5)
+  Find { catalog, shape, wall, verdict, usable }
 }
 
 // A sherd of such a pot, in a vessel.
@@ -134,8 +135,7 @@ pub fn sherd_of(
   depth: Int = 30,
   degrees: F64 = 90,
 ) -> Find {
-  usable = rim.usable(arc(F64(diameter) / 2 - 0.001, degrees), 5)
-  Find { ..cylinder(catalog, "jar", diameter, depth, degrees), vessel, usable }
+  Find { ..cylinder(catalog, "jar", diameter, depth, degrees), vessel }
 }
 
 // Gives each find its place in the catalog.

@@ -285,7 +285,7 @@ fn note(group: Group) -> Html {
   }
 
   match group.lead().verdict {
-    :reliable(rim) => measures(rim.stated_diameter(), rim.percent().round())
+    :reliable(rim) => measures(rim.stated_diameter(), rim.fit.percent().round())
     :doubtful(doubt) => "<tspan font-style='italic'>{doubt.reason}</tspan>"
   }
 }

@@ -100,10 +100,8 @@ fn Stroke.runs_beside(self, p: Point, heading: Point, width: F64) -> Bool {
 }
 
 fn plate_of_wall(wall: Wall, radius: F64, scale: Scale) -> Text {
-  plate_of(
-    Find { catalog: "1", shape: "dish", wall, verdict: rim.assess(arc(radius, 90), 0) },
-    scale,
-  )
+  rim.Assessment { verdict, usable } = rim.assess(arc(radius, 90), 0)
+  plate_of(Find { catalog: "1", shape: "dish", wall, verdict, usable }, scale)
 }
 
 // How far any line goes before it has a gap that no other line fills, on a plate with one pot.

@@ -68,7 +68,7 @@ spec fn is_group_in(group: Group, vessel: Text?, sherds: [Find]) -> Bool {
 
 // Whatever else is in its vessel, a sherd that isn't usable is a lone section.
 pub proof fn unusable_stays_alone(fragment: Fragment, group: Group, finds: [Find]) {
-  require rim.usable(fragment.rim, fragment.wall.inward_reach()) is none
+  require rim.assess(fragment.rim, fragment.wall.inward_reach()).usable is none
   require is_group_of(group, finds), any sherd in group.sherds { is_find_of(sherd, fragment) }
 
   claim group.sherds.size == 1 and group.is_lone_section()
