@@ -1,5 +1,6 @@
 // Estimates a vessel's diameter from its usable sherds, and decides whether they can be one pot.
 import ./rim { Usable, max_margin }
+import ./stated { Stated }
 
 // As a fraction of the vessel's diameter.
 const max_difference = 0.1
@@ -67,17 +68,9 @@ fn Estimate.has_room_for(self, sherd: Usable) -> Bool {
 
 pub fn Estimate.radius(self) -> F64 { @diameter / 2 }
 
-// These are rounded here, so that a plate and the index can't disagree.
-pub fn Estimate.stated_diameter(self) -> F64 { @diameter.round() }
-pub fn Estimate.stated_margin(self) -> F64 { @margin.ceil() }
-pub fn Estimate.stated_percent(self) -> F64 { whole_percent(@share) }
+pub fn Estimate.stated(self) -> Stated { Stated(@diameter, @margin, @share) }
 
-pub fn Estimate.stated_percent_of(self, sherd: Usable) -> F64 {
-  whole_percent(share_of(sherd, @diameter))
-}
-
-fn whole_percent(share: F64) -> F64 {
-  claim not (result > 100)
-
-  min((100 * share).round(), 100)
+// The vessel's diameter and ±, with just this sherd's share of its rim.
+pub fn Estimate.stated_for(self, sherd: Usable) -> Stated {
+  Stated(@diameter, @margin, share_of(sherd, @diameter))
 }

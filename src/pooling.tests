@@ -12,13 +12,14 @@ test "four equal sherds keep their diameter, halve its ± and add up their share
   pot = Estimate([one, one, one, one])
   expect (pot.diameter - 200).abs() < 1e-6
   expect (pot.margin - one.fit.diameter_margin() / 2).abs() < 1e-6
-  expect (pot.stated_percent(), pot.stated_percent_of(one)) == (40, 10)
+  expect (pot.stated().percent, pot.stated_for(one).percent) == (40, 10)
 }
 
 test "a short sherd counts for little, and its share is of the vessel's rim" {
   short = sherd(240, 24)
   pot = Estimate([sherd(200, 90), short])
-  expect (pot.stated_diameter(), pot.stated_margin(), pot.stated_percent_of(short)) == (200, 3, 8)
+  listed = pot.stated_for(short)
+  expect (listed.diameter, listed.margin, listed.percent) == (200, 3, 8)
 }
 
 test "sherds that are each uncertain make a pot if there are enough of them" {
@@ -38,7 +39,7 @@ test "a diameter differs only if it's out by both twice its ± and a tenth" {
 
 test "the shares may add up to 105%, but no more than 100% is stated" {
   sherds = [sherd(200, 200), sherd(200, 177.9)]
-  expect obstacle_to(sherds) is none and Estimate(sherds).stated_percent() == 100
+  expect obstacle_to(sherds) is none and Estimate(sherds).stated().percent == 100
   expect obstacle_to([sherd(200, 200), sherd(200, 178.1)]) == :too_much_rim
 }
 

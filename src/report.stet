@@ -4,6 +4,7 @@ import unicode
 import ./finds { Find, IndexKey, natural_key }
 import ./layout { Plate, Scale }
 import ./pooling { Obstacle }
+import ./stated { Stated }
 import ./vessels { Standing }
 
 const headings: List<Text> = ["catalog", "shape", "plate", "diameter (mm)", "rim", "note"]
@@ -130,33 +131,31 @@ fn row(find: Find, standing: Standing, plate_number: Int) -> List<Text> {
     result[3] == "-" and result[4] == "-"
   }
 
-  var (diameter, share, note) = own_estimate(find)
-  match standing {
-    :unrelated => {}
-    :apart(vessel, _) => {
-      if not note.is_empty() { note.add("; ") }
-      note.add("apart from vessel {vessel}")
-    }
-    :joined(vessel, pot) => {
-      sherd = find.usable else panic("only usable sherds are joined")
-      diameter = "{pot.stated_diameter()} ± {pot.stated_margin()}"
-      share = "{pot.stated_percent_of(sherd)}%"
-      note = "vessel {vessel}"
-    }
+  (diameter, share): (Text, Text) = match measures(find, standing) {
+    some(rim) => ("{rim.diameter} ± {rim.margin}", "{rim.percent}%")
+    none => ("-", "-")
   }
 
-  [find.catalog, find.shape, "{plate_number}", diameter, share, note]
+  [find.catalog, find.shape, "{plate_number}", diameter, share, note_on(find, standing)]
 }
 
-// The diameter, share and note that a fragment has by itself.
-fn own_estimate(find: Find) -> (Text, Text, Text) {
-  match find.verdict {
-    :reliable(rim) => (
-      "{rim.stated_diameter()} ± {rim.fit.diameter_margin().ceil()}",
-      "{rim.fit.percent().round()}%",
-      "",
-    )
-    :doubtful(doubt) => ("-", "-", "section only: {doubt.reason}")
+// A joined sherd has its vessel's, and a lone section has none.
+fn measures(find: Find, standing: Standing) -> Stated? {
+  if standing is :joined(_, pot) {
+    return pot.stated_for(find.usable else panic("only usable sherds are joined"))
+  }
+
+  if find.verdict is :reliable(rim) { rim.stated() } else { none }
+}
+
+fn note_on(find: Find, standing: Standing) -> Text {
+  match (standing, find.verdict) {
+    (:joined(vessel, _), _) => "vessel {vessel}"
+    (:apart(vessel, _), :reliable(_)) => "apart from vessel {vessel}"
+    (:apart(vessel, _), :doubtful(doubt)) =>
+      "section only: {doubt.reason}; apart from vessel {vessel}"
+    (:unrelated, :reliable(_)) => ""
+    (:unrelated, :doubtful(doubt)) => "section only: {doubt.reason}"
   }
 }
 

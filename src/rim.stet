@@ -2,6 +2,7 @@
 import math { tau }
 import ./circle { Circle }
 import ./geometry { Point }
+import ./stated { Stated }
 
 // Any three points fit a circle exactly, so it takes more to notice an irregular rim.
 const min_points = 5
@@ -61,10 +62,8 @@ pub data Assessment { verdict: Verdict, usable: Usable? }
 
 pub fn Fit.diameter(self) -> F64 { 2 * @radius }
 pub fn Fit.diameter_margin(self) -> F64 { @diameter() * @margin }
-pub fn Fit.percent(self) -> F64 { 100 * @share }
 
-// In whole millimeters. It's rounded here, so that a plate and the index can't disagree.
-pub fn Rim.stated_diameter(self) -> F64 { @fit.diameter().round() }
+pub fn Rim.stated(self) -> Stated { Stated(@fit.diameter(), @fit.diameter_margin(), @fit.share) }
 
 // `inward_reach` is how far the fragment's wall reaches from the lip toward the axis.
 pub fn assess(points: [Point], inward_reach: F64) -> Assessment {

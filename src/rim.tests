@@ -8,6 +8,8 @@ fn verdict_on(points: [Point], inward_reach: F64) -> Verdict {
   assess(points, inward_reach).verdict
 }
 
+fn Fit.percent(self) -> F64 { 100 * @share }
+
 fn reliable(points: [Point]) -> Rim {
   :reliable(rim) = verdict_on(points, 0) else panic("this rim should be reliable")
   rim

@@ -7,6 +7,7 @@ import ./captions { Caption, column_width, columns_of, gap_columns, line_height 
 import ./drawing { Line }
 import ./geometry { Point, distance, point, segments }
 import ./layout { Cell, Plate, Scale, area_height, area_width, padding }
+import ./stated { Stated }
 import ./vessels { Group }
 
 const page_width = 210
@@ -280,19 +281,15 @@ fn vessel_label(line: Str, baseline: Int, room: Int) -> Html {
 }
 
 fn note(group: Group) -> Html {
-  if group.standing is :joined(_, pot) {
-    return measures(pot.stated_diameter(), pot.stated_percent())
-  }
+  if group.standing is :joined(_, pot) { return measures(pot.stated()) }
 
   match group.lead().verdict {
-    :reliable(rim) => measures(rim.stated_diameter(), rim.fit.percent().round())
+    :reliable(rim) => measures(rim.stated())
     :doubtful(doubt) => "<tspan font-style='italic'>{doubt.reason}</tspan>"
   }
 }
 
-fn measures(diameter: F64, percent: F64) -> Html {
-  "Ø {(diameter / 10).to_fixed(1)} cm · {percent}%"
-}
+fn measures(rim: Stated) -> Html { "Ø {(rim.diameter / 10).to_fixed(1)} cm · {rim.percent}%" }
 
 // The font size in hundredths of a millimeter, which is as finely as it's written. It's rounded
 // down, since a long number would add up the error of rounding to the nearest.

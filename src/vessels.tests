@@ -8,7 +8,7 @@ fn described(finds: [Find]) -> List<Text> {
       :unrelated => catalogs
       :apart(vessel, none) => "{catalogs} apart from {vessel}"
       :apart(vessel, some(obstacle)) => "{catalogs} apart from {vessel}: {obstacle.reason}"
-      :joined(vessel, pot) => "{catalogs} in {vessel}: {pot.stated_percent()}%"
+      :joined(vessel, pot) => "{catalogs} in {vessel}: {pot.stated().percent}%"
     }
   })
 }
