@@ -6,7 +6,7 @@ import ./finds
 import ./folder { ForeignFile, Repeats }
 import ./fragments { Fragment, Mistakes }
 import ./layout { Plate, Scale }
-import ./report
+import ./report { Index }
 import ./svg
 import ./vessels
 
@@ -69,18 +69,18 @@ fn run(options: Options) {
   claim if succeeds { folder.replace_plates returned _ }
   claim if succeeds {
     any layout.arrange(_, _) returned plates {
-      io.printed() == report.index(plates, options.first).bytes
+      io.printed() == Index(plates, options.first).text().bytes
     }
   }
 
   measured = fragments.parse(io.read_text(options.file.path()))
   plates = lay_out(measured, options.scale)
   pages = render_all(plates, options.first)
-  catalogs = report.catalogs_in_order(plates)
-  folder.replace_plates(options.folder.path(), pages, catalogs, options.first)
+  index = Index(plates, options.first)
+  folder.replace_plates(options.folder.path(), pages, index.catalogs(), options.first)
   for warning in report.vessel_warnings(plates) { warn(warning) }
   for warning in report.scale_warnings(plates, options.scale) { warn(warning) }
-  io.with_stdout(add => add(report.index(plates, options.first)))
+  io.with_stdout(add => add(index.text()))
 }
 
 // Each fragment is placed once, under a number that no other has, with its own shape, wall and rim.

@@ -9,75 +9,60 @@ import ./vessels { Standing }
 
 const headings: List<Text> = ["catalog", "shape", "plate", "diameter (mm)", "rim", "note"]
 
-data Entry { key: IndexKey, cells: List<Text> }
+// A sherd, and where it is on the plates.
+data Entry { key: IndexKey, sherd: read Find, standing: read Standing, plate_number: Int }
 
-pub fn index(plates: [Plate], first: Size) -> Text {
-  // Every cell of every row is in the text, unchanged.
-  claim every cells in rows_of(plates, first) {
-    every cell in cells { result.contains(cell) }
+// An entry for each sherd, in catalog order.
+pub type Index { entries: List<Entry> }
+
+pub fn Index.new(plates: [Plate], first: Size) -> Index {
+  // It has a row for each sherd of each figure on the plates, and no others.
+  claim is_permutation(rows_for(result.entries), rows_of(plates, first))
+  claim every figure in layout.figures_on(plates) {
+    every sherd in figure.group.sherds { result.catalogs().has(sherd.catalog) }
   }
-
-  // The table that's returned has a row for each sherd of each figure on the plates, and no others.
-  claim before tabulated(table_rows) {
-    table_rows.size > 0 and is_permutation(table_rows[1..], rows_of(plates, first))
-  }
-
-  claim last tabulated returned result
 
   var entries = List<Entry>()
   for at, plate in plates {
-    invariant identical(entries.map(entry => entry.cells), rows_of(plates[..at], first))
+    invariant identical(rows_for(entries), rows_of(plates[..at], first))
 
     entries.append(entries_on(plate, first + at))
   }
 
   entries.sort_with((a, b) => a.key < b.key)
-  var rows = entries.map(entry => entry.cells)
+  Index { entries }
+}
+
+pub fn Index.catalogs(self) -> List<Text> { @entries.map(entry => entry.sherd.catalog) }
+
+pub fn Index.text(self) -> Text {
+  // Every cell of every row is in the text, unchanged.
+  claim every cells in rows_for(@entries) {
+    every cell in cells { result.contains(cell) }
+  }
+
+  // The table that's returned has those rows below its headings, and no others.
+  claim before tabulated(table_rows) {
+    table_rows.size > 0 and identical(table_rows[1..], rows_for(@entries))
+  }
+
+  claim last tabulated returned result
+
+  var rows = @entries.map(entry => row(entry.sherd, entry.standing, entry.plate_number))
   rows.insert(0, headings)
   tabulated(rows)
 }
 
-pub fn catalogs_in_order(plates: [Plate]) -> List<Text> {
-  claim every figure in layout.figures_on(plates) {
-    every sherd in figure.group.sherds { result.has(sherd.catalog) }
-  }
-
-  keyed = plates.flat_map(plate => {
-    plate.cells.flat_map(cell => {
-      cell.figure.group.sherds.map(sherd => (sherd.index_key(), sherd.catalog))
-    })
-  })
-
-  prove every plate in plates {
-    every cell in plate.cells {
-      every sherd in cell.figure.group.sherds {
-        any entry in keyed { entry.1 == sherd.catalog }
-      }
-    }
-  }
-
-  spec unsorted = keyed
-  sorted = keyed.sorted()
-
-  catalogs = sorted.map(entry => entry.1)
-  prove every entry in unsorted { catalogs.has(entry.1) }
-  prove every figure in layout.figures_on(plates) {
-    any plate in plates {
-      any cell in plate.cells { identical(cell.figure, figure) }
-    }
-  }
-
-  catalogs
-}
-
-fn entries_on(plate: Plate, number: Int) -> List<Entry> {
-  claim identical(result.map(entry => entry.cells), rows_on(plate, number))
+fn entries_on(plate: Plate, plate_number: Int) -> List<Entry> {
+  claim identical(rows_for(result), rows_on(plate, plate_number))
 
   plate.cells.flat_map(cell => {
     group = cell.figure.group
     group.sherds.map(sherd => Entry {
       key: sherd.index_key(),
-      cells: row(sherd, group.standing, number),
+      sherd,
+      standing: group.standing,
+      plate_number,
     })
   })
 }
@@ -108,6 +93,10 @@ fn line(cells: [Text], widths: [Int]) -> Text {
   labels = "{catalog}{pads[0]}  {shape}{pads[1]}"
   numbers = "{pads[2]}{plate}  {pads[3]}{diameter}  {pads[4]}{share}"
   if note.is_empty() { "{labels}  {numbers}\n" } else { "{labels}  {numbers}  {note}\n" }
+}
+
+spec fn rows_for(entries: [Entry]) -> [List<Text>] {
+  entries.map(entry => row(entry.sherd, entry.standing, entry.plate_number))
 }
 
 // A row for each sherd, with the number of the plate that it's on, counting from `first`.

@@ -10,7 +10,7 @@ fn plates_of(sherds: [Sherd]) -> List<Plate> {
 fn listed(catalog: Str) -> Text? {
   measured = fragments.parse(header + wall_rows(quoted(catalog))) catch _ { return none }
 
-  index(layout.arrange(finds.examine(measured), 3), 1).lines()[1]
+  Index(layout.arrange(finds.examine(measured), 3), 1).text().lines()[1]
 }
 
 test "a catalog number with any character in it is listed as it was written, or refused" {
@@ -34,7 +34,7 @@ test "a direction mark stays in its catalog number" {
 test "the columns line up, whatever the width of a character" {
   measured =
     fragments.parse(header + wall_rows("陶陶陶陶1") + wall_rows("e\u{301}\u{200e}2", "Πίθοι A"))
-  expect index(layout.arrange(finds.examine(measured), 3), 1).lines() == [
+  expect Index(layout.arrange(finds.examine(measured), 3), 1).text().lines() == [
     "catalog    shape    plate  diameter (mm)  rim  note",
     "e\u{301}\u{200e}2         Πίθοι A      2              -    -  section only: too few rim points",
     "陶陶陶陶1  jar          1              -    -  section only: too few rim points",
@@ -47,7 +47,7 @@ test "a caption gives the same diameter and share as the index" {
     rim = arc(F64(quarters) / 8, 1.8 * F64(50 + quarters % 7))
     plates = plates_of([Sherd { catalog: "1", rim }])
     [_, _, _, mm, _, _, share] =
-      index(plates, 1).lines()[1].words().list() else panic("it's reliable")
+      Index(plates, 1).text().lines()[1].words().list() else panic("it's reliable")
     expect svg.render(plates[0], 1).contains(">Ø {mm[..2]}.{mm[2..]} cm · {share}<")
   }
 }
@@ -58,7 +58,7 @@ test "joining doesn't change the order of numbers that sort alike" {
     Sherd { catalog: "7", vessel: "V", rim: arc(100, 90) },
     Sherd { catalog: "007", vessel: "V", rim: arc(100, 90), depth: 40 },
   ])
-  expect index(plates, 1).lines()[1..].map(line => line.cut(' ').0) == ["7", "007", "07"]
+  expect Index(plates, 1).text().lines()[1..].map(line => line.cut(' ').0) == ["7", "007", "07"]
   expect plates[0].cells[0].figure.caption.numbers == [["007", "7", "07"]]
 }
 
@@ -68,7 +68,7 @@ test "no share is over 100%, even if a sherd is joined to a complete rim" {
     Sherd { catalog: "1", vessel: "V", rim: round + [round[0]] },
     Sherd { catalog: "2", vessel: "V", rim: arc(85, 19) },
   ])
-  expect index(plates, 1).lines()[1].ends_with(" 100%  vessel V")
+  expect Index(plates, 1).text().lines()[1].ends_with(" 100%  vessel V")
   expect svg.render(plates[0], 1).contains("· 100%<")
 }
 
@@ -114,7 +114,7 @@ test "each reduced shape has one warning, for the first in the index that needs 
   })
 
   plates = layout.arrange(found, wanted)
-  in_order = index(plates, 1).lines()[1..].map(line => copy pots[line.cut(' ').0])
+  in_order = Index(plates, 1).text().lines()[1..].map(line => copy pots[line.cut(' ').0])
   var expected = List<Text>()
   for shape in Shape.all {
     of_shape = in_order.filter(pot => pot.shape == shape)
