@@ -166,28 +166,38 @@ fn mistake_of(e: csv.ParseError) -> Mistake {
 }
 
 fn decode_row(reader: csv.Reader) -> Row {
-  if reader.row.any(cell => holds_a_row(cell, reader.row.size)) {
-    message = "a quoted cell takes in the rows below it; is there a stray quote?"
-    fail Mistake { line: reader.line, message }
-  }
-
-  has_comma = ["x", "y"].any(column => reader.get(column) is some(cell) and cell.has(','))
-  decimal_mark: csv.DecimalMark = if has_comma { :comma } else { :point }
-  var row = reader.decode<Row>(csv.RecordOptions { trim_cells: true, decimal_mark }) catch e {
+  check_quotes(reader)
+  options = csv.RecordOptions { trim_cells: true, decimal_mark: decimal_mark_in(reader) }
+  var row = reader.decode<Row>(options) catch e {
     rule: Text = if e.column == "part" { "must be rim, outer or inner" } else { "{e.message}" }
     fail Mistake { line: e.line, message: "{e.column} {rule}" }
   }
 
-  if reader.get("vessel") is some(cell) and not shows_nothing(cell) {
-    name = cell.trim_chars(cell_padding)
-    if not is_label(name) {
-      fail Mistake { line: reader.line, message: "vessel can't hold control characters" }
-    }
+  row.vessel = vessel_in(reader)
+  row
+}
 
-    row.vessel = name
+fn decimal_mark_in(reader: csv.Reader) -> csv.DecimalMark {
+  has_comma = ["x", "y"].any(column => reader.get(column) is some(cell) and cell.has(','))
+  if has_comma { :comma } else { :point }
+}
+
+// Unlike the other labels, a vessel's name may be blank, and its column may be missing.
+fn vessel_in(reader: csv.Reader) -> Text? {
+  name = (try reader.get("vessel")).trim_chars(cell_padding)
+  if shows_nothing(name) { return none }
+  if has_controls(name) {
+    fail Mistake { line: reader.line, message: "vessel can't hold control characters" }
   }
 
-  row
+  name
+}
+
+fn check_quotes(reader: csv.Reader) {
+  if reader.row.any(cell => holds_a_row(cell, reader.row.size)) {
+    message = "a quoted cell takes in the rows below it; is there a stray quote?"
+    fail Mistake { line: reader.line, message }
+  }
 }
 
 // Two stray quotes, such as ditto marks, make one valid cell of the rows between them. Unlike a
@@ -258,10 +268,10 @@ fn membership(vessel: Text?) -> Text {
 
 fn Draft.points(self, part: Part) -> List<Point> { @parts.get(part) else [] }
 
-fn is_label(text: Str) -> Bool {
-  unicode.display_width(unicode.trim(text)) > 0 and not has_controls(text)
-}
+fn is_label(text: Str) -> Bool { not shows_nothing(text) and not has_controls(text) }
 
+// It has only spaces of any kind, and invisible marks. A control character has no width either, but
+// it's a mistake to report, and mustn't pass for a blank.
 fn shows_nothing(text: Str) -> Bool {
   trimmed = unicode.trim(text)
   unicode.display_width(trimmed) == 0 and not has_controls(trimmed)
