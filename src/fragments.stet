@@ -40,15 +40,18 @@ data Draft { line: Int, vessel: Text?, shape: Text, parts: Map<Part, List<Point>
 // The first row that named a vessel.
 data FirstMention { line: Int, shape: Text }
 
+// The first spelling of each shape, under its `shape_key`.
+type Spellings { by_key: Map<Text, Text> = Map() }
+  claim every key, spelling in @by_key { shape_key(spelling) == key }
+
 type Sheet {
   drafts: Map<Text, Draft> = Map(),
-  shape_spellings: Map<Text, Text> = Map(),
+  spellings: Spellings = Spellings {},
   vessels: Map<Text, FirstMention> = Map(),
-  previous: Row? = none,
+  batch_start: Row? = none,  // the first of the latest run of rows for one part of one fragment
   rows: ProofOnly<List<Row>> = proof_only([]),
 }
   claim are_drafts_of(@drafts, @rows)
-  claim every key, spelling in @shape_spellings { shape_key(spelling) == key }
 
 // Returns one fragment for each catalog number. A file with a mistake is refused whole, since
 // skipping a fragment would leave it off the plates.
@@ -208,6 +211,7 @@ fn holds_a_row(cell: Str, columns: Int) -> Bool {
   pieces.size > columns and pieces.any(piece => Part.from_name(piece.trim()) is not none)
 }
 
+// A row is recorded even if it's then refused, since the later rows are checked against it too.
 fn Sheet.add(edit self, row: Row, line: Int) {
   claim identical(@rows, old @rows + [row])
   claim if succeeds and have_their_labels(old @drafts, old @rows) {
@@ -218,41 +222,60 @@ fn Sheet.add(edit self, row: Row, line: Int) {
     have_their_vessels_shapes(@drafts, @vessels)
   }
 
-  is_continued = @previous is some(last) and last.catalog == row.catalog and last.part == row.part
-  @previous = row
-  @rows = proof_only(@rows + [row])
-
-  shape = @shape_spellings.get_or_insert(shape_key(row.shape), row.shape)
-  edit draft = @drafts.get_or_insert(row.catalog, Draft { line, vessel: row.vessel, shape })
-  edit points = draft.parts.get_or_insert(row.part, [])
-  points.push(point(row.x, row.y))
-
-  // This is proved once here, and not at each of the exits below.
-  prove are_drafts_of(@drafts, @rows)
+  shape = @spellings.settle(row.shape)
+  is_second_batch = @record(row, shape, line)
 
   // Without this, two fragments that were given the same number would merge into one.
-  if points.size > 1 and not is_continued {
+  if is_second_batch {
     message = "{row.catalog} already has {row.part.name} points; is its number used twice?"
     fail Mistake { line, message }
   }
 
+  draft = @drafts[row.catalog]
+  check_same_shape(draft, row, shape, line)
+  check_same_vessel(draft, row, line)
+  check_vessels_shape(edit @vessels, row, shape, line)
+}
+
+// Adds the row's point to its fragment, and returns whether it starts a second batch for that part.
+fn Sheet.record(edit self, row: Row, shape: Str, line: Int) -> Bool {
+  is_continued =
+    @batch_start is some(start) and start.catalog == row.catalog and start.part == row.part
+  if not is_continued { @batch_start = row }
+  @rows = proof_only(@rows + [row])
+
+  edit draft = @drafts.get_or_insert(row.catalog, Draft { line, vessel: row.vessel, shape })
+  edit points = draft.parts.get_or_insert(row.part, [])
+  points.push(point(row.x, row.y))
+  points.size > 1 and not is_continued
+}
+
+fn check_same_shape(draft: Draft, row: Row, shape: Str, line: Int) {
   if draft.shape != shape {
     message = "{row.catalog} is {row.shape} here, but {draft.shape} on line {draft.line}"
     fail Mistake { line, message }
   }
+}
 
+fn check_same_vessel(draft: Draft, row: Row, line: Int) {
   if draft.vessel != row.vessel {
     (here, there) = (membership(row.vessel), membership(draft.vessel))
     message = "{row.catalog} is {here} here, but {there} on line {draft.line}"
     fail Mistake { line, message }
   }
+}
 
+fn check_vessels_shape(edit vessels: Map<Text, FirstMention>, row: Row, shape: Str, line: Int) {
   name = row.vessel else return
-  first = @vessels.get_or_insert(name, FirstMention { line, shape })
+  first = vessels.get_or_insert(name, FirstMention { line, shape })
   if first.shape != shape {
     message = "vessel {name} is {row.shape} here, but {first.shape} on line {first.line}"
     fail Mistake { line, message }
   }
+}
+
+fn Spellings.settle(edit self, typed: Str) -> Text {
+  @by_key.get_or_insert(shape_key(typed), typed)
 }
 
 // Turkish pairs i with İ and ı with I, so all four are one letter. A name's key has İ as an i with
