@@ -24,8 +24,15 @@ pub fn replace_plates(folder: Path, pages: [Text], catalogs: [Text], first: Int)
 
   // It only succeeds if none of its catalog numbers was found below the first.
   claim if succeeds {
-    any repeats_below(searched, sought, limit) returned found {
-      identical(searched, folder) and sought == catalogs and limit == first and found.is_empty()
+    any listed_plates(listed) returned numbers {
+      identical(listed, folder)
+        and any repeats_below(searched, tried, sought, limit) returned found {
+          identical(searched, folder)
+            and tried == numbers
+            and sought == catalogs
+            and limit == first
+            and found.is_empty()
+        }
     }
   }
 
@@ -61,8 +68,8 @@ pub fn replace_plates(folder: Path, pages: [Text], catalogs: [Text], first: Int)
   }
 
   claim if succeeds {
-    any plates_from(listed, lowest) returned numbers {
-      identical(listed, folder) and lowest == first and every number in numbers {
+    any listed_plates(listed) returned numbers {
+      identical(listed, folder) and every number in numbers {
         number < first + pages.size or was_removed(plate_path(folder, number))
       }
     }
@@ -70,24 +77,26 @@ pub fn replace_plates(folder: Path, pages: [Text], catalogs: [Text], first: Int)
 
   io.make_folders(folder)
   _lock = io.lock("{folder}/")
-  repeats = repeats_below(folder, catalogs, first)
+  existing = listed_plates(folder)
+  repeats = repeats_below(folder, existing, catalogs, first)
   if not repeats.is_empty() { fail Repeats { all: repeats } }
 
-  existing = plates_from(folder, first)
+  at_stake = existing.filter(number => number >= first)
+  refuse_foreign_files(folder, at_stake)
   _ = file_changes.remove_temps(folder)  // An interrupted save or removal leaves a hidden file.
   for at, page in pages {
     path = plate_path(folder, first + at)
 
     // A name that wasn't listed may still be taken, as on a disk that ignores case.
-    if existing.has(first + at) {
+    if at_stake.has(first + at) {
       still_untouched(path).replace_if_unchanged(path, sealed(page))
     } else {
       io.save_new(path, sealed(page))
     }
   }
 
-  for at, number in existing {
-    invariant every done in existing[..at] {
+  for at, number in at_stake {
+    invariant every done in at_stake[..at] {
       done < first + pages.size or was_removed(plate_path(folder, done))
     }
 
@@ -115,33 +124,32 @@ spec fn was_saved(path: Path, page: Str) -> Bool {
     }
 }
 
-fn plates_from(folder: Path, first: Int) -> List<Int> {
+// The number of each file that has a plate's name, in the order of their names.
+fn listed_plates(folder: Path) -> List<Int> {
   claim if succeeds {
     any io.list_names(listed) returned names {
-      identical(listed, folder)
-        and result == names.filter_map(name => plate_number(name)).filter(number => number >= first)
+      identical(listed, folder) and result == names.filter_map(name => plate_number(name))
     }
   }
 
-  numbers =
-    io.list_names(folder).filter_map(name => plate_number(name)).filter(number => number >= first)
+  io.list_names(folder).filter_map(name => plate_number(name))
+}
+
+// Fails at the first of these that isn't an untouched plate.
+fn refuse_foreign_files(folder: Path, numbers: [Int]) {
   for number in numbers {
     if not is_sealed(io.read(plate_path(folder, number))) {
       fail ForeignFile { name: plate_name(number) }
     }
   }
-
-  numbers
 }
 
 // The catalog numbers that are on a plate below the first, each with the lowest such plate.
-fn repeats_below(folder: Path, catalogs: [Text], first: Int) -> List<Repeat> {
-  // Each of the plates that the folder lists below the first is tried.
+fn repeats_below(folder: Path, existing: [Int], catalogs: [Text], first: Int) -> List<Repeat> {
+  // Each of the existing plates below the first is tried.
   claim if succeeds {
-    any io.list_names(listed) returned names {
-      identical(listed, folder) and every number in names.filter_map(name => plate_number(name)) {
-        if number < first { was_tried(plate_path(folder, number)) }
-      }
+    every number in existing {
+      if number < first { was_tried(plate_path(folder, number)) }
     }
   }
 
@@ -158,7 +166,7 @@ fn repeats_below(folder: Path, catalogs: [Text], first: Int) -> List<Repeat> {
     }
   }
 
-  numbers = io.list_names(folder).filter_map(name => plate_number(name)).sorted()
+  numbers = existing.sorted()
   var lowest = Map<Text, Int>()
   for at, number in numbers {
     invariant every done in numbers[..at] {
