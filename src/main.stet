@@ -78,8 +78,8 @@ fn run(options: Options) {
   pages = render_all(plates, options.first)
   index = Index(plates, options.first)
   folder.replace_plates(options.folder.path(), pages, index.catalogs(), options.first)
-  for warning in report.vessel_warnings(plates) { warn(warning) }
-  for warning in report.scale_warnings(plates, options.scale) { warn(warning) }
+  for warning in report.vessel_warnings(plates) { tell_verbatim(warning) }
+  for warning in report.scale_warnings(plates, options.scale) { tell_verbatim(warning) }
   io.with_stdout(add => add(index.text()))
 }
 
@@ -122,24 +122,25 @@ fn render_all(plates: [Plate], first: Int) -> List<Text> {
   List.filled_by(plates.size, at => svg.render(plates[at], first + at))
 }
 
-fn tell(message: Str) { Log.line("plates: {system.unquoted_line(message)}") }
+fn tell_escaped(message: Str) { Log.line("plates: {system.unquoted_line(message)}") }
 
-// Unlike `tell`, this leaves the direction marks in a catalog number, so that it can be searched
-// for. A warning needs no escaping, since a label with a control character has been refused.
-fn warn(warning: Str) { _ = Stderr.write("plates: {warning}\n") }
+// This leaves the direction marks in a catalog number, so that it can be searched for. It's for
+// messages whose labels were accepted, and so have no control characters to escape.
+fn tell_verbatim(warning: Str) { _ = Stderr.write("plates: {warning}\n") }
 
 fn main() -> u8 {
   options = cli.read<Options>("plates") catch e { return cli.report(e) }
   run(options) catch failure {
     match failure {
       Mistakes(mistakes) => for mistake in mistakes.all {
-        tell("line {mistake.line}: {mistake.message}")
+        tell_escaped("line {mistake.line}: {mistake.message}")
       }
       Repeats(repeats) => for repeat in repeats.all {
-        warn("{repeat.catalog} is already on {repeat.plate_name}")
+        tell_verbatim("{repeat.catalog} is already on {repeat.plate_name}")
       }
-      ForeignFile(file) => tell("{file.name} was edited or made elsewhere; move or rename it first")
-      io.Error(e) => tell("{e}")
+      ForeignFile(file) =>
+        tell_escaped("{file.name} was edited or made elsewhere; move or rename it first")
+      io.Error(e) => tell_escaped("{e}")
     }
 
     return if failure is Mistakes(_) { exit_bad_measurements } else { exit_file_error }

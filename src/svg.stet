@@ -22,8 +22,8 @@ const max_title_width = 150.0
 const max_scale_bar_width = 50
 
 // In hundredths of a millimeter.
-const full_catalog_size = 328
-const full_vessel_size = 270
+const full_monospace_size = 328
+const max_vessel_size = 270
 
 // The width of a fixed-width character, in thousandths of the font size.
 const monospace_advance = 609
@@ -46,7 +46,7 @@ fn page(plate: Plate, number: Int) -> Html {
   claim before on_paper(_, scale) { scale == plate.scale }
   claim before scale_bar(scale) { scale == plate.scale }
 
-  figures = joined(plate.cells.map(cell => figure(cell, plate.scale)))
+  figures = concatenated(plate.cells.map(cell => figure(cell, plate.scale)))
   """
     <svg xmlns="http://www.w3.org/2000/svg" width="{page_width}mm" height="{page_height}mm"
       viewBox="0 0 {page_width} {page_height}" stroke-linejoin="round"
@@ -77,7 +77,7 @@ proof fn labels_show_through(whole: Html, part: Html, catalog: Str) {
   claim if shows(whole, part) and has_label(part, catalog) { has_label(whole, catalog) }
 }
 
-fn joined(parts: [Html]) -> Html {
+fn concatenated(parts: [Html]) -> Html {
   claim every part in parts { shows(result, part) }
 
   "{parts}"
@@ -98,8 +98,9 @@ fn figure(cell: Cell, scale: Scale) -> Html {
   drawing = cell.figure.drawing
   at = origin(cell)
   tints = drawing.reconstructed.filter(line => line.role is :outline).map(line => tint(line, scale))
-  lines =
-    joined(drawing.reconstructed.map(line => dashed(drawing.clear_of_outline(line, scale), scale)))
+  lines = concatenated(
+    drawing.reconstructed.map(line => dashed(drawing.clear_of_outline(line, scale), scale))
+  )
   """
     <g class="fragment" transform="translate({at.x} {at.y})">
     {tints}{lines}<polygon class="section" points="{coordinates(drawing.section, scale)}"/>
@@ -215,14 +216,14 @@ fn number_lines(text: Caption, top: Int, room: Int) -> Html {
   }
 
   pitch = text.pitch()
-  max_size = full_catalog_size * pitch / (100 * line_height)
+  max_size = full_monospace_size * pitch / (100 * line_height)
   lines = List.filled_by(text.numbers.size, at => {
     line = text.numbers[at]
-    size = min(catalog_size(columns_of(line), room), max_size)
+    size = min(monospace_size(columns_of(line), room), max_size)
     number_line(line, F64(100 * top + (at + 1) * pitch) / 100, F64(size) / 100)
   })
 
-  joined(lines)
+  concatenated(lines)
 }
 
 // A number may hold spaces, commas or a plus, so neighbors are parted by a wide gap with a dot.
@@ -244,7 +245,7 @@ fn number_line(catalogs: [Text], baseline: F64, size: F64) -> Html {
     left += width + gap
   }
 
-  joined(parts)
+  concatenated(parts)
 }
 
 fn catalog_label(catalog: Str, x: Text?, baseline: F64, size: F64) -> Html {
@@ -272,7 +273,7 @@ fn separator(x: F64, baseline: F64, size: F64) -> Html {
 }
 
 fn vessel_label(line: Str, baseline: Int, room: Int) -> Html {
-  size = min(catalog_size(unicode.display_width(line), room), full_vessel_size)
+  size = min(monospace_size(unicode.display_width(line), room), max_vessel_size)
   """
     <text class="vessel" y="{baseline}" text-anchor="middle" font-family="monospace"
       font-size="{mm(F64(size) / 100)}" xml:space="preserve">{line}</text>
@@ -291,15 +292,16 @@ fn note(group: Group) -> Html {
 
 fn measures(rim: Stated) -> Html { "Ø {(rim.diameter / 10).to_fixed(1)} cm · {rim.percent}%" }
 
-// The font size in hundredths of a millimeter, which is as finely as it's written. It's rounded
-// down, since a long number would add up the error of rounding to the nearest.
-fn catalog_size(columns: Int, room: Int) -> Int {
+// The font size at which a line of catalog numbers, or the vessel's line, fits its room. It's in
+// hundredths of a millimeter, which is as finely as it's written. It's rounded down, since a long
+// number would add up the error of rounding to the nearest.
+fn monospace_size(columns: Int, room: Int) -> Int {
   require columns >= 0, room >= 0
   claim result * columns * 609 <= room * 100_000
-  claim if columns * column_width <= room { result == full_catalog_size }
+  claim if columns * column_width <= room { result == full_monospace_size }
 
-  if columns == 0 { return full_catalog_size }
-  min(full_catalog_size, room * 100_000 / (columns * monospace_advance))
+  if columns == 0 { return full_monospace_size }
+  min(full_monospace_size, room * 100_000 / (columns * monospace_advance))
 }
 
 fn heading(shape: Str, number: Int) -> Html {
