@@ -239,6 +239,16 @@ fn Sheet.add(edit self, row: Row, line: Int) {
 
 // Adds the row's point to its fragment, and returns whether it starts a second batch for that part.
 fn Sheet.record(edit self, row: Row, shape: Str, line: Int) -> Bool {
+  claim identical(@rows, old @rows + [row]) and identical(@vessels, old @vessels)
+  claim @drafts.has(row.catalog)
+
+  // No draft that was there has its labels changed.
+  claim every catalog, was in old @drafts {
+    @drafts.get(catalog) is some(draft) and draft.vessel == was.vessel and draft.shape == was.shape
+  }
+
+  claim every catalog, _ in @drafts { catalog == row.catalog or (old @drafts).has(catalog) }
+
   is_continued =
     @batch_start is some(start) and start.catalog == row.catalog and start.part == row.part
   if not is_continued { @batch_start = row }
@@ -275,6 +285,8 @@ fn check_vessels_shape(edit vessels: Map<Text, FirstMention>, row: Row, shape: S
 }
 
 fn Spellings.settle(edit self, typed: Str) -> Text {
+  claim is_same_shape(result, typed)
+
   @by_key.get_or_insert(shape_key(typed), typed)
 }
 

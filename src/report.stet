@@ -25,6 +25,9 @@ pub fn Index.new(plates: [Plate], first: Size) -> Index {
   var entries = List<Entry>()
   for at, plate in plates {
     invariant identical(rows_for(entries), rows_of(plates[..at], first))
+    invariant every figure in layout.figures_on(plates[..at]) {
+      every sherd in figure.group.sherds { has_entry(entries, sherd.catalog) }
+    }
 
     entries.append(entries_on(plate, first + at))
   }
@@ -55,6 +58,9 @@ pub fn Index.text(self) -> Text {
 
 fn entries_on(plate: Plate, plate_number: Int) -> List<Entry> {
   claim identical(rows_for(result), rows_on(plate, plate_number))
+  claim every cell in plate.cells {
+    every sherd in cell.figure.group.sherds { has_entry(result, sherd.catalog) }
+  }
 
   plate.cells.flat_map(cell => {
     group = cell.figure.group
@@ -93,6 +99,10 @@ fn line(cells: [Text], widths: [Int]) -> Text {
   labels = "{catalog}{pads[0]}  {shape}{pads[1]}"
   numbers = "{pads[2]}{plate}  {pads[3]}{diameter}  {pads[4]}{share}"
   if note.is_empty() { "{labels}  {numbers}\n" } else { "{labels}  {numbers}  {note}\n" }
+}
+
+spec fn has_entry(entries: [Entry], catalog: Str) -> Bool {
+  any entry in entries { entry.sherd.catalog == catalog }
 }
 
 spec fn rows_for(entries: [Entry]) -> [List<Text>] {

@@ -31,9 +31,7 @@ data Edges {
 fn Edges.by_priority(self) -> List<Point> {
   var edges: List<Point> = [@mouth]
   if @bottom is some(bottom) { edges.push(bottom) }
-  edges.extend(@outline_turns)
-  edges.extend(@wall_turns)
-  edges
+  edges + @outline_turns + @wall_turns
 }
 
 // On the right half, each ring runs from its edge to the axis.
@@ -68,6 +66,9 @@ fn inner_rings(profile: Profile) -> List<Line> {
   sides = segments(profile.closed_section)
   var kept = List<Segment>(), specks = List<Segment>()
   for edge in edges.by_priority() {
+    invariant every ring in kept { are_below_top([ring.start, ring.end]) }
+    invariant every ring in specks { are_below_top([ring.start, ring.end]) }
+
     // This comes first, since a scan has many edges at each turn, and each view takes a search.
     if not has_room(edge, kept) { continue }
 
@@ -77,6 +78,8 @@ fn inner_rings(profile: Profile) -> List<Line> {
 
   // The specks get whatever room the longer lines have left.
   for speck in specks {
+    invariant every ring in kept { are_below_top([ring.start, ring.end]) }
+
     if has_room(speck.start, kept) { kept.push(speck) }
   }
 
