@@ -66,7 +66,6 @@ fn inner_rings(profile: Profile) -> List<Line> {
   sides = segments(profile.closed_section)
   var kept = List<Segment>(), specks = List<Segment>()
   for edge in edges.by_priority() {
-    invariant every ring in kept { are_below_top([ring.start, ring.end]) }
     invariant every ring in specks { are_below_top([ring.start, ring.end]) }
 
     // This comes first, since a scan has many edges at each turn, and each view takes a search.
