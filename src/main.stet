@@ -126,7 +126,7 @@ fn tell_escaped(message: Str) { Log.line("plates: {system.unquoted_line(message)
 
 // This leaves the direction marks in a catalog number, so that it can be searched for. It's for
 // messages whose labels were accepted, and so have no control characters to escape.
-fn tell_verbatim(warning: Str) { _ = Stderr.write("plates: {warning}\n") }
+fn tell_verbatim(message: Str) { _ = Stderr.write("plates: {message}\n") }
 
 fn main() -> u8 {
   options = cli.read<Options>("plates") catch e { return cli.report(e) }
