@@ -1,48 +1,51 @@
 # Pottery Profile Plates
 
-Estimates each pot's diameter from points measured on a broken rim, and draws the pots on A4 plates in SVG, grouped by shape. A pot's left half is cut open, with the measured wall in black, and its right half is seen from outside. Every reconstructed line is dashed.
+This command draws pots from the broken pieces of their rims. It's for the finds registrar at a dig, who has hundreds of rim fragments, or sherds, to illustrate.
+
+You give it a CSV file of points that you measured along each fragment's rim and down its wall. It estimates the pot's diameter, and the fragment's *share*, which is the percentage of the whole rim that survives on it. It then draws the pots on A4 plates in SVG, grouped by shape, and prints an index of them.
+
+A pot's left half is cut open, with the measured wall in black, and its right half is seen from outside. Every reconstructed line is dashed. If a rim can't give a reliable diameter, its wall is drawn alone, as a *lone section*.
+
+## Drawing plates
+Build the command once, from the top of this project.
 
     stet build -o tmp/plates
-    tmp/plates examples/finds.csv tmp/season
-    tmp/plates examples/finds.csv tmp/season --scale 2
 
-That writes plate-001.svg and so on in the folder, and prints an index. Print the plates at 100%. The example's finds are made up.
+Then give it a file of measurements, and a folder for the plates. In this guide, a line that starts with `$` is one to type, and the lines below it are what it prints. The finds in examples/ are made up.
 
+    $ tmp/plates examples/finds.csv tmp/season
     catalog  shape  plate  diameter (mm)  rim  note
     27/002   Jars       3        149 ± 3  27%
     27/004   Bowls      1        178 ± 5  24%
-    …
+    27/006   Cups       2         90 ± 2  33%
+    27/008   Jars       3        110 ± 1  39%
+    27/011   Bowls      1        224 ± 6  17%
+    27/012   Bowls      1        160 ± 2  31%
+    27/015   Jars       3        142 ± 6  18%
+    27/019   Bowls      1        213 ± 7  15%
+    27/023   Bowls      1        200 ± 1  42%
+    27/027   Jars       3       198 ± 10  13%
+    27/030   Bowls      1        142 ± 7  19%
     27/031a  Bowls      1              -    -  section only: rim too short
+    27/031b  Bowls      1              -    -  section only: rim irregular
+    27/035   Jars       3              -    -  section only: rim too short
+    27/040   Bowls      1              -    -  section only: diameter uncertain
+    $ ls -1 tmp/season
+    plate-001.svg
+    plate-002.svg
+    plate-003.svg
 
-The scale is 1:3 unless you choose another. If a pot won't fit the page, all the plates of its shape are drawn smaller, with one warning for the shape.
+Each row of the index says which plate has a fragment, and gives its pot's diameter with a ± for how sure that is. The `rim` column is the share. Print the plates at 100%, so that their scale is true.
 
-    plates: bowl is drawn at 1:15 to fit B7 on the page
+The scale is 1:3 unless you choose another with `--scale`. If a pot won't fit the page, all the plates of its shape are drawn smaller, with one warning for the shape.
 
-It names the first figure in the index that by itself, with its caption, would need that scale. A wall is drawn as typed, whatever its size, so look there for a slip such as 3000 for 30.00.
+    $ tmp/plates examples/finds.csv tmp/season --scale 1 > tmp/index.txt
+    plates: Bowls is drawn at 1:2 to fit 27/011 on the page
+    plates: Jars is drawn at 1:2 to fit 27/002 on the page
 
-Running again replaces the folder's plates from the run's first upward, and removes any that are left over. If you've edited one of those, even while the run is under way, the run stops until you move or rename it.
+A warning names the first figure in the index that by itself, with its caption, would need that scale. A wall is drawn as typed, whatever its size, so if the scale is a surprise, look there for a slip such as 3000 for 30.00.
 
-## Numbering a report's plates
-To number a report straight through in one folder, give each run its first plate with `--first N`, from 1 to 9999. It's 1 by default. If plates 1 to 11 are maps, and the first trench takes three plates:
-
-    tmp/plates trench-a.csv report --first 12
-    tmp/plates trench-b.csv report --first 15
-
-Trench A's first plate is saved as plate-012.svg, is headed "Plate 12", and is 12 in the index. The rest follow, past 9999 if need be. Each index lists only its own run's fragments.
-
-Plates below N stay as they are, even if they were edited or made elsewhere, and they needn't all be there. From N upward, untouched plates are replaced, and one that was edited or made elsewhere stops the run. All those beyond the run's last are removed, including another trench's. **So after redoing one trench, run the later ones again,** in order, each from the number after the last plate so far.
-
-If one of a run's catalog numbers is already on an untouched plate below N, the run changes nothing and prints no index, and the exit code is 2. There's a line for each such number, in the index's order, with the lowest plate that has it.
-
-    plates: 27/004 is already on plate-012.svg
-
-Every sherd in a joined caption counts. A lower plate that was edited, was made elsewhere, can't be read or isn't a file is passed over, so **a fragment on such a plate can still appear twice.**
-
-**To move a trench's plates up,** first delete those of its old plates that are below its new first, or move them out of the folder. Then run it from there, and run the later trenches again. To free plate 12 for a map:
-
-    rm report/plate-012.svg
-    tmp/plates trench-a.csv report --first 13
-    tmp/plates trench-b.csv report --first 16
+Running again replaces the folder's plates, and removes any that are left over. It only does that to *untouched* plates, which are those that it made and nobody has changed. If you've edited one, even while the run is under way, the run stops until you move or rename it.
 
 ## The measurements
 The input is a UTF-8 CSV file with a row for each point, in millimeters.
@@ -67,7 +70,7 @@ The input is a UTF-8 CSV file with a row for each point, in millimeters.
 A file with mistakes is refused whole, with their line numbers, and the exit code is 1. It's 2 for a wrong option, a file that can't be read or written, or a number that's already on an earlier plate.
 
 ## The share and the ±
-The share is the arc that the points cover. A repeated first point makes it 100% only if they cover over half of the circle, and their widest gap is at most twice the next widest, by angle. Otherwise the repeat changes nothing. So a complete rim needs points all the way round, and a few points round most of a rim can still pass as whole: five even points over 240° or more do.
+A fragment's share is the part of the fitted circle that its rim points cover. A repeated first point makes it 100% only if they cover over half of the circle, and their widest gap is at most twice the next widest, by angle. Otherwise the repeat changes nothing. So a complete rim needs points all the way round, and a few points round most of a rim can still pass as whole: five even points over 240° or more do.
 
 The ± is two standard errors, taking the points to be no better than 0.2 mm, and is rounded up. It gives credit for a dozen points at most: for N different points, with N over 12, it's multiplied by the square root of N/12 before it's rounded. That wider ± also decides `diameter uncertain` and `wall crosses axis`, so a short sherd can be drawn alone however densely it was scanned. Every point still counts in the circle, the share, the gaps and how irregular the rim is.
 
@@ -85,15 +88,17 @@ The ± assumes a round pot: a short piece of an oval one can't be told from a pi
 
 The first reason that applies is given. The points are taken in order round the fitted circle, however they were listed, and their arc is the circle less its widest gap, even for a complete rim.
 
-If you see `gap in rim points`, look for a mistyped point, such as 940 for 94.0 or a wrong sign. One stray point can fit a very different pot, and the command doesn't guess which it is. If they're all right, measure points that are spread along the rim.
+If you see `gap in rim points`, look for a mistyped point, such as 940 for 94.0 or a wrong sign. One stray point can fit a very different pot, and the command never corrects or drops a point, since it can't tell which is wrong. If they're all right, measure points that are spread along the rim.
 
 ## Vessels
-To draw several sherds as one pot, give them the same name in the `vessel` column, on every one of their rows. Leave it blank for the other fragments. Names follow the rules for catalog numbers, so `V1` and `v1` are two vessels. A vessel has one shape, and each sherd keeps its own origin. A fragment that's alone in its vessel is treated as if it had none.
+A *vessel* is a pot that you have several sherds of. To draw them as one, give them the same name in the `vessel` column, on every one of their rows. Leave it blank for the other fragments. Names follow the rules for catalog numbers, so `V1` and `v1` are two vessels. A vessel has one shape, and each sherd keeps its own origin. A fragment that's alone in its vessel is treated as if it had none.
 
+    $ tmp/plates examples/trench-b.csv tmp/vessels
     catalog  shape  plate  diameter (mm)  rim  note
-    321      bowl       1        200 ± 3  25%  vessel V4
-    322      bowl       1        200 ± 3   8%  vessel V4
-    323      bowl       1              -    -  section only: rim too short; apart from vessel V4
+    321      Bowls      1        200 ± 3  25%  vessel V4
+    322      Bowls      1        200 ± 3  10%  vessel V4
+    323      Bowls      1              -    -  section only: rim too short; apart from vessel V4
+    324      Bowls      1        160 ± 2  28%
 
 Only *usable* sherds are joined, and it takes at least two. A sherd is usable if nothing in the table above applies to it, apart from `diameter uncertain`. So sherds that are each uncertain can make a pot together. But that reason comes before a wall that crosses the axis, and before a gap, so look for those if an uncertain sherd is left out with no warning.
 
@@ -111,6 +116,42 @@ The first reason that applies is given, and the exit code stays 0. A sherd that 
     plates: vessel V6 is not joined: diameters differ
 
 Joined sherds make one figure, with the wall of the one whose section is tallest, or the first in the index if they tie. The figure goes by that sherd's number. Its caption gives that number, the others in the index's order, the vessel's name, and then D and the sum of the shares. It takes more lines as it needs them.
+
+## Numbering a report's plates
+To number a report straight through in one folder, give each run its first plate with `--first N`, from 1 to 9999. It's 1 by default. Say that plates 1 to 11 are maps. The first trench takes three plates, so the second starts at 15.
+
+    $ tmp/plates examples/finds.csv tmp/report --first 12 > tmp/index-a.txt
+    $ tmp/plates examples/trench-b.csv tmp/report --first 15 > tmp/index-b.txt
+    $ ls -1 tmp/report
+    plate-012.svg
+    plate-013.svg
+    plate-014.svg
+    plate-015.svg
+
+The report's first plate of pots is saved as plate-012.svg, is headed "Plate 12", and is 12 in the index. The rest follow, past 9999 if need be. Each index lists only its own run's fragments.
+
+Plates below N stay as they are, even if they were edited or made elsewhere, and they needn't all be there. From N upward, untouched plates are replaced, and one that was edited or made elsewhere stops the run. All those beyond the run's last are removed, including another trench's. **So after redoing one trench, run the later ones again,** in order, each from the number after the last plate so far.
+
+If one of a run's catalog numbers is already on an untouched plate below N, the run changes nothing and prints no index, and the exit code is 2. There's a line for each such number, in the index's order, with the lowest plate that has it.
+
+    $ tmp/plates examples/trench-b.csv tmp/report --first 16
+    plates: 321 is already on plate-015.svg
+    plates: 322 is already on plate-015.svg
+    plates: 323 is already on plate-015.svg
+    plates: 324 is already on plate-015.svg
+
+Every sherd in a joined caption counts. A lower plate that was edited, was made elsewhere, can't be read or isn't a file is passed over, so **a fragment on such a plate can still appear twice.**
+
+**To move a trench's plates up,** first delete those of its old plates that are below its new first, or move them out of the folder. Then run it from there, and run the later trenches again. This frees plate 12 for another map.
+
+    $ rm tmp/report/plate-012.svg
+    $ tmp/plates examples/finds.csv tmp/report --first 13 > tmp/index-a.txt
+    $ tmp/plates examples/trench-b.csv tmp/report --first 16 > tmp/index-b.txt
+    $ ls -1 tmp/report
+    plate-013.svg
+    plate-014.svg
+    plate-015.svg
+    plate-016.svg
 
 ## Limits
 Most of these happen with no warning, so check the index and the plates.
