@@ -174,6 +174,7 @@ Most of these happen with no warning, so check the index and the plates.
 - The break is taken to be the straight line between the ends of the two faces. So if one face is much longer than the other, part of the pot's hollow can be filled with black.
 - Noise of 0.2 mm or more in a scanned wall can be drawn as turns, each with a level line. So can the break of a shoulder that rises from the neck.
 - Lines keep their widths at every scale, so very fine detail can run together and hide its dashes. That can happen to a flange that's under 0.35 mm thick on paper, or to level lines beyond 1:20.
+- A long label of characters that your fixed-width font lacks, such as Ⅷ, can be wider than its space.
 
 **The folder**
 - An untouched plate that this command made counts as the folder's own, even if it was renamed or copied in from another folder.
@@ -182,64 +183,107 @@ Most of these happen with no warning, so check the index and the plates.
 - A symbolic link among the plates to be replaced can stop a run partway. Remove the link, and run it again.
 - An interrupted run is mended by running it again. Each plate is saved whole, but until then old and new plates may be mixed, with a fragment on none or on two.
 
-## What's proved, and what's tested
-**Proved**
+## What's proved
+The compiler proves the rules in this section for every input. **They don't cover the measuring of a rim, the form of a drawing or the final printing,** though many of them rest on those. Nor do they say that a good file is accepted. "What's only tested" has all of that, and the rest of each topic, under the same headings.
 
-Three things that many of these rules rest on are only tested:
-- The measuring: fitting the circle, and working out its arc, gaps, standard error and how irregular it is.
-- The form of a drawing: that the black section is the wall that you measured, at the fitted distance from the axis, that the outline mirrors it and reaches as far, and where the level lines go, including the one along the bottom.
-- The printing: the diameter, ± and share as they appear in a caption or the index, the warnings, and the last step from a plate's markup to its SVG file.
+The rules on which files may be replaced or removed hold even if a run crashes. The others are about runs that don't.
 
-Nor is it proved that a good file is accepted. The rules on which files may be replaced or removed hold even if a run crashes. The others are about runs that don't.
-
-Every fragment appears once:
-- If a file is accepted, it was read to its end and only blank rows were skipped. Each catalog number in it becomes one fragment, made from all of that number's points and no others, and in the vessel that its rows give. Turning a row's cells into labels and numbers is only tested, and so is which spellings are one shape.
+**Every fragment appears once**
+- If a file is accepted, it was read to its end and only blank rows were skipped. Each catalog number that was read from it becomes one fragment, made from all of that number's points and no others, and in the vessel that its rows give.
 - Each fragment is placed on the plates exactly once, with its own number, vessel, shape and wall, and is judged by its own rim.
-- A plate's markup has the section of each of its figures, and the catalog number of each sherd. That it doesn't repeat a number is only tested.
-- A run succeeds only if it has tried each plate that the folder lists below its first, and found none of its sherds' numbers there. A number is reported as a repeat just when it was found. Reading the numbers from a plate, which plates are passed over, the plate that's named and the order of the lines are only tested.
-- The index has one row for each fragment, with its number, shape and plate unchanged. Setting each row on one line, in its columns, is only tested.
+- A plate's markup has the section of each of its figures, and the catalog number of each sherd.
+- A run succeeds only if it has tried each plate that the folder lists below its first, and found none of its sherds' numbers there. A number is reported as a repeat just when it was found.
+- The index has one row for each fragment, with its number, shape and plate unchanged.
 
-A doubtful rim is drawn alone:
+**A doubtful rim is drawn alone**
 - The reason is `too few rim points` exactly when there aren't five different ones.
 - A sherd's own diameter is never accepted if it misses the 5%, 2% or 10% limit above, or has more than half of its arc in one gap. A gap is given as the reason only when there's no other.
 - When a sherd's own diameter is accepted, its ± is two standard errors, widened as above for over a dozen different points. That's the ± that's held to 10%.
-- A lone section has no diameter or share in the index. That its caption has none is only tested.
+- A lone section has no diameter or share in the index.
 - A drawing has reconstructed lines exactly when its sherd's diameter was accepted, or it's of joined sherds.
 - A lone section's drawing depends on nothing but its wall. A plate is at the scale that you asked for, or is reduced no further than a figure of its own shape needs. So a rejected diameter never changes a scale.
 
-Vessels:
+**Half a rim isn't called whole**
+- When a sherd's own diameter is accepted, its share is the arc that its points cover, unless the rim is complete. Then it's 100%.
+- Such a rim is complete just when its first point is repeated, its points cover over half of the circle, and their widest gap is at most twice the next.
+
+**Vessels**
 - In a file that's accepted, all the sherds of a vessel have one shape.
 - A joined figure has all the usable sherds of one vessel and no others. There are at least two, and none of the four reasons applies to them. Sherds that meet those conditions are always joined.
 - Its diameter, ± and share come from those sherds alone, and it's drawn from that diameter and just one of their walls.
-- A usable sherd passes every test, except perhaps the one on its ±, and a sherd with a diameter of its own is always usable. A sherd that isn't usable is always a lone section.
-- For an uncertain sherd, it's only tested that it's usable when it has no other fault, and that it brings its own diameter, ± and share to its vessel.
-- Also only tested are the formulas for D, M and the shares, the choice of the tallest wall, the order of the caption, which reason is given, and the index's notes.
+- A usable sherd has none of the faults that make a lone section, except perhaps an uncertain diameter. A sherd with a diameter of its own is always usable, and one that isn't usable is always a lone section.
 
-Half a rim isn't called whole:
-- When a sherd's own diameter is accepted, its share is the arc that its points cover, unless the rim is complete. Then it's 100%.
-- Such a rim is complete just when its first point is repeated, its points cover over half of the circle, and their widest gap is at most twice the next. That the repeat never puts a rim in doubt is only tested.
+**Dashes and scale**
+- Every reconstructed line is written with a pattern of dashes and gaps.
+- The scale that's printed on a plate is the one that its points are divided by, and the one that its scale bar is made for.
+- Each scale warning gives the scale of a reduced plate, and names a figure of that shape which, with its caption, needs that scale.
 
-Dashes and scale:
-- Every reconstructed line is written with a pattern of dashes and gaps. That the gaps show, and that no other line fills them, is only tested, at scales down to 1:10. It's also only tested that a figure has no other lines.
-- The scale that's printed on a plate is the one that its points are divided by, and the one that its scale bar is made for. Writing those points as decimals, and the bar's length, are only tested.
-- Each scale warning gives the scale of a reduced plate, and names a figure of that shape which, with its caption, needs that scale. It's only tested that each reduced shape has one warning, and that it names the first such figure in the index.
-
-Layout:
-- Every fragment on a plate has that plate's shape, including each sherd of a joined pot. Printing the shape at the top of the plate is only tested.
+**Layout**
+- Every fragment on a plate has that plate's shape, including each sherd of a joined pot.
 - The spaces set aside for a plate's figures are on the page and don't overlap.
 - Every point of a drawing falls at least 2 mm inside its space, with room for the caption's lines below it.
-- A line of catalog numbers is set small enough for its space, provided that a character's width is at most 0.609 of the font size, or twice that for a wide one such as 陶.
-- It's only tested that the SVG uses those positions and sizes, that the numbers on a line stay apart, and that the caption's other lines fit.
+- The size that's chosen for a line of catalog numbers is small enough for its space, provided that a character's width is at most 0.609 of the font size, or twice that for a wide one such as 陶.
 
-Plate numbers:
-- A run's plates are numbered from `--first` with no gaps. Each has the same number in its file's name, in the heading in its markup, and in its rows of the index. Only tested are the option's range and default, and that nothing else on a plate depends on its number.
-- A run saves, replaces and removes only the names of plates from its first upward, and no two numbers share a name. It never stops at the start for an edited plate below its first. That an unreadable one doesn't stop it either is only tested.
+**Plate numbers**
+- A run's plates are numbered from `--first` with no gaps. Each has the same number in its file's name, in the heading in its markup, and in its rows of the index.
+- A run saves, replaces and removes only the names of plates from its first upward, and no two numbers share a name. It never stops at the start for an edited plate below its first.
 
-Your files:
-- Apart from the hidden leftovers of an interrupted save, a file is replaced or removed only if it's found, just beforehand, to be an untouched plate. Telling that, by its name and the checksum at its end, is only tested. An edit that's saved in the instant after that check can still be lost.
+**Your files**
+- Apart from the hidden leftovers of an interrupted save, a file is replaced or removed only if a check just beforehand takes it for an untouched plate. An edit that's saved in the instant after that check can still be lost.
 - A run that succeeds has saved every plate under its number, and removed the higher-numbered plates that it found. It removes no others.
 - A run that stops at the start, for an edited plate or a repeated number, has saved and removed no plate.
 
-**Tested**
+## What's only tested
+Nothing in this section is proved. The tests try each of these on many inputs, but not on all.
 
-The tests cover all that's called only tested above, and that good files are accepted. They also try crashes, failing disks, two runs at once, an edit during a run, series of runs into one folder, and hundreds of walls with shoulders, feet, hooks and bosses. test/season.py measures the real plates and index of some 2,700 fragments at three scales, including hooked rims, bases, lids, very long catalog numbers and mistyped rim points. test/vessels.py compares some 600 vessels with a plain model of the rules above, and measures their captions, which have up to 401 numbers. Both estimate the width of text, which depends on your fonts. A long label of characters that your fixed-width font lacks, such as Ⅷ, can be wider than its space.
+**What the proofs rest on**
+- Good files are accepted.
+- A rim is measured correctly. That means fitting the circle, and working out its arc, gaps, standard error and how irregular it is.
+- A drawing has the right form. The black section is the wall that you measured, at the fitted distance from the axis. The outline mirrors it and reaches as far, and the level lines are in the right places, including the one along the bottom.
+- The diameter, ±, share and warnings are printed correctly, and a plate's markup is written correctly as its SVG file.
+
+**Every fragment appears once**
+- A row's cells are turned into the right labels and numbers, and the right spellings count as one shape.
+- A plate's markup doesn't repeat a number.
+- The numbers on a lower plate are read correctly, and the right plates are passed over. Repeats are reported in order, each with the right plate.
+- Each row of the index is on one line, in its columns.
+
+**A doubtful rim is drawn alone**
+- A lone section's caption has no diameter or share.
+
+**Half a rim isn't called whole**
+- Repeating the first point never puts a rim in doubt.
+
+**Vessels**
+- An uncertain sherd is usable when it has no other fault, and brings its own diameter, ± and share to its vessel.
+- D, M and the shares follow the formulas above, and the tallest wall is the one that's drawn.
+- The caption is in the right order, the right reason is given for not joining, and the index has the right notes.
+
+**Dashes and scale**
+- The gaps in a dashed line show, and no other line fills them, at scales down to 1:10. A figure has no lines but its section and the dashed ones.
+- The points are written correctly as decimals, and the scale bar has the right length.
+- Each reduced shape has one warning, which names the first figure in the index that needs its scale.
+
+**Layout**
+- The shape is printed at the top of its plate.
+- The SVG uses the positions and sizes that were chosen. The numbers on a line stay apart, and the caption's other lines fit.
+
+**Plate numbers**
+- `--first` has the range and default given above, and nothing else on a plate depends on its number.
+- An unreadable plate below the first doesn't stop a run.
+
+**Your files**
+- An untouched plate is told from any other file, by its name and the checksum at its end.
+
+## Running the checks
+`stet prove --thorough` checks the proofs, and `stet test --thorough --scripts` runs the tests.
+
+Each module in src/ has its tests beside it, and src/scenes/ has those that run the whole command, in a file for each topic. They also try crashes, failing disks, two runs at once, an edit during a run, series of runs into one folder, and hundreds of walls with shoulders, feet, hooks and bosses.
+
+The scripts in test/ run the built program.
+- test/readme.py runs the `$` commands on this page, and compares what they print.
+- test/run.sh tries a named pipe in a plate's place.
+- test/season.py measures the plates and index of some 2,700 fragments at three scales, including hooked rims, bases, lids, very long catalog numbers and mistyped rim points.
+- test/vessels.py compares some 600 vessels with a plain model of the rules above, and measures their captions, which have up to 401 numbers.
+
+The last two can only estimate the width of text, since that depends on your fonts.
